@@ -1,0 +1,50 @@
+// Parses a whole export that arrives in pieces of the given size.
+fn parse(output: [u8], piece_size: Size = 1000) -> Batch {
+  var parser = Parser.new(), batches = List<Batch>()
+  for piece in output.chunks(piece_size) { batches.push(parser.add(piece)) }
+  batches.push(parser.end())
+
+  headings = batches.filter_map(batch => batch.heading)
+  expect headings.size == 1
+  Batch { heading: headings[0], rows: batches.flat_map(batch => batch.rows) }
+}
+
+test "the version, the header and the rows are read, wherever the pieces end" {
+  batch = parse("#version 7\r\nid,title\r\n1,\"Art,\n\n\"\"Now\"\"\"\n\n2,Café", each(1..50))
+  expect batch.heading == Heading { version: "7", columns: ["id", "title"] }
+  expect batch.rows == [["1", "Art,\n\n\"Now\""], ["2", "Café"]]
+}
+
+test "the version is optional, and only the first line can give it" {
+  batch = parse("id\n#version 2\n")
+  expect batch.heading == Heading { version: none, columns: ["id"] }
+  expect batch.rows == [["#version 2"]]
+}
+
+test "a byte-order mark is dropped" {
+  expect parse("\u{feff}#version 1\nid\n").heading == Heading { version: "1", columns: ["id"] }
+  expect parse("\u{feff}id\n").heading == Heading { version: none, columns: ["id"] }
+}
+
+test "with one column, a blank line is a row" {
+  expect parse("grade\nA\n\n\"B\n\n\"\n").rows == [["A"], [""], ["B\n\n"]]
+}
+
+test "damaged output is refused" {
+  expect parse(each("", "\n", "#version 1\n")) fails :no_header
+  expect parse("#version 1\na,b\n1,2\n3\n") fails :bad_row(4, :wrong_cell_count)
+  expect parse("a,b\n1,\"2\n") fails :bad_row(2, :unclosed_quote)
+  expect parse(concat(["a\n", [0xff], "\n"])) fails :bad_row(2, :invalid_utf8)
+}
+
+test "any cells that are written as CSV are read back" (cells: List<(Text, Text)>, size: u8) {
+  rows: List<Row> = cells.map(((left, right)) => [left, right])
+  var writer = csv.Writer.for_programs(',')
+  for row in [["a", "b"]] + rows { writer.write_row(row) }
+  expect parse(writer.take_text(), Int(size) + 1).rows == rows
+}
+
+test "any bytes give whole rows or are refused" (output: List<u8>) {
+  batch = parse(concat(["a,b\n", output])) catch _ { return }
+  expect batch.rows.all(row => row.size == 2)
+}
