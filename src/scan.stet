@@ -1,0 +1,186 @@
+// The shared scan: who gets which rows of each pass, and whether the export is needed. It uses no
+// ports. The server tells it what happens, and sends on its deliveries.
+import sha256 { Sha256 }
+import ./columns
+import ./export_format { Heading, Row }
+import ./progress { Place, Progress }
+
+// An empty `columns` means all of them.
+pub data Request { columns: List<Text> = [], is_ordered: Bool = false }
+
+// What a report is sent. `complete` or `failed` comes last.
+pub type Delivery =
+  | csv(Text)   // the header, or some whole rows
+  | start_over  // Forget all that came before.
+  | complete
+  | failed(reason: Text)
+
+type Deliveries = List<(Int, Delivery)>
+
+// How far the running pass has come. `hash` covers its rows so far.
+type Pass { heading: Heading, rows: Size = 0, hash: Sha256 }
+
+type Phase = idle | starting | streaming(Pass)
+
+type Report {
+  id: Int,
+  wanted: List<Text>,
+  progress: Progress,
+  positions: List<Size> = [],  // where the wanted columns are, in the pass that it joined
+  has_failed: Bool = false,
+}
+
+pub type Scan { phase: Phase = :idle, reports: List<Report> = [], deliveries: Deliveries = [] }
+
+pub fn Scan.new() -> Scan { Scan {} }
+
+pub fn Scan.add_report(edit self, id: Int, request: Request) {
+  var report = Report { id, wanted: request.columns, progress: Progress.new(request.is_ordered) }
+  if @phase is :streaming(pass) { report.join_if_allowed(pass, edit @deliveries) }
+  @reports.push(report)
+  @remove_finished()
+}
+
+pub fn Scan.remove_report(edit self, id: Int) { @reports.retain(report => report.id != id) }
+
+pub fn Scan.take_deliveries(edit self) -> List<(Int, Delivery)> { replace(edit @deliveries, []) }
+
+pub fn Scan.needs_new_pass(self) -> Bool { @phase is :idle and not @reports.is_empty() }
+
+// Whether the running pass has nothing left to give anyone. Reports that are waiting for a fresh
+// start get it sooner if this one is stopped.
+pub fn Scan.is_pass_unneeded(self) -> Bool {
+  match @phase {
+    :idle => false
+    :starting => @reports.is_empty()
+    :streaming(_) => not @reports.any(report => report.progress.is_on_pass())
+  }
+}
+
+pub fn Scan.start_pass(edit self) {
+  require @needs_new_pass()
+
+  @phase = :starting
+}
+
+pub fn Scan.stop_pass(edit self) {
+  require @is_pass_unneeded()
+
+  @phase = :idle
+}
+
+pub fn Scan.add_heading(edit self, heading: Heading) {
+  require @phase is :starting
+
+  pass = Pass { heading, hash: Sha256.new() }
+  for edit report in @reports { report.begin_pass(pass, edit @deliveries) }
+  @phase = :streaming(pass)
+  @remove_finished()
+}
+
+pub fn Scan.add_rows(edit self, rows: [Row]) {
+  if edit @phase is :streaming(pass) {
+    for edit report in @reports { report.take_rows(pass, rows, edit @deliveries) }
+    pass.rows += rows.size
+    pass.hash = hash_after(pass.hash, rows)
+  } else {
+    panic("rows come after a heading")
+  }
+
+  @remove_finished()
+}
+
+// The export has printed its last row, and exited successfully.
+pub fn Scan.end_pass(edit self) {
+  require @phase is :streaming(_)
+
+  for edit report in @reports { report.end_pass(edit @deliveries) }
+  @phase = :idle
+  @remove_finished()
+}
+
+// Fails the reports that were relying on this pass. Those that were waiting for the next still are.
+pub fn Scan.fail_pass(edit self, reason: Str) {
+  require @phase is not :idle
+
+  for edit report in @reports {
+    if @phase is :starting or report.progress.is_on_pass() {
+      report.reject(reason, edit @deliveries)
+    }
+  }
+
+  @phase = :idle
+  @remove_finished()
+}
+
+fn Scan.remove_finished(edit self) {
+  for report in @reports {
+    if report.progress.stage is :complete { @deliveries.push((report.id, :complete)) }
+  }
+
+  @reports.retain(report => not report.has_failed and report.progress.stage is not :complete)
+}
+
+fn Report.join_if_allowed(edit self, pass: Pass, edit deliveries: Deliveries) {
+  if not @progress.may_join_at(pass.rows) { return }
+
+  @positions = columns.find(pass.heading.columns, @wanted) catch e {
+    @reject("{e}", edit deliveries)
+    return
+  }
+
+  @progress.join(Place { heading: pass.heading, row: pass.rows, fingerprint: pass.hash.digest() })
+  deliveries.push((@id, :csv(columns.to_csv([pass.heading.columns], @positions))))
+}
+
+fn Report.begin_pass(edit self, pass: Pass, edit deliveries: Deliveries) {
+  if @progress.stage is :wrapping {
+    @progress.wrap_around(pass.heading)
+    @announce_if_started_over(edit deliveries)
+  }
+
+  @join_if_allowed(pass, edit deliveries)
+}
+
+fn Report.take_rows(edit self, pass: Pass, rows: [Row], edit deliveries: Deliveries) {
+  taken = rows[..@progress.take_rows(pass.rows, rows.size)]
+  if not taken.is_empty() {
+    deliveries.push((@id, :csv(columns.to_csv(taken, @positions))))
+  }
+
+  if @progress.is_at_seam() {
+    @progress.close_seam(hash_after(pass.hash, taken).digest())
+    @announce_if_started_over(edit deliveries)
+  }
+}
+
+fn Report.end_pass(edit self, edit deliveries: Deliveries) {
+  if not @progress.is_on_pass() { return }
+
+  @progress.end_pass()
+  @announce_if_started_over(edit deliveries)
+}
+
+// Call this after a step that began with the report holding rows.
+fn Report.announce_if_started_over(self, edit deliveries: Deliveries) {
+  if @progress.stage is :waiting { deliveries.push((@id, :start_over)) }
+}
+
+fn Report.reject(edit self, reason: Str, edit deliveries: Deliveries) {
+  @has_failed = true
+  deliveries.push((@id, :failed(reason)))
+}
+
+// Each cell follows its length, so that moving a boundary between two cells changes the hash.
+fn hash_after(take hash: Sha256, rows: [Row]) -> Sha256 {
+  var encoded = List<u8>()
+  for row in rows {
+    for cell in row {
+      encoded.put_le64(u64(cell.size))
+      encoded.extend(cell)
+    }
+  }
+
+  hash.add(encoded)
+  hash
+}

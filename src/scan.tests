@@ -1,0 +1,114 @@
+const ids = Request { columns: ["id"] }
+const ordered_ids = Request { columns: ["id"], is_ordered: true }
+
+fn Scan.begin(edit self, version: Str) {
+  @start_pass()
+  @add_heading(Heading { version, columns: ["id", "title"] })
+}
+
+// Exports a row for each character.
+fn Scan.export(edit self, keys: Str) {
+  @add_rows(keys.char_list().map(key => ["{key}", "title {key}"]))
+}
+
+// Returns all that a report has been sent, on one line.
+fn Scan.sent_to(self, id: Int) -> Text {
+  parts = @deliveries.filter(sent => sent.0 == id).map(sent => match sent.1 {
+    :csv(text) => text.lines().join(" ")
+    :start_over => "START-OVER"
+    :complete => "COMPLETE"
+    :failed(reason) => "FAILED: {reason}"
+  })
+
+  parts.join(" ")
+}
+
+// Report 1 has read all of "abcd". Report 2 joined after "ab", and needs the next pass.
+fn scan_with_late_report() -> Scan {
+  var scan = Scan.new()
+  scan.add_report(1, ids)
+  scan.begin("1")
+  scan.export("ab")
+  scan.add_report(2, ids)
+  scan.export("cd")
+  scan.end_pass()
+  scan
+}
+
+test "everyone who is waiting shares one pass, and gets their own columns" {
+  var scan = Scan.new()
+  expect not scan.needs_new_pass()
+  scan.add_report(1, ordered_ids)
+  scan.add_report(2, Request { columns: ["title", "id"] })
+  scan.begin("1")
+  scan.add_report(3, ordered_ids)
+  scan.export("ab")
+  scan.end_pass()
+  expect scan.sent_to(1) == "id a b COMPLETE" and scan.sent_to(3) == "id a b COMPLETE"
+  expect scan.sent_to(2) == "title,id title a,a title b,b COMPLETE"
+  expect not scan.needs_new_pass()
+}
+
+test "a late report wraps around, and then the pass is unneeded" {
+  var scan = scan_with_late_report()
+  scan.begin("1")
+  scan.export("a")
+  scan.add_report(3, ordered_ids)
+  expect not scan.is_pass_unneeded()
+  scan.export("bc")
+  expect scan.sent_to(2) == "id c d a b COMPLETE" and scan.sent_to(3) == ""
+  expect scan.is_pass_unneeded()
+  scan.stop_pass()
+  expect scan.needs_new_pass()
+}
+
+test "a new version makes a late report start over in the same pass" {
+  var scan = scan_with_late_report()
+  scan.begin("2")
+  scan.export("abxy")
+  scan.end_pass()
+  expect scan.sent_to(2) == "id c d START-OVER id a b x y COMPLETE"
+}
+
+test "other rows under the same version make it start over in a fresh pass" {
+  var scan = scan_with_late_report()
+  scan.begin("1")
+  scan.export("adcb")
+  scan.stop_pass()
+  scan.begin("1")
+  scan.export("dcba")
+  scan.end_pass()
+  expect scan.sent_to(2) == "id c d a d START-OVER id d c b a COMPLETE"
+}
+
+test "a report fails alone if its column is missing" {
+  var scan = scan_with_late_report()
+  scan.add_report(3, Request {})
+  scan.start_pass()
+  scan.add_heading(Heading { version: "1", columns: ["key"] })
+  scan.end_pass()
+  expect scan.sent_to(2) == "id c d START-OVER FAILED: the export has no column named id"
+  expect scan.sent_to(3) == "key COMPLETE"
+}
+
+test "a failed pass fails its readers, and not those who are waiting for the next" {
+  var scan = scan_with_late_report()
+  scan.begin("1")
+  scan.export("a")
+  scan.add_report(3, ordered_ids)
+  scan.fail_pass("it broke")
+  expect scan.sent_to(2) == "id c d a FAILED: it broke" and scan.sent_to(3) == ""
+
+  // A pass that fails before its heading was for everyone.
+  scan.start_pass()
+  scan.fail_pass("it broke again")
+  expect scan.sent_to(3) == "FAILED: it broke again" and not scan.needs_new_pass()
+}
+
+test "a pass is unneeded once its last reader has left" {
+  var scan = scan_with_late_report()
+  if each(false, true) { scan.begin("1") } else { scan.start_pass() }
+  expect not scan.is_pass_unneeded()
+  scan.remove_report(2)
+  expect scan.is_pass_unneeded()
+}
