@@ -4,6 +4,7 @@ import sha256 { Sha256 }
 import ./columns
 import ./export_format { Heading, Row }
 import ./progress { Place, Progress }
+import ./summary { Summary }
 
 // An empty `columns` means all of them.
 pub data Request { columns: List<Text> = [], is_ordered: Bool = false }
@@ -18,7 +19,7 @@ pub type Delivery =
 type Deliveries = List<(Int, Delivery)>
 
 // How far the running pass has come. `hash` covers its rows so far.
-type Pass { heading: Heading, rows: Size = 0, hash: Sha256 }
+type Pass { number: Size, heading: Heading, rows: Size = 0, hash: Sha256 }
 
 type Phase = idle | starting | streaming(Pass)
 
@@ -27,10 +28,27 @@ type Report {
   wanted: List<Text>,
   progress: Progress,
   positions: List<Size> = [],  // where the wanted columns are, in the pass that it joined
+  first_pass: Size? = none,    // the number of the first pass that it joined
   has_failed: Bool = false,
 }
 
-pub type Scan { phase: Phase = :idle, reports: List<Report> = [], deliveries: Deliveries = [] }
+pub type Scan {
+  phase: Phase = :idle,
+  reports: List<Report> = [],
+  deliveries: Deliveries = [],
+  pub readonly passes_run: Size = 0,
+  rows_exported: Size = 0,
+  finished: Finished = Finished {},
+}
+
+// Totals for the reports that are no longer in the scan.
+type Finished {
+  supplied: Size = 0,
+  dropped: Size = 0,
+  start_overs: Size = 0,
+  rows_supplied: Size = 0,
+  passes_used: Set<Int> = Set(),
+}
 
 pub fn Scan.new() -> Scan { Scan {} }
 
@@ -41,7 +59,11 @@ pub fn Scan.add_report(edit self, id: Int, request: Request) {
   @remove_finished()
 }
 
-pub fn Scan.remove_report(edit self, id: Int) { @reports.retain(report => report.id != id) }
+// The report has gone away. This does nothing if it had already finished.
+pub fn Scan.remove_report(edit self, id: Int) {
+  position = @reports.find_where(report => report.id == id) else return
+  @finished.add(@reports.remove(position), @passes_run)
+}
 
 pub fn Scan.take_deliveries(edit self) -> List<(Int, Delivery)> { replace(edit @deliveries, []) }
 
@@ -61,6 +83,7 @@ pub fn Scan.start_pass(edit self) {
   require @needs_new_pass()
 
   @phase = :starting
+  @passes_run += 1
 }
 
 pub fn Scan.stop_pass(edit self) {
@@ -72,7 +95,7 @@ pub fn Scan.stop_pass(edit self) {
 pub fn Scan.add_heading(edit self, heading: Heading) {
   require @phase is :starting
 
-  pass = Pass { heading, hash: Sha256.new() }
+  pass = Pass { number: @passes_run, heading, hash: Sha256.new() }
   for edit report in @reports { report.begin_pass(pass, edit @deliveries) }
   @phase = :streaming(pass)
   @remove_finished()
@@ -87,6 +110,7 @@ pub fn Scan.add_rows(edit self, rows: [Row]) {
     panic("rows come after a heading")
   }
 
+  @rows_exported += rows.size
   @remove_finished()
 }
 
@@ -113,13 +137,44 @@ pub fn Scan.fail_pass(edit self, reason: Str) {
   @remove_finished()
 }
 
+pub fn Scan.summary(self) -> Summary {
+  reading = @reports.count(report => report.progress.is_on_pass())
+  Summary {
+    reports_supplied: @finished.supplied,
+    reports_dropped: @finished.dropped,
+    reports_reading: reading,
+    reports_waiting: @reports.size - reading,
+    start_overs: @finished.start_overs + @reports.count(report => report.progress.has_started_over),
+    passes_run: @passes_run,
+    passes_used: @finished.passes_used.size,
+    rows_exported: @rows_exported,
+    rows_supplied: @finished.rows_supplied,
+  }
+}
+
 fn Scan.remove_finished(edit self) {
   for report in @reports {
     if report.progress.stage is :complete { @deliveries.push((report.id, :complete)) }
+    if report.is_finished() { @finished.add(report, @passes_run) }
   }
 
-  @reports.retain(report => not report.has_failed and report.progress.stage is not :complete)
+  @reports.retain(report => not report.is_finished())
 }
+
+fn Finished.add(edit self, report: Report, last_pass: Size) {
+  if report.progress.has_started_over { @start_overs += 1 }
+  if report.progress.stage is not :complete {
+    @dropped += 1
+    return
+  }
+
+  @supplied += 1
+  @rows_supplied += report.progress.total_rows
+  first_pass = report.first_pass else panic("a complete report has joined a pass")
+  for number in first_pass..=last_pass { @passes_used.add(number) }
+}
+
+fn Report.is_finished(self) -> Bool { @has_failed or @progress.stage is :complete }
 
 fn Report.join_if_allowed(edit self, pass: Pass, edit deliveries: Deliveries) {
   if not @progress.may_join_at(pass.rows) { return }
@@ -130,6 +185,7 @@ fn Report.join_if_allowed(edit self, pass: Pass, edit deliveries: Deliveries) {
   }
 
   @progress.join(Place { heading: pass.heading, row: pass.rows, fingerprint: pass.hash.digest() })
+  if @first_pass is none { @first_pass = pass.number }
   deliveries.push((@id, :csv(columns.to_csv([pass.heading.columns], @positions))))
 }
 

@@ -112,3 +112,36 @@ test "a pass is unneeded once its last reader has left" {
   scan.remove_report(2)
   expect scan.is_pass_unneeded()
 }
+
+test "the summary counts the passes that sharing saved" {
+  var scan = scan_with_late_report()
+  for id in 3..=5 { scan.add_report(id, ordered_ids) }
+  scan.add_report(6, Request { columns: ["typo"] })
+  scan.begin("2")
+  scan.export("abc")
+  scan.remove_report(5)
+  scan.add_report(7, ordered_ids)
+  expect scan.summary().reports_reading == 3 and scan.summary().start_overs == 1
+
+  scan.end_pass()
+  expect scan.summary().lines() == """
+    reports supplied: 4
+    reports dropped: 2
+    reports reading: 0
+    reports waiting: 1
+    reports started over: 1
+    rows exported: 7
+    rows supplied: 13
+    passes run: 2
+    passes saved: 2
+
+    """
+}
+
+test "a failed pass neither saves nor costs one" {
+  var scan = Scan.new()
+  for id in 1..=3 { scan.add_report(id, ids) }
+  scan.begin("1")
+  scan.fail_pass("it broke")
+  expect scan.summary().passes_run == 1 and scan.summary().passes_saved() == 0
+}
