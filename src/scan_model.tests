@@ -1,0 +1,141 @@
+// Drives a Scan with random events, and judges it only by what its reports are sent.
+import csv
+import ./export_format { Heading, Row }
+import ./scan { Request, Scan }
+
+// What the export prints. Some of these differ without saying so in their version.
+table Edition | version: Str | keys: Str {
+  first       | "1"          | "abcde"
+  second      | "2"          | "abcxyz"
+  shuffled    | "1"          | "badce"
+  shortened   | "1"          | "ab"
+  repeating   | "1"          | "aabaa"
+  empty       | "3"          | ""
+}
+
+type Step =
+  | arrive(is_ordered: Bool, wants_version: Bool)
+  | leave(id: u8)
+  | advance(rows: RowsAtOnce)
+  | advance_one
+  | change(Edition)
+  | crash
+
+type RowsAtOnce = Int where 0 <= it <= 3
+
+type Client {
+  request: Request,
+  output: Text = "",
+  start_overs: Size = 0,
+  is_done: Bool = false,
+  passes_before: Size,
+}
+
+type World {
+  scan: Scan,
+  clients: List<Client> = [],
+  edition: Edition = :first,
+  running: Edition? = none,
+  next_row: Size? = none,     // This is none until the running pass has printed its heading.
+  whole: List<Edition> = [],  // the editions that have been exported to their end
+}
+
+fn Edition.rows(self) -> List<Row> { @keys.char_list().map(key => [copy @version, "{key}"]) }
+
+fn World.apply(edit self, step: Step) {
+  match step {
+    :arrive(is_ordered, wants_version) => {
+      request = Request { columns: if wants_version { [] } else { ["key"] }, is_ordered }
+      @scan.add_report(@clients.size, request)
+      @clients.push(Client { request, passes_before: @scan.passes_run })
+    }
+    :leave(id) => if not @clients.is_empty() {
+      @scan.remove_report(Int(id) % @clients.size)
+      @clients[Int(id) % @clients.size].is_done = true
+    }
+    :advance(rows) => @advance(rows)
+    :advance_one => @advance(1)
+    :change(edition) => @edition = edition
+    :crash => if @running.take() is not none { @scan.fail_pass("crashed") }
+  }
+
+  @deliver(has_crashed: step is :crash)
+  if @scan.is_pass_unneeded() {
+    @scan.stop_pass()
+    @running = none
+  }
+
+  if @scan.needs_new_pass() {
+    @scan.start_pass()
+    (@running, @next_row) = (@edition, none)
+  }
+
+  // The export is running exactly when somebody needs it.
+  expect (@running is not none) == @clients.any(client => not client.is_done)
+}
+
+fn World.advance(edit self, count: Size) {
+  edition = @running else return
+  rows = edition.rows()
+  if @next_row is some(from) and from == rows.size {
+    @whole.push(edition)
+    @running = none
+    @scan.end_pass()
+  } else if @next_row is some(from) {
+    to = min(from + count, rows.size)
+    @scan.add_rows(rows[from..to])
+    @next_row = to
+  } else {
+    @scan.add_heading(Heading { version: edition.version, columns: ["version", "key"] })
+    @next_row = 0
+  }
+}
+
+fn World.deliver(edit self, has_crashed: Bool) {
+  for (id, delivery) in @scan.take_deliveries() {
+    edit client = @clients[id]
+    expect not client.is_done
+    match delivery {
+      :csv(text) => client.output.add(text)
+      :start_over => (client.output, client.start_overs) = ("", client.start_overs + 1)
+      :complete => expect @whole.any(edition => client.has_all_of(edition))
+      :failed(_) => expect has_crashed
+    }
+
+    client.is_done = delivery is :complete | :failed(_)
+    expect client.start_overs <= 1 and @scan.passes_run <= client.passes_before + 3
+  }
+}
+
+fn Client.has_all_of(self, edition: Edition) -> Bool {
+  dropped_cells = if @request.columns.is_empty() { 0 } else { 1 }
+  header: Row = ["version", "key"]
+  expected = ([header] + edition.rows()).map(row => copy row[dropped_cells..])
+  got = csv.rows(@output, ',') catch _ { return false }
+  if @request.is_ordered { return got == expected }
+  got.first() == expected.first() and got.sorted() == expected.sorted()
+}
+
+test "every report that isn't failed by a crash gets one whole edition" (steps: List<Step>) {
+  var world = World { scan: Scan.new() }
+  world.apply(:arrive(is_ordered: true, wants_version: true))
+  for step in steps { world.apply(step) }
+  for _ in 0..30 { world.apply(:advance_one) }
+  expect world.clients.all(client => client.is_done)
+
+  summary = world.scan.summary()
+  expect summary.reports_supplied + summary.reports_dropped == world.clients.size
+}
+
+// Random steps seldom reach a seam with a change behind it, so this tries them all.
+test "a late report gets one whole edition, wherever it joins and whatever changes" {
+  var world = World { scan: Scan.new(), edition: each(Edition.all) }
+  world.apply(:arrive(is_ordered: true, wants_version: true))
+  world.apply(:change(each(Edition.all)))
+  for _ in 0..each(0..8) { world.apply(:advance_one) }
+  world.apply(:arrive(is_ordered: each(false, true), wants_version: true))
+
+  rows_at_once = each(1..=3)
+  for _ in 0..30 { world.apply(:advance(rows_at_once)) }
+  expect world.clients.all(client => client.is_done)
+}
