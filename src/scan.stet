@@ -1,5 +1,6 @@
 // The shared scan: who gets which rows of each pass, and whether the export is needed. It uses no
 // ports. The server tells it what happens, and sends on its deliveries.
+import bytes { Bytes }
 import sha256 { Sha256 }
 import ./columns
 import ./export_format { Heading, Row }
@@ -15,6 +16,8 @@ pub type Delivery =
   | start_over  // Forget all that came before.
   | complete
   | failed(reason: Text)
+
+pub Delivery is Bytes
 
 type Deliveries = List<(Int, Delivery)>
 

@@ -1,4 +1,6 @@
 // What the server has done since it started, and what sharing has saved.
+import bytes { Bytes }
+
 pub data Summary {
   reports_supplied: Size = 0,  // These were sent every row.
   reports_dropped: Size = 0,   // These failed or left before that.
@@ -10,6 +12,8 @@ pub data Summary {
   rows_exported: Size = 0,
   rows_supplied: Size = 0,
 }
+
+pub Summary is Bytes
 
 // Alone, each supplied report would have needed one pass. Failures count on neither side, so a
 // mistyped column saves nothing. This is negative if wrapping and starting over cost more.

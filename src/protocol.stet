@@ -1,0 +1,36 @@
+// What the server and its clients say to each other. A client sends one Call. The answer is a
+// Summary, or a report's Deliveries, and the client then closes the connection.
+//
+// Each message follows its length, so one that was cut short is never taken for a whole one.
+import bytes { Anywhere, Bytes }
+import ./scan { Request }
+
+const length_size = 8
+
+pub type Call = report(Request) | summary
+
+pub Call is Bytes
+
+pub data BadMessage {}
+
+BadMessage is Shown {
+  fn text(self) -> LogLine {
+    "the other end of the socket isn't this version of sharescan"
+  }
+}
+
+pub fn encode<T: Bytes<Anywhere>>(message: T) -> List<u8> {
+  body = bytes.encode(message)
+  concat([u64(body.size).be_bytes(), body])
+}
+
+// Removes the first message from `received`, or returns none if some of it has yet to arrive.
+pub fn take_message<T: Bytes<Anywhere> + Owned>(edit received: List<u8>) -> T? {
+  length = try received.be64(0)
+  if length > u64(received.size - length_size) { return none }
+
+  end = length_size + Int(length)
+  message = bytes.try_decode<T>(received[length_size..end]) else fail BadMessage {}
+  received.remove_range(0, end)
+  message
+}
