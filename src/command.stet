@@ -1,0 +1,27 @@
+// A program that the user named, to run as the export or as a report.
+import exec
+
+// How long a program has to clean up, between SIGTERM and SIGKILL.
+pub const grace = 2s
+
+// A program may be a script or a pipeline, so stopping it has to stop all that it started. When it
+// exits by itself, those get a moment to follow.
+pub const group: exec.ProcessGroup = :tree(grace)
+
+pub data UserCommand { program: Text, arguments: List<Text> }
+
+pub fn UserCommand.to_run(self) -> Command { exec.any_program(@program, @arguments) }
+
+// Returns why a program's output can't be trusted, or none if it succeeded.
+pub fn failure_of(result: exec.RunResult) -> Text? {
+  match result.status {
+    :exited(0) if result.complete => none
+    :exited(0) => "left a process running"
+    :exited(code) => "exited with code {code}"
+    :killed(signal) => "was killed by signal {signal}"
+    :not_runnable => "isn't a program"
+    :failed(cause) => "couldn't be run: {cause}"
+    :needs_terminal => "tried to use the terminal"
+    :timed_out | :too_large | :canceled => "was stopped"
+  }
+}

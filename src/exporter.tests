@@ -1,0 +1,46 @@
+import exec { FakeExec, FakeStreams, Script, Scripts }
+import system { FakeLog }
+import tasks
+import ./scan { Delivery, Request }
+
+with Exec, Scripts = FakeExec.new(), Net = FakeStreams.new(), Log = FakeLog.new()
+
+// Runs the export for one report, and returns what that's sent.
+fn deliveries_from(script: Script) -> List<Delivery> {
+  Exec.register("export", script)
+  var scan = Scan.new(), exporter = Exporter.new(UserCommand { program: "export", arguments: [] })
+  scan.add_report(1, Request {})
+  exporter.follow(edit scan)
+  while exporter.state is not :idle {
+    exporter.wait()
+    exporter.feed(edit scan)
+    exporter.follow(edit scan)
+  }
+
+  scan.take_deliveries().map(sent => sent.1)
+}
+
+test "an unfinished last line is a row only if the export succeeded" {
+  expect deliveries_from(Script { steps: [:stdout("id\n1")] })
+    == [:csv("id\n"), :csv("1\n"), :complete]
+}
+
+test "an export that dies fails its reports" {
+  expect deliveries_from(Script { steps: [:stdout("id\n1")], code: 3 })
+    == [:csv("id\n"), :failed("the export exited with code 3")]
+}
+
+test "an export that can't start, or prints nothing, fails its reports" {
+  is_runnable = each(false, true)
+  expect deliveries_from(Script { runnable: is_runnable }) == [
+    :failed(
+      if is_runnable { "the export printed no header" } else { "the export isn't a program" }
+    ),
+  ]
+}
+
+test "an export that prints a bad row is stopped, even if it ignores SIGTERM" {
+  script = Script { steps: [:stdout("a,b\n1\n"), :sleep(24h)], ignores_signals: true }
+  expect deliveries_from(script) is [:failed(reason)] and reason.starts_with("line 2 of the export")
+  expect Exec.signals.has(:term) and Exec.signals.has(:kill)
+}
