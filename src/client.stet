@@ -1,0 +1,29 @@
+// A client's connection to the server.
+import bytes { Anywhere, Bytes }
+import error
+import net
+import ./protocol { Call }
+import ./summary { Summary }
+
+pub type Client { connection: net.Conn, received: List<u8> = [] }
+
+pub fn Client.call(socket: Path, call: Call) -> Client {
+  connection = net.connect_at(socket)
+  connection.add(protocol.encode(call))
+  Client { connection }
+}
+
+// Waits for the server's next message.
+pub fn Client.next<T: Bytes<Anywhere> + Owned>(edit self) -> T {
+  loop {
+    if protocol.take_message<T>(edit @received) is some(message) { return message }
+    if Net.read(@connection, edit @received, 1 << 16) is not :ok(_) {
+      fail error.other("the server stopped before it had finished answering")
+    }
+  }
+}
+
+pub fn ask_for_summary(socket: Path) -> Summary {
+  var client = Client.call(socket, :summary)
+  client.next<Summary>()
+}

@@ -1,0 +1,95 @@
+// The server's event loop. It owns the scan, and waits for its clients and the export together.
+import conns { Conns }
+import net
+import tasks
+import ./command { UserCommand }
+import ./exporter { Exporter }
+import ./protocol { Call }
+import ./scan { Scan }
+import ./summary { Summary }
+
+// A call only lists column names, and Linux limits an argument to 128 KiB.
+const max_call_bytes = 1 << 20
+
+// A report may wait for hours, so there are no timeouts.
+const limits = conns.Limits {
+  max_unsent_bytes: 1 << 40,
+  max_connections: 10_000,
+  idle_timeout: forever,
+  write_timeout: forever,
+}
+
+type Server {
+  scan: Scan,
+  exporter: Exporter,
+  connections: Conns<Int>,
+  next_id: Int = 1,
+  // What has arrived so far from each client that hasn't finished making its call.
+  partial_calls: Map<Int, List<u8>> = Map(),
+}
+
+// Serves until the task is canceled.
+pub fn serve(listener: net.Conn, export: UserCommand) -> Summary {
+  var server = Server {
+    scan: Scan.new(),
+    exporter: Exporter.new(export),
+    connections: Conns<Int>.new(limits),
+  }
+
+  while not tasks.is_canceled() { server.run_round(listener) }
+  server.exporter.shut_down()
+  server.scan.summary()
+}
+
+fn Server.run_round(edit self, listener: net.Conn) {
+  @exporter.follow(edit @scan)
+  tasks.cancel_when_with(
+    edit @exporter,
+    () => @connections.wait_and_accept([listener.id()]),
+    (edit exporter) => exporter.wait(),
+  )
+
+  // Clients come first, so that one who arrives along with the first rows still gets them.
+  while @connections.next() is some(event) { @handle(event) }
+  @exporter.feed(edit @scan)
+  for (id, delivery) in @scan.take_deliveries() { @send(id, protocol.encode(delivery)) }
+}
+
+fn Server.handle(edit self, take event: conns.Event<Int>) {
+  match take event {
+    :accepted(connection, _) => {
+      if @connections.add(@next_id, connection) { @partial_calls[@next_id] = [] }
+      @next_id += 1
+    }
+    :data(id, received) => @read_call(id, received)
+    :writable(_) => {}
+    // However a client ends, the system closes its socket.
+    :read_closed(id) => @disconnect(id)
+    :closed(id, _) => @forget(id)
+  }
+}
+
+fn Server.read_call(edit self, id: Int, received: [u8]) {
+  var pending = @partial_calls.swap_remove(id) else return @disconnect(id)
+  pending.extend(received)
+  if pending.size > max_call_bytes { return @disconnect(id) }
+
+  call = protocol.take_message<Call>(edit pending) catch _ { return @disconnect(id) }
+  match call {
+    none => @partial_calls[id] = pending
+    some(:report(request)) => @scan.add_report(id, request)
+    some(:summary) => @send(id, protocol.encode(@scan.summary()))
+  }
+}
+
+fn Server.send(edit self, id: Int, message: [u8]) { _ = @connections.send(id, message) }
+
+fn Server.disconnect(edit self, id: Int) {
+  @connections.abort(id)
+  @forget(id)
+}
+
+fn Server.forget(edit self, id: Int) {
+  _ = @partial_calls.swap_remove(id)
+  @scan.remove_report(id)
+}
