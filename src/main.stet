@@ -1,11 +1,15 @@
 // sharescan: runs one slow export for all the reports that are waiting for it. See README.md.
 import cli
+import csv
 import io
 import net
 import sockets
+import tasks
 import unix
 import ./client
 import ./command { UserCommand }
+import ./report
+import ./scan { Request }
 import ./server
 
 // Lets reports share the passes of one slow export.
@@ -15,16 +19,32 @@ data Options {
 }
 
 type Action =
-  | serve(Serve)  // run the export whenever reports need it
-  | summary       // show how many passes have been saved
+  | serve(Serve)    // run the export whenever reports need it
+  | report(Report)  // get every row of the export once
+  | summary         // show how many passes have been saved
 
 data Serve {
   export: cli.Setting,  // the program that prints the CSV
   arguments: cli.Rest,
 }
 
+data Report {
+  columns: Columns?,  // the columns that it wants, as in id,grade (default: all)
+  ordered: Bool,      // wait for a fresh pass, to get the rows in order
+  out: cli.File?,     // where to save the result (default: print it)
+}
+
+// The names are a row of CSV, so one that has a comma can be quoted.
+type Columns = Text where column_names(it) is not none, "has to be names with commas between them"
+
+fn column_names(option: Str) -> List<Text>? {
+  rows = csv.rows(option, ',') catch _ { return none }
+  if rows.size == 1 { rows[0] } else { none }
+}
+
 Options is cli.Cli { socket as "-s --socket PATH", action as "COMMAND" }
 Serve is cli.Cli { export as "EXPORT", arguments as "ARGUMENT" }
+Report is cli.Cli { columns as "-c --columns NAMES", out as "-o --out FILE" }
 
 const stop_signals: [unix.SignalKind] = [:int, :term, :hup]
 
@@ -42,10 +62,29 @@ fn serve(socket: Path, options: Serve) {
   io.write_stdout(summary.lines())
 }
 
+fn run_report(socket: Path, options: Report) {
+  columns = if options.columns is some(names) {
+    column_names(names) else panic("the option's type has checked them")
+  } else {
+    []
+  }
+
+  request = Request { columns, is_ordered: options.ordered }
+  (_, received) = sockets.until_signal(stop_signals, time_to_stop, () => {
+    // A signal makes the report's waits fail, which isn't worth a message.
+    report.run(socket, request, options.out?.path()) catch e {
+      if not tasks.is_canceled() { fail e }
+    }
+  })
+
+  if received is some(signal) { Signals.exit_with_signal(signal) }
+}
+
 fn run(options: Options) {
   socket = options.socket.path()
   match options.action {
     :serve(serve_options) => serve(socket, serve_options)
+    :report(report_options) => run_report(socket, report_options)
     :summary => io.write_stdout(client.ask_for_summary(socket).lines())
   }
 }

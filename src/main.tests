@@ -1,6 +1,24 @@
 // These tests run the real main, as a server and its clients, on a simulated machine.
 import exec { Script }
-import server/scenarios { CommandResult, HostProcess, becomes_true, run_command, start_command }
+import server/scenarios {
+  CommandResult, HostProcess, becomes_true, read_file, run_command, start_command, write_file,
+}
+
+with scenarios
+
+// Prints a row every 10 seconds, from 10 s to 30 s, and exits at 40 s.
+fn export_script(version: Str, grade: Str = "A", code: Int = 0) -> Script {
+  var script = Script {
+    steps: [:stdout("#version {version}\nid,title,grade\n"), :sleep(10s)],
+    code,
+  }
+
+  for row in ["1,Art", "2,\"Law, Tax\"", "3,Math"] {
+    script.steps += [:stdout("{row},{grade}\n"), :sleep(10s)]
+  }
+
+  script
+}
 
 fn start_server() -> HostProcess {
   process = start_command("serve -s scan.sock export")
@@ -9,12 +27,28 @@ fn start_server() -> HostProcess {
 }
 
 fn with_server(scene: fn(HostProcess)) {
-  scenarios.run(main, autostart: false, () => scene(start_server()))
+  scenarios.run(main, autostart: false, () => {
+    Exec.register("export", export_script("1"))
+    scene(start_server())
+  })
+}
+
+fn start_report(options: Str) -> HostProcess { start_command("report -s scan.sock {options}") }
+
+fn outcome(process: HostProcess) -> CommandResult {
+  exit_code = process.wait_for_exit(5m) else panic("it's still running")
+  CommandResult { exit_code, stdout: process.stdout(), stderr: process.stderr() }
+}
+
+fn success(stdout: Str) -> CommandResult { CommandResult { stdout } }
+
+fn failure(message: Str) -> CommandResult {
+  CommandResult { exit_code: 1, stderr: "sharescan: {message}\n" }
 }
 
 fn summary_has(line: Str) -> Bool { run_command("summary -s scan.sock").stdout.lines().has(line) }
 
-test "the export doesn't run until somebody needs it" with scenarios {
+test "the export doesn't run until somebody needs it" {
   with_server(process => {
     scenarios.wait(1m)
     expect summary_has("passes run: 0") and Exec.calls.is_empty()
@@ -24,7 +58,7 @@ test "the export doesn't run until somebody needs it" with scenarios {
   })
 }
 
-test "a second server is refused, but a killed one can be replaced" with scenarios {
+test "a second server is refused, but a killed one can be replaced" {
   with_server(first => {
     expect run_command("serve -s scan.sock export").exit_code == 1
     expect summary_has("passes run: 0")
@@ -36,8 +70,97 @@ test "a second server is refused, but a killed one can be replaced" with scenari
   })
 }
 
-test "a mistake in the command line exits with 2" with scenarios {
+test "a mistake in the command line exits with 2" {
   with_server(_ => {
-    expect run_command(each("", "summary", "serve -s other.sock")).exit_code == 2
+    expect run_command(
+      each("", "summary", "serve -s other.sock", "report -s scan.sock -c ''")
+    ).exit_code == 2
+  })
+}
+
+test "reports share a pass, a late one wraps around, and an ordered one waits" {
+  with_server(_ => {
+    everything = start_report("")
+    titles = start_report("--ordered --columns title -o titles.csv")
+    scenarios.wait(15s)
+    late = start_report("--columns grade,id")
+    ordered = start_report("--ordered --columns id")
+
+    expect outcome(everything) == success("id,title,grade\n1,Art,A\n2,\"Law, Tax\",A\n3,Math,A\n")
+    expect outcome(titles) == success("")
+    expect read_file("titles.csv") == "title\nArt\n\"Law, Tax\"\nMath\n"
+    expect outcome(late) == success("grade,id\nA,2\nA,3\nA,1\n")
+    expect outcome(ordered) == success("id\n1\n2\n3\n")
+    expect Exec.calls.size == 2 and summary_has("passes saved: 2")
+  })
+}
+
+test "the export stops as soon as a late report has caught up" {
+  with_server(_ => {
+    _ = start_report("")
+    scenarios.wait(15s)
+    expect outcome(start_report("-c id")) == success("id\n2\n3\n1\n")
+    scenarios.wait(1m)
+    expect Exec.signals.has(:term) and summary_has("rows exported: 4")
+  })
+}
+
+test "a report that straddles a new version starts over" {
+  with_server(_ => {
+    first = start_report("-c id,grade")
+    scenarios.wait(15s)
+    Exec.register("export", export_script("2", grade: "B"))
+    expect outcome(start_report("-c id,grade")) == CommandResult {
+      stdout: "id,grade\n1,B\n2,B\n3,B\n",
+      stderr: "sharescan: the export has changed, so this report is starting over\n",
+    }
+
+    expect outcome(first) == success("id,grade\n1,A\n2,A\n3,A\n")
+  })
+}
+
+test "the export stops when its last report is killed or interrupted" {
+  with_server(_ => {
+    write_file("out.csv", "earlier")
+    first = start_report("")
+    last = start_report("-o out.csv")
+    scenarios.wait(15s)
+    first.signal(:kill)
+    scenarios.wait(10s)
+    expect Exec.signals.is_empty()
+
+    last.signal(:int)
+    expect outcome(last) == CommandResult { exit_code: 130 } and read_file("out.csv") == "earlier"
+    scenarios.wait(1m)
+    expect Exec.signals.has(:term) and summary_has("rows exported: 2")
+  })
+}
+
+test "a failed export publishes nothing, and the next report gets a new pass" {
+  with_server(_ => {
+    write_file("out.csv", "earlier")
+    Exec.register_once("export", export_script("1", code: 3))
+    printed = start_report("")
+    expect outcome(start_report("-o out.csv")) == failure("the export exited with code 3")
+    expect outcome(printed).stdout == "" and read_file("out.csv") == "earlier"
+    expect outcome(start_report("-c id")) == success("id\n1\n2\n3\n")
+  })
+}
+
+test "a report whose server stops publishes nothing" {
+  with_server(process => {
+    unfinished = start_report("")
+    scenarios.wait(35s)
+    process.signal(each(unix.SignalKind.term, :kill))
+    expect outcome(unfinished) == failure("the server stopped before it had finished answering")
+  })
+}
+
+test "a wrong column or output path fails just that report" {
+  with_server(_ => {
+    good = start_report("-c id")
+    expect outcome(start_report("-c id,name")) == failure("the export has no column named name")
+    expect start_report("-o missing/out.csv").wait_for_exit(1s) == 1
+    expect outcome(good) == success("id\n1\n2\n3\n")
   })
 }
