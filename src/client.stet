@@ -8,7 +8,7 @@ import ./summary { Summary }
 pub type Client { connection: net.Conn, received: List<u8> = [] }
 
 pub fn Client.call(socket: Path, call: Call) -> Client {
-  connection = net.connect_at(socket)
+  connection = net.connect_at(socket) catch e { fail error.other("can't reach the server at {e}") }
   connection.add(protocol.encode(call))
   Client { connection }
 }

@@ -1,4 +1,5 @@
 // A program that the user named, to run as the export or as a report.
+import children { Children }
 import exec
 
 // How long a program has to clean up, between SIGTERM and SIGKILL.
@@ -6,11 +7,20 @@ pub const grace = 2s
 
 // A program may be a script or a pipeline, so stopping it has to stop all that it started. When it
 // exits by itself, those get a moment to follow.
-pub const group: exec.ProcessGroup = :tree(grace)
+const group: exec.ProcessGroup = :tree(grace)
+
+// The key of the one child in the set that `start` returns.
+pub const key = 0
 
 pub data UserCommand { program: Text, arguments: List<Text> }
 
-pub fn UserCommand.to_run(self) -> Command { exec.any_program(@program, @arguments) }
+// Returns a set with just this program in it. A failure to start shows up as its exit.
+pub fn UserCommand.start(self, options: exec.Start) -> Children<Int> {
+  started = exec.start(exec.any_program(@program, @arguments), exec.Start { ..options, group })
+  var process = Children<Int>.new(max_queued_bytes: 0)
+  if not process.add(key, started, stop: exec.StopOptions { grace }) { panic("the set is new") }
+  process
+}
 
 // Returns why a program's output can't be trusted, or none if it succeeded.
 pub fn failure_of(result: exec.RunResult) -> Text? {

@@ -6,9 +6,6 @@ import ./command { UserCommand }
 import ./export_format { Batch, Parser }
 import ./scan { Scan }
 
-// There's never more than one export, so it always has this key.
-const key = 0
-
 // A pass only starts once the last one's processes are gone.
 type State = idle | running(Parser) | stopping
 
@@ -43,12 +40,7 @@ pub fn Exporter.follow(edit self, edit scan: Scan) {
   if @state is :idle and scan.needs_new_pass() {
     scan.start_pass()
     Log.line("pass {scan.passes_run} started")
-    options = exec.Start { output: :pipe, error: :inherit, group: command.group }
-    started = exec.start(@command.to_run(), options)
-    if not @process.add(key, started, stop: exec.StopOptions { grace: command.grace }) {
-      panic("the last export has ended")
-    }
-
+    @process = @command.start(exec.Start { output: :pipe, error: :inherit })
     @state = :running(Parser.new())
   }
 }
@@ -56,7 +48,7 @@ pub fn Exporter.follow(edit self, edit scan: Scan) {
 pub fn Exporter.shut_down(edit self) { @process.stop_all() }
 
 fn Exporter.stop(edit self) {
-  @process.stop(key)
+  @process.stop(command.key)
   @state = :stopping
 }
 

@@ -29,9 +29,10 @@ data Serve {
 }
 
 data Report {
-  columns: Columns?,  // the columns that it wants, as in id,grade (default: all)
-  ordered: Bool,      // wait for a fresh pass, to get the rows in order
-  out: cli.File?,     // where to save the result (default: print it)
+  columns: Columns?,    // the columns that it wants, as in id,grade (default: all)
+  ordered: Bool,        // wait for a fresh pass, to get the rows in order
+  out: cli.File?,       // where to save the result (default: print it)
+  program: List<Text>,  // after --, a command that reads the CSV and prints the result
 }
 
 // The names are a row of CSV, so one that has a comma can be quoted.
@@ -44,7 +45,10 @@ fn column_names(option: Str) -> List<Text>? {
 
 Options is cli.Cli { socket as "-s --socket PATH", action as "COMMAND" }
 Serve is cli.Cli { export as "EXPORT", arguments as "ARGUMENT" }
-Report is cli.Cli { columns as "-c --columns NAMES", out as "-o --out FILE" }
+
+Report is cli.Cli {
+  columns as "-c --columns NAMES", out as "-o --out FILE", program as "PROGRAM"
+}
 
 const stop_signals: [unix.SignalKind] = [:int, :term, :hup]
 
@@ -69,10 +73,12 @@ fn run_report(socket: Path, options: Report) {
     []
   }
 
+  filter =
+    options.program.first().map(program => UserCommand { program, arguments: options.program[1..] })
   request = Request { columns, is_ordered: options.ordered }
   (_, received) = sockets.until_signal(stop_signals, time_to_stop, () => {
     // A signal makes the report's waits fail, which isn't worth a message.
-    report.run(socket, request, options.out?.path()) catch e {
+    report.run(socket, request, filter, options.out?.path()) catch e {
       if not tasks.is_canceled() { fail e }
     }
   })

@@ -20,6 +20,22 @@ fn export_script(version: Str, grade: Str = "A", code: Int = 0) -> Script {
   script
 }
 
+// The commands that reports run.
+fn report_program(name: Str) -> u8 {
+  match name {
+    "head" => for _ in 0..2 {
+      _ = io.read_stdin_line(100) catch _ { return 9 }
+    }
+    else => {
+      Console.print("{name} began")
+      rows = io.read_stdin() catch _ { return 9 }
+      Console.print(rows.utf8_lossy().lines().join(" "))
+    }
+  }
+
+  if name == "broken" { 4 } else { 0 }
+}
+
 fn start_server() -> HostProcess {
   process = start_command("serve -s scan.sock export")
   expect becomes_true(1s, () => process.stderr().contains("listening"))
@@ -27,7 +43,7 @@ fn start_server() -> HostProcess {
 }
 
 fn with_server(scene: fn(HostProcess)) {
-  scenarios.run(main, autostart: false, () => {
+  scenarios.run(main, autostart: false, other_programs: report_program, () => {
     Exec.register("export", export_script("1"))
     scene(start_server())
   })
@@ -162,5 +178,37 @@ test "a wrong column or output path fails just that report" {
     expect outcome(start_report("-c id,name")) == failure("the export has no column named name")
     expect start_report("-o missing/out.csv").wait_for_exit(1s) == 1
     expect outcome(good) == success("id\n1\n2\n3\n")
+  })
+}
+
+test "a report's result is what its command prints" {
+  with_server(_ => {
+    expect outcome(start_report("-c id -- join -l")) == success("join began\nid 1 2 3\n")
+    expect Exec.calls.has(["join", "-l"])
+  })
+}
+
+test "a report's command is stopped and run again after a new version" {
+  with_server(_ => {
+    _ = start_report("")
+    scenarios.wait(15s)
+    Exec.register("export", export_script("2"))
+    expect outcome(start_report("-c id join")).stdout == "join began\nid 1 2 3\n"
+    expect Exec.calls.count(call => call == ["join"]) == 2
+  })
+}
+
+test "a command that fails publishes nothing" {
+  with_server(_ => {
+    expect outcome(start_report("broken")) == failure("the report's command exited with code 4")
+  })
+}
+
+test "a command that quits early fails at once, and the export stops" {
+  with_server(_ => {
+    expect outcome(start_report("head"))
+      == failure("the report's command exited before it had read every row")
+    scenarios.wait(1m)
+    expect summary_has("rows exported: 1")
   })
 }

@@ -4,24 +4,30 @@ import file_changes
 import io
 import system
 import ./client { Client }
+import ./command { UserCommand }
+import ./consumer { Ending }
 import ./scan { Delivery, Request }
 
-// How an attempt at the report ended, if it didn't fail.
-type Ending = complete | start_over
-
-// Saves the result in `out`, or prints it if that's none.
-pub fn run(socket: Path, request: Request, out: Path?) {
+// The result is what `filter` prints when it's given the rows, or without one, the rows themselves.
+// It's saved in `out`, or printed if that's none.
+pub fn run(socket: Path, request: Request, filter: UserCommand?, out: Path?) {
   // The save begins first, so that a path that can't be written is refused before the long wait.
-  io.save_or_print(out, add => produce_result(socket, request).read_with(add))
+  io.save_or_print(out, add => produce_result(socket, request, filter).read_with(add))
 }
 
 // Each attempt writes a draft of its own. That file has no name, so nobody can mistake it for a
 // result, and it's gone however this process ends.
-fn produce_result(socket: Path, request: Request) -> io.File {
+fn produce_result(socket: Path, request: Request, filter: UserCommand?) -> io.File {
   var client = Client.call(socket, :report(request))
   loop {
     draft = file_changes.create_unnamed(io.temp_folder())
-    if relay(edit client, rows => draft.add(rows)) is :complete { return draft }
+    ending = match filter {
+      some(program) =>
+        consumer.run(program, draft, input => relay(edit client, rows => input.add(rows)))
+      none => relay(edit client, rows => draft.add(rows))
+    }
+
+    if ending is :complete { return draft }
     Log.line("sharescan: the export has changed, so this report is starting over")
   }
 }

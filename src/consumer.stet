@@ -1,0 +1,92 @@
+// One run of a report's own command. It reads the rows from a pipe, and what it prints is copied to
+// a draft of the result.
+import children { Children }
+import error
+import exec
+import io
+import net
+import system
+import tasks
+import ./command { UserCommand }
+
+// Whether the command was given all of its rows, or has to start over.
+pub type Ending = complete | start_over
+
+type Run { process: Children<Int>, outcome: Outcome = :running }
+type Outcome = running | exited(exec.RunResult) | lost_output(io.Error)
+
+// Starts the command, and calls `supply` to write its input. Returns :complete only if the command
+// read all of that and succeeded. If the command ends early, `supply` is interrupted.
+pub fn run<E>(
+  report: UserCommand,
+  draft: io.File,
+  supply: fn(net.Conn) -> Ending fails E,
+) -> Ending {
+  // The read end stays open here too, to see afterward whether the command left any rows unread.
+  :ok(read_end, write_end) = Exec.pipe() else fail error.other("couldn't make a pipe")
+  options = exec.Start { input: :conn(read_end.id()), output: :pipe, error: :inherit }
+  var running = Run { process: report.start(options) }
+
+  // The input is only closed after the last row. A command that's being stopped mustn't see it
+  // end, or it would take the rows so far for all of them.
+  ending = tasks.cancel_when_with(
+    edit running,
+    () => {
+      supplied = supply(write_end)
+      if supplied is :complete {
+        Net.close(write_end)
+        _ = tasks.sleep(forever)  // The command's exit cancels this.
+      }
+
+      supplied
+    },
+    (edit watched) => watched.copy_output(draft),
+  ) catch e {
+    running.process.stop_all()
+    if running.outcome is :running { fail e }
+    fail running.outcome.error()
+  }
+
+  running.process.stop_all()
+  if ending is :start_over { return :start_over }
+  if not running.outcome.is_success() or not is_drained(read_end) { fail running.outcome.error() }
+  :complete
+}
+
+// Returns when the command has exited, its output can't be kept or the task is canceled.
+fn Run.copy_output(edit self, draft: io.File) {
+  while @outcome is :running and not tasks.is_canceled() {
+    @process.wait()
+    while @outcome is :running and @process.next() is some(event) {
+      match event {
+        :output(_, output) => draft.add(output) catch e {
+          if not tasks.is_canceled() { @outcome = :lost_output(e) }
+          return
+        }
+        :exited(_, result) => @outcome = :exited(result)
+        :error(_, _) | :writable(_) => panic("only the command's output is piped")
+      }
+    }
+  }
+}
+
+fn is_drained(read_end: net.Conn) -> Bool {
+  var unread = List<u8>()
+  Net.read_some(read_end, edit unread, 1) is :closed
+}
+
+fn Outcome.is_success(self) -> Bool {
+  self is :exited(result) and command.failure_of(result) is none
+}
+
+// Explains why the report has no result.
+fn Outcome.error(self) -> error.Error {
+  match self {
+    :running => error.other("the report was interrupted")
+    :lost_output(cause) => error.other("the result couldn't be kept: {cause}")
+    :exited(result) => {
+      reason = command.failure_of(result) else "exited before it had read every row"
+      error.other("the report's command {system.unquoted_line(reason)}")
+    }
+  }
+}
