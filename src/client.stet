@@ -18,7 +18,7 @@ pub fn Client.next<T: Bytes<Anywhere> + Owned>(edit self) -> T {
   loop {
     if protocol.take_message<T>(edit @received) is some(message) { return message }
     if Net.read(@connection, edit @received, 1 << 16) is not :ok(_) {
-      fail error.other("the server stopped before it had finished answering")
+      fail error.other("the server stopped or dropped the connection, so its answer is incomplete")
     }
   }
 }

@@ -6,6 +6,8 @@ import server/scenarios {
 
 with scenarios
 
+const cut_off = "the server stopped or dropped the connection, so its answer is incomplete"
+
 // Prints a row every 10 seconds, from 10 s to 30 s, and exits at 40 s.
 fn export_script(version: Str, grade: Str = "A", code: Int = 0) -> Script {
   var script = Script {
@@ -168,7 +170,7 @@ test "a report whose server stops publishes nothing" {
     unfinished = start_report("")
     scenarios.wait(35s)
     process.signal(each(unix.SignalKind.term, :kill))
-    expect outcome(unfinished) == failure("the server stopped before it had finished answering")
+    expect outcome(unfinished) == failure(cut_off)
   })
 }
 

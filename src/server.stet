@@ -1,7 +1,9 @@
 // The server's event loop. It owns the scan, and waits for its clients and the export together.
 import conns { Conns }
+import io
 import net
 import tasks
+import ./backlog { Backlog }
 import ./command { UserCommand }
 import ./exporter { Exporter }
 import ./protocol { Call }
@@ -13,7 +15,7 @@ const max_call_bytes = 1 << 20
 
 // A report may wait for hours, so there are no timeouts.
 const limits = conns.Limits {
-  max_unsent_bytes: 1 << 40,
+  max_unsent_bytes: 1 << 18,  // Any more goes in the client's backlog.
   max_connections: 10_000,
   idle_timeout: forever,
   write_timeout: forever,
@@ -26,6 +28,8 @@ type Server {
   next_id: Int = 1,
   // What has arrived so far from each client that hasn't finished making its call.
   partial_calls: Map<Int, List<u8>> = Map(),
+  // Only the clients that have fallen behind have one.
+  backlogs: Map<Int, Backlog> = Map(),
 }
 
 // Serves until the task is canceled.
@@ -62,7 +66,7 @@ fn Server.handle(edit self, take event: conns.Event<Int>) {
       @next_id += 1
     }
     :data(id, received) => @read_call(id, received)
-    :writable(_) => {}
+    :writable(id) => @send_backlog(id) catch e { @give_up_on(id, e) }
     // However a client ends, the system closes its socket.
     :read_closed(id) => @disconnect(id)
     :closed(id, _) => @forget(id)
@@ -82,7 +86,28 @@ fn Server.read_call(edit self, id: Int, received: [u8]) {
   }
 }
 
-fn Server.send(edit self, id: Int, message: [u8]) { _ = @connections.send(id, message) }
+fn Server.send(edit self, id: Int, message: [u8]) {
+  // A message mustn't overtake those in the backlog.
+  if not @backlogs.has(id) and @connections.send(id, message) is not :full { return }
+  @add_to_backlog(id, message) catch e { @give_up_on(id, e) }
+}
+
+fn Server.add_to_backlog(edit self, id: Int, message: [u8]) {
+  if not @backlogs.has(id) { @backlogs[id] = Backlog.new() }
+  @backlogs[id].add(message)
+}
+
+fn Server.send_backlog(edit self, id: Int) {
+  edit backlog = @backlogs.get(id) else return
+  backlog.drain(piece => @connections.send(id, piece) is :queued)
+  if backlog.is_empty() { _ = @backlogs.swap_remove(id) }
+}
+
+// With a gap in its rows, the report has to fail, and it does when it loses its connection.
+fn Server.give_up_on(edit self, id: Int, cause: io.Error) {
+  Log.line("dropped a slow report, since its rows couldn't be kept: {cause}")
+  @disconnect(id)
+}
 
 fn Server.disconnect(edit self, id: Int) {
   @connections.abort(id)
@@ -91,5 +116,6 @@ fn Server.disconnect(edit self, id: Int) {
 
 fn Server.forget(edit self, id: Int) {
   _ = @partial_calls.swap_remove(id)
+  _ = @backlogs.swap_remove(id)
   @scan.remove_report(id)
 }
