@@ -2,21 +2,35 @@
 import children { Children }
 import exec
 import system
+import tasks
 import ./command { UserCommand }
 import ./export_format { Batch, Parser }
 import ./scan { Scan }
 
 // A pass only starts once the last one's processes are gone.
-type State = idle | running(Parser) | stopping
+type State = idle | gathering(until: MonotonicTime) | running(Parser) | stopping
 
-pub type Exporter { command: UserCommand, process: Children<Int>, state: State = :idle }
-
-pub fn Exporter.new(export: UserCommand) -> Exporter {
-  Exporter { command: export, process: Children<Int>.new(max_queued_bytes: 0) }
+pub type Exporter {
+  command: UserCommand,
+  gather: Duration,
+  process: Children<Int>,
+  state: State = :idle,
 }
 
-// Waits for the export to print or to end. Canceling it loses nothing.
-pub fn Exporter.wait(edit self) { @process.wait() }
+// Each pass is put off for `gather`, so that reports that are launched together all get to share
+// it.
+pub fn Exporter.new(export: UserCommand, gather: Duration) -> Exporter {
+  Exporter { command: export, gather, process: Children<Int>.new(max_queued_bytes: 0) }
+}
+
+// Waits for the export to print, to end or to be due. Canceling it loses nothing.
+pub fn Exporter.wait(edit self) {
+  if @state is :gathering(until) {
+    _ = tasks.sleep(until - Clock.monotonic())
+  } else {
+    @process.wait()
+  }
+}
 
 // Passes on what `wait` found.
 pub fn Exporter.feed(edit self, edit scan: Scan) {
@@ -37,15 +51,24 @@ pub fn Exporter.follow(edit self, edit scan: Scan) {
     @stop()
   }
 
-  if @state is :idle and scan.needs_new_pass() {
-    scan.start_pass()
-    Log.line("pass {scan.passes_run} started")
-    @process = @command.start(exec.Start { output: :pipe, error: :inherit })
-    @state = :running(Parser.new())
+  if @state is :idle and scan.needs_new_pass() { @state = :gathering(Clock.monotonic() + @gather) }
+  if @state is :gathering(until) {
+    if not scan.needs_new_pass() {
+      @state = :idle
+    } else if Clock.monotonic() >= until {
+      @start(edit scan)
+    }
   }
 }
 
 pub fn Exporter.shut_down(edit self) { @process.stop_all() }
+
+fn Exporter.start(edit self, edit scan: Scan) {
+  scan.start_pass()
+  Log.line("pass {scan.passes_run} started")
+  @process = @command.start(exec.Start { output: :pipe, error: :inherit })
+  @state = :running(Parser.new())
+}
 
 fn Exporter.stop(edit self) {
   @process.stop(command.key)

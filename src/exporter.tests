@@ -8,7 +8,8 @@ with Exec, Scripts = FakeExec.new(), Net = FakeStreams.new(), Log = FakeLog.new(
 // Runs the export for one report, and returns what that's sent.
 fn deliveries_from(script: Script) -> List<Delivery> {
   Exec.register("export", script)
-  var scan = Scan.new(), exporter = Exporter.new(UserCommand { program: "export", arguments: [] })
+  var scan = Scan.new()
+  var exporter = Exporter.new(UserCommand { program: "export", arguments: [] }, gather: 0s)
   scan.add_report(1, Request {})
   exporter.follow(edit scan)
   while exporter.state is not :idle {

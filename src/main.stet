@@ -24,7 +24,8 @@ type Action =
   | summary         // show how many passes have been saved
 
 data Serve {
-  export: cli.Setting,  // the program that prints the CSV
+  gather: Gather = 250ms,  // how long to wait for more reports before each pass
+  export: cli.Setting,     // the program that prints the CSV
   arguments: cli.Rest,
 }
 
@@ -35,6 +36,8 @@ data Report {
   program: List<Text>,  // after --, a command that reads the CSV and prints the result
 }
 
+type Gather = Duration where it >= 0s, "can't be negative"
+
 // The names are a row of CSV, so one that has a comma can be quoted.
 type Columns = Text where column_names(it) is not none, "has to be names with commas between them"
 
@@ -44,7 +47,10 @@ fn column_names(option: Str) -> List<Text>? {
 }
 
 Options is cli.Cli { socket as "-s --socket PATH", action as "COMMAND" }
-Serve is cli.Cli { export as "EXPORT", arguments as "ARGUMENT" }
+
+Serve is cli.Cli {
+  gather as "--gather TIME", export as "EXPORT", arguments as "ARGUMENT"
+}
 
 Report is cli.Cli {
   columns as "-c --columns NAMES", out as "-o --out FILE", program as "PROGRAM"
@@ -60,7 +66,7 @@ fn serve(socket: Path, options: Serve) {
   (summary, _) = sockets.until_signal(stop_signals, time_to_stop, () => {
     listener = net.listen_at(socket)
     Log.line("listening at {socket.display()}")
-    server.serve(listener, export)
+    server.serve(listener, export, options.gather)
   })
 
   io.write_stdout(summary.lines())

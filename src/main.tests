@@ -38,8 +38,8 @@ fn report_program(name: Str) -> u8 {
   if name == "broken" { 4 } else { 0 }
 }
 
-fn start_server() -> HostProcess {
-  process = start_command("serve -s scan.sock export")
+fn start_server(options: Str = "") -> HostProcess {
+  process = start_command("serve -s scan.sock {options} export")
   expect becomes_true(1s, () => process.stderr().contains("listening"))
   process
 }
@@ -212,5 +212,23 @@ test "a command that quits early fails at once, and the export stops" {
       == failure("the report's command exited before it had read every row")
     scenarios.wait(1m)
     expect summary_has("rows exported: 1")
+  })
+}
+
+test "reports that arrive while others are gathering share their pass" {
+  scenarios.run(main, autostart: false, () => {
+    Exec.register("export", Script { steps: [:stdout("id\n1\n")] })
+    _ = start_server("--gather 1m")
+    first = start_report("--ordered")
+    scenarios.wait(50s)
+    expect outcome(start_report("--ordered")) == success("id\n1\n")
+    expect outcome(first) == success("id\n1\n") and Exec.calls.size == 1
+
+    // A report that leaves while it's waiting costs no pass.
+    impatient = start_report("")
+    scenarios.wait(50s)
+    impatient.signal(:int)
+    scenarios.wait(5m)
+    expect Exec.calls.size == 1
   })
 }

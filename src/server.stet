@@ -33,10 +33,10 @@ type Server {
 }
 
 // Serves until the task is canceled.
-pub fn serve(listener: net.Conn, export: UserCommand) -> Summary {
+pub fn serve(listener: net.Conn, export: UserCommand, gather: Duration) -> Summary {
   var server = Server {
     scan: Scan.new(),
-    exporter: Exporter.new(export),
+    exporter: Exporter.new(export, gather),
     connections: Conns<Int>.new(limits),
   }
 
