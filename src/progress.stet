@@ -16,6 +16,7 @@ pub type Stage =
   | wrapping     // It has the rows from its seam on, and waits for the next pass.
   | catching_up  // It takes the rows before its seam.
   | complete
+  | failed
 
 pub type Progress {
   pub readonly is_ordered: Bool,
@@ -28,11 +29,11 @@ pub type Progress {
   // The numbers of the rows that it has taken since it last started, in that order.
   pub readonly received: ProofOnly<List<Int>> = proof_only([]),
 }
-  claim (@stage is :waiting) == (@seam is none)
-  claim if @stage is :waiting { @received.is_empty() }
+  claim (@stage is :waiting | :failed) == (@seam is none)
+  claim if @stage is :waiting | :failed { @received.is_empty() }
   claim if @seam is some(seam) {
     match @stage {
-      :waiting => false
+      :waiting | :failed => false
       :reading => seam.row <= @next_row and @received == range_list(seam.row, @next_row)
       :wrapping => 0 < seam.row <= @total_rows and @received == range_list(seam.row, @total_rows)
       :catching_up => @next_row <= seam.row <= @total_rows
@@ -88,7 +89,7 @@ pub fn Progress.end_pass(edit self) {
     }
     // This pass had fewer rows than came before the seam in the last one.
     :catching_up => @start_over()
-    :waiting | :wrapping | :complete => {}
+    :waiting | :wrapping | :complete | :failed => {}
   }
 }
 
@@ -120,6 +121,10 @@ pub fn Progress.close_seam(edit self, fingerprint: Fingerprint) {
   } else {
     @start_over()
   }
+}
+
+pub fn Progress.give_up(edit self) {
+  self = Progress { is_ordered: @is_ordered, has_started_over: @has_started_over, stage: :failed }
 }
 
 fn Progress.start_over(edit self) {

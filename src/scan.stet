@@ -32,7 +32,6 @@ type Report {
   progress: Progress,
   positions: List<Size> = [],  // where the wanted columns are, in the pass that it joined
   first_pass: Size? = none,    // the number of the first pass that it joined
-  has_failed: Bool = false,
 }
 
 pub type Scan {
@@ -42,6 +41,20 @@ pub type Scan {
   pub readonly passes_run: Size = 0,
   rows_exported: Size = 0,
   finished: Finished = Finished {},
+}
+  claim every report in @reports { is_in_step(report.progress, @phase) }
+
+// No report is left partway through a pass that isn't running. One that's on the running pass is at
+// that pass's next row, and joined under the same version and header.
+spec fn is_in_step(progress: Progress, phase: Phase) -> Bool {
+  if progress.is_on_pass() {
+    phase is :streaming(pass)
+      and progress.next_row == pass.rows
+      and progress.seam is some(seam)
+      and seam.heading == pass.heading
+  } else {
+    true
+  }
 }
 
 // Totals for the reports that are no longer in the scan.
@@ -177,7 +190,7 @@ fn Finished.add(edit self, report: Report, last_pass: Size) {
   for number in first_pass..=last_pass { @passes_used.add(number) }
 }
 
-fn Report.is_finished(self) -> Bool { @has_failed or @progress.stage is :complete }
+fn Report.is_finished(self) -> Bool { @progress.stage is :complete | :failed }
 
 fn Report.join_if_allowed(edit self, pass: Pass, edit deliveries: Deliveries) {
   if not @progress.may_join_at(pass.rows) { return }
@@ -226,7 +239,7 @@ fn Report.announce_if_started_over(self, edit deliveries: Deliveries) {
 }
 
 fn Report.reject(edit self, reason: Str, edit deliveries: Deliveries) {
-  @has_failed = true
+  @progress.give_up()
   deliveries.push((@id, :failed(reason)))
 }
 
