@@ -14,3 +14,27 @@
 5. A report that fails publishes nothing, and leaves its earlier result alone.
 6. The export runs once for everyone who is waiting, and stops when nobody needs it.
 7. A report that is slow, broken or killed doesn't hold up or spoil another.
+
+## Other rules
+- One run of the export is taken to be one version. A change in the middle of a run can't be seen.
+- An ordered report may join a running pass until that prints its first row.
+- A report starts over at most once, since it then waits for a first row as an ordered one does.
+- A pass is stopped once nobody is reading it, even if ordered reports are waiting. They get a new
+  one. Two passes never run at once.
+- A pass fails if the export fails, or prints a row that's invalid or has the wrong number of cells.
+  That fails its readers, or everyone if it hadn't printed its header. Other reports go on waiting.
+- Nothing has a time limit. A hung export runs until its reports are stopped.
+- An export or a report's command is stopped by SIGTERM, and SIGKILL 2 s later, along with all that
+  it started. It fails if it leaves a process running 2 s after it exits, or reads the terminal.
+- The export's errors go to the server's standard error, and a command's go to its report's. A
+  command runs as the report's user, in its folder and with its variables.
+- A command that exits before its input has ended, as `head` does, fails its report.
+- Column names match exactly. `--columns` is a row of CSV, so a name with a comma goes in quotes.
+- Cells are passed on unchanged, but are quoted only where they have to be, and rows end in LF.
+  Blank lines are skipped, unless the export has one column, where they're empty cells.
+- If the server can't keep a slow report's rows, as on a full disk, that report fails.
+- A report counts as supplied once the server has queued its last row, even if it fails after that.
+- Passes saved is the number of supplied reports, less the passes that they took part in. Part of a
+  pass counts as a whole one, so compare the rows exported and supplied for a finer measure.
+- The summary covers one run of the server. Its socket stays behind, and the next server replaces it.
+- SIGKILL leaves a report's hidden temporary file beside its `--out` file.
