@@ -232,3 +232,13 @@ test "reports that arrive while others are gathering share their pass" {
     expect Exec.calls.size == 1
   })
 }
+
+test "whatever crashes or fails, a result is the earlier one or a whole new one" {
+  with_server(_ => {
+    write_file("out.csv", "earlier")
+    exit_code =
+      simulate(() => run_command("report -s scan.sock --ordered -c id -o out.csv").exit_code)
+    saved = read_file("out.csv")
+    expect saved == "id\n1\n2\n3\n" or (saved == "earlier" and exit_code != 0)
+  })
+}
