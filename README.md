@@ -55,5 +55,5 @@ the order that it asked, and are refused only if one is missing or repeated ther
 
 **Only tested** is all the rest: parsing, hashing and writing the rows, their way through sockets,
 pipes and files, that every report finishes, starting and stopping the export, publishing only on
-success, and the summary. The tests include random arrivals, changes and crashes, and real
-processes and signals, with 24 reports on a million rows.
+success, and the summary. The tests include random arrivals, changes and crashes, simulated disk
+errors and power cuts, and real processes and signals, with 24 reports on a million rows.

@@ -44,6 +44,12 @@ pub type Progress {
   }
   claim if @seam is some(seam) and (@is_ordered or @has_started_over) { seam.row == 0 }
   claim if @stage is :catching_up { not @is_ordered and not @has_started_over }
+  // Starting over is always recorded, and never forgotten.
+  claim every method {
+    if old @has_started_over or (@stage is :waiting and old @stage is not :waiting) {
+      @has_started_over
+    }
+  }
 
 pub fn Progress.new(is_ordered: Bool) -> Progress { Progress { is_ordered } }
 
@@ -81,6 +87,8 @@ pub fn Progress.take_rows(edit self, first_row: Size, count: Size) -> Size {
 
 // The export has ended successfully.
 pub fn Progress.end_pass(edit self) {
+  claim if old @stage is :reading { @total_rows == old @next_row and @received == old @received }
+
   seam = @seam else return
   match @stage {
     :reading => {
