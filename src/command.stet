@@ -22,10 +22,15 @@ pub fn UserCommand.start(self, options: exec.Start) -> Children<Int> {
   process
 }
 
+// It exited with 0 by itself, and left no process behind that may have had more to print.
+pub spec fn ended_cleanly(run: exec.RunResult) -> Bool { run.status is :exited(0) and run.complete }
+
 // Returns why a program's output can't be trusted, or none if it succeeded.
-pub fn failure_of(result: exec.RunResult) -> Text? {
-  match result.status {
-    :exited(0) if result.complete => none
+pub fn failure_of(run: exec.RunResult) -> Text? {
+  claim (result is none) == ended_cleanly(run)
+
+  match run.status {
+    :exited(0) if run.complete => none
     :exited(0) => "left a process running"
     :exited(code) => "exited with code {code}"
     :killed(signal) => "was killed by signal {signal}"

@@ -16,6 +16,12 @@ pub type Exporter {
   process: Children<Int>,
   state: State = :idle,
 }
+  // The scan is only told that it has had the last row if the export has just ended cleanly.
+  claim every pub method {
+    before Scan.end_pass(_) {
+      last Children<Int>.next(_) returned some(:exited(_, run)) and command.ended_cleanly(run)
+    }
+  }
 
 // Each pass is put off for `gather`, so that reports that are launched together all get to share
 // it.

@@ -1,0 +1,65 @@
+#!/bin/bash
+# Ends real exports and commands in the ways that leave their output looking whole.
+set -Eeu
+trap 'echo "failed at line $LINENO"; cat log err' ERR
+
+wait_for() {
+  for _ in $(seq 600); do
+    if "$@"; then return; fi
+    sleep 0.05
+  done
+  echo "still not true: $*"
+  return 1
+}
+
+report() { "$PROGRAM" report -s scan.sock "$@"; }
+summary_has() { "$PROGRAM" summary -s scan.sock 2> /dev/null | grep -qx "$1"; }
+is_gone() { test -s "$1" && ! kill -0 "$(cat "$1")" 2> /dev/null; }
+
+# fails_with MESSAGE ARGUMENT...: runs a report, which has to fail and keep its earlier result.
+fails_with() {
+  local message=$1 code=0
+  shift
+  echo earlier > result
+  report -o result "$@" 2> err || code=$?
+  test $code = 1
+  test "$(cat result)" = earlier
+  # The runtime may first log a line of its own, when it kills a process that was left running.
+  test "$(tail -n 1 err)" = "sharescan: $message"
+}
+
+cat > export.sh <<'END'
+printf 'id\n1\n2\n'
+. ./ending
+END
+
+"$PROGRAM" serve -s scan.sock --gather 0s sh export.sh > /dev/null 2> log &
+server=$!
+trap 'kill $(jobs -p) 2> /dev/null || true' EXIT
+wait_for summary_has 'passes run: 0'
+
+# The export is killed between two rows.
+for signal in 9 15; do
+  echo "kill -$signal \$\$" > ending
+  fails_with "the export was killed by signal $signal"
+done
+
+# It exits with 0, but leaves a process that could have printed more.
+echo 'sleep 60 & echo $! > export.pid' > ending
+fails_with 'the export left a process running'
+is_gone export.pid
+
+# A report's command does the same, after it has read every row.
+: > ending
+fails_with "the report's command was killed by signal 9" -- sh -c 'cat; kill -9 $$'
+fails_with "the report's command left a process running" \
+  -- sh -c 'cat; sleep 60 & echo $! > command.pid'
+is_gone command.pid
+
+# A process that outlives the export only briefly is waited for, and its rows count.
+echo '{ sleep 0.1; echo 3; } &' > ending
+report -o result
+printf 'id\n1\n2\n3\n' | cmp - result
+
+kill -TERM $server
+wait $server
