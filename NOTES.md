@@ -28,7 +28,8 @@
   it started. It fails if it leaves a process running 2 s after it exits, or reads the terminal.
 - The export's errors go to the server's standard error, and a command's go to its report's. A
   command runs as the report's user, in its folder and with its variables.
-- A command that exits before its input has ended, as `head` does, fails its report.
+- A command fails its report if it exits before its input has ended, or leaves a byte in its pipe.
+  One that takes every byte and ignores some succeeds, as `head` may on a small export.
 - Column names match exactly. `--columns` is a row of CSV, so a name with a comma goes in quotes.
 - Cells are passed on unchanged, but are quoted only where they have to be, and rows end in LF.
   Blank lines are skipped, unless the export has one column, where they're empty cells.

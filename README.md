@@ -28,10 +28,15 @@ straddles them starts over. So does one whose missed rows come back changed or i
 which is checked by SHA-256, so an export without a version is safe too.
 
 **A report** gets a header and its rows as CSV. That's its result, unless there's a command after
-`--`, which then reads them as they arrive, and prints the result. The command has to read every
-row and exit with 0. To start over, it's stopped and run again, so it should be safe to repeat. The
-result is printed, or saved with `-o`, only once the report has succeeded. The exit code is 0 for
-success, 1 for a failure and 2 for a mistake in the command line.
+`--`, which then reads them as they arrive, and prints the result. The result is printed, or saved
+with `-o`, only once the report has succeeded. The exit code is 0 for success, 1 for a failure and 2
+for a mistake in the command line.
+
+**A report's command** has to take every byte from its pipe, and exit with 0 after its input has
+ended. Whether it used those bytes can't be seen. So a command that stops early, such as `head`,
+usually fails, but may succeed if one read took all that was left, as on a small export. To keep
+just the first rows, use `sed -n 1,10p`, which reads to the end. To start over, a command is stopped
+and run again, so it should be safe to repeat.
 
 **The server** waits 250 ms before each pass, or `--gather TIME`, so that reports that are launched
 together share it. It logs each pass, and prints the summary when it gets SIGINT, SIGTERM or SIGHUP.

@@ -56,6 +56,13 @@ fails_with "the report's command left a process running" \
   -- sh -c 'cat; sleep 60 & echo $! > command.pid'
 is_gone command.pid
 
+# What a command does with the bytes that it takes from its pipe can't be seen. So once the last
+# row is there, head takes them all and succeeds, but a command that leaves one byte fails.
+report -o result -- sh -c 'sleep 2; head -n 1'
+test "$(cat result)" = id
+fails_with "the report's command exited before it had read every row" \
+  -- sh -c 'sleep 0.5; dd bs=1 count=6 2> /dev/null'
+
 # A process that outlives the export only briefly is waited for, and its rows count.
 echo '{ sleep 0.1; echo 3; } &' > ending
 report -o result
