@@ -3,9 +3,7 @@
 // A report that joins midway takes the rest of that pass, and then the start of the next, up to the
 // row where it joined. That place is its *seam*. Rows are numbered from 0.
 import ./export_format { Heading }
-
-// A hash of all the rows that come before some place in a pass.
-pub type Fingerprint = [u8; 32]
+import ./row_hash { Fingerprint }
 
 // A place between two rows of a pass.
 pub data Place { heading: Heading, row: Size, fingerprint: Fingerprint }

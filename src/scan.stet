@@ -1,10 +1,10 @@
 // The shared scan: who gets which rows of each pass, and whether the export is needed. It uses no
 // ports. The server tells it what happens, and sends on its deliveries.
 import bytes { Bytes }
-import sha256 { Sha256 }
 import ./columns
 import ./export_format { Heading, Row }
 import ./progress { Place, Progress }
+import ./row_hash { RowHash }
 import ./summary { Summary }
 
 // An empty `columns` means all of them.
@@ -22,7 +22,7 @@ pub Delivery is Bytes
 type Deliveries = List<(Int, Delivery)>
 
 // How far the running pass has come. `hash` covers its rows so far.
-type Pass { number: Size, heading: Heading, rows: Size = 0, hash: Sha256 }
+type Pass { number: Size, heading: Heading, rows: Size = 0, hash: RowHash }
 
 type Phase = idle | starting | streaming(Pass)
 
@@ -111,7 +111,7 @@ pub fn Scan.stop_pass(edit self) {
 pub fn Scan.add_heading(edit self, heading: Heading) {
   require @phase is :starting
 
-  pass = Pass { number: @passes_run, heading, hash: Sha256.new() }
+  pass = Pass { number: @passes_run, heading, hash: RowHash.new() }
   for edit report in @reports { report.begin_pass(pass, edit @deliveries) }
   @phase = :streaming(pass)
   @remove_finished()
@@ -121,7 +121,7 @@ pub fn Scan.add_rows(edit self, rows: [Row]) {
   if edit @phase is :streaming(pass) {
     for edit report in @reports { report.take_rows(pass, rows, edit @deliveries) }
     pass.rows += rows.size
-    pass.hash = hash_after(pass.hash, rows)
+    pass.hash = pass.hash.after(rows)
   } else {
     panic("rows come after a heading")
   }
@@ -200,7 +200,12 @@ fn Report.join_if_allowed(edit self, pass: Pass, edit deliveries: Deliveries) {
     return
   }
 
-  @progress.join(Place { heading: pass.heading, row: pass.rows, fingerprint: pass.hash.digest() })
+  @progress.join(Place {
+    heading: pass.heading,
+    row: pass.rows,
+    fingerprint: pass.hash.fingerprint(),
+  })
+
   if @first_pass is none { @first_pass = pass.number }
   deliveries.push((@id, :csv(columns.to_csv([pass.heading.columns], @positions))))
 }
@@ -221,7 +226,7 @@ fn Report.take_rows(edit self, pass: Pass, rows: [Row], edit deliveries: Deliver
   }
 
   if @progress.is_at_seam() {
-    @progress.close_seam(hash_after(pass.hash, taken).digest())
+    @progress.close_seam(pass.hash.after(taken).fingerprint())
     @announce_if_started_over(edit deliveries)
   }
 }
@@ -241,18 +246,4 @@ fn Report.announce_if_started_over(self, edit deliveries: Deliveries) {
 fn Report.reject(edit self, reason: Str, edit deliveries: Deliveries) {
   @progress.give_up()
   deliveries.push((@id, :failed(reason)))
-}
-
-// Each cell follows its length, so that moving a boundary between two cells changes the hash.
-fn hash_after(take hash: Sha256, rows: [Row]) -> Sha256 {
-  var encoded = List<u8>()
-  for row in rows {
-    for cell in row {
-      encoded.put_le64(u64(cell.size))
-      encoded.extend(cell)
-    }
-  }
-
-  hash.add(encoded)
-  hash
 }

@@ -81,6 +81,31 @@ test "other rows under the same version make it start over in a fresh pass" {
   expect scan.sent_to(2) == "id c d a d START-OVER id d c b a COMPLETE"
 }
 
+test "any change to a missed row makes it start over, even in a column that it doesn't want" {
+  heading = Heading { version: "1", columns: ["id", "course", "term", "grade"] }
+  var scan = Scan.new()
+  scan.add_report(1, ids)
+  scan.start_pass()
+  scan.add_heading(heading)
+  scan.add_rows([["1", "ab", "c", "A"]])
+  scan.add_report(2, ids)
+  scan.end_pass()
+
+  scan.start_pass()
+  scan.add_heading(heading)
+  changed = each("1,ab,c,B", "1,ab,d,A", "1,a,bc,A", "1,ab,,cA", "1,c,ab,A")
+  scan.add_rows([changed.split(',').map(cell => copy cell)])
+  expect scan.sent_to(2) == "id 1 START-OVER"
+}
+
+test "columns that move under the same version make it start over, and are found again" {
+  var scan = scan_with_late_report()
+  scan.start_pass()
+  scan.add_heading(Heading { version: "1", columns: ["title", "id"] })
+  scan.add_rows([["title a", "a"]])
+  expect scan.sent_to(2) == "id c d START-OVER id a"
+}
+
 test "a report fails alone if its column is missing" {
   var scan = scan_with_late_report()
   scan.add_report(3, Request {})
