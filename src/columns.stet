@@ -1,5 +1,6 @@
 // Cuts the export's rows down to the columns that one report asked for.
 import csv
+import ./csv_spec { spells }
 import ./export_format { Row }
 
 pub type BadColumn = unknown(Text) | ambiguous(Text)
@@ -32,10 +33,41 @@ pub fn find(header: [Text], wanted: [Text]) -> List<Size> {
   positions
 }
 
+// The rows, with just the cells at these positions.
+pub spec fn selected(rows: [Row], positions: [Size]) -> [Row] {
+  rows.map(row => cells_at(row, positions))
+}
+
+spec fn cells_at(row: Row, positions: [Size]) -> Row {
+  positions.map(position => if position < row.size { row[position] } else { "" })
+}
+
 pub fn to_csv(rows: [Row], positions: [Size]) -> Text {
+  require not positions.is_empty()
+  claim spells(result, selected(rows, positions))
+
   var writer = csv.Writer.for_programs(',', line_ending: :lf)
-  for row in rows {
-    for position in positions { writer.write_cell(row[position]) }
+  proof csv_spec.no_text_spells_no_rows()
+  for rows_done, row in rows {
+    invariant writer.is_between_rows()
+      and writer.separator_byte() == ','
+      and not writer.escapes_formulas()
+    invariant spells(writer.pending_text(), selected(rows[..rows_done], positions))
+
+    spec text = writer.pending_text()
+    spec cells = cells_at(row, positions)
+    for cells_done, position in positions {
+      invariant writer.separator_byte() == ',' and not writer.escapes_formulas()
+      invariant writer.has_started_row(text, cells, cells_done)
+
+      spec earlier = writer
+      writer.write_cell(row[position])
+      proof csv.started_row_grows(writer, earlier, text, cells, cells_done)
+    }
+
+    proof csv_spec.one_more_row(text, selected(rows[..rows_done], positions), cells, writer)
+    prove selected(rows[..rows_done + 1], positions)
+      == selected(rows[..rows_done], positions) + [cells]
     writer.end_row()
   }
 

@@ -16,3 +16,10 @@ test "cells are quoted where they have to be" {
 test "a lone empty cell isn't written as a blank line, which readers skip" {
   expect to_csv([["1", ""]], [1]) == "\"\"\n"
 }
+
+test "any wanted cells read back, and no others" (cells: List<(Text, Text, Text)>) {
+  rows: List<Row> = cells.map(((first, second, third)) => [first, second, third])
+  positions: List<Size> = if each(false, true) { [2, 0] } else { [1] }
+  expect csv.rows(to_csv(rows, positions), ',')
+    == rows.map(row => positions.map(position => copy row[position]))
+}
