@@ -1,7 +1,8 @@
 import exec { FakeExec, FakeStreams, Script, Scripts }
 import system { FakeLog }
 import tasks
-import ./scan { Delivery, Request }
+import ./outbox { Delivery }
+import ./scan { Request }
 
 with Exec, Scripts = FakeExec.new(), Net = FakeStreams.new(), Log = FakeLog.new()
 

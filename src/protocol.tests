@@ -1,4 +1,4 @@
-import ./scan { Delivery }
+import ./outbox { Delivery }
 
 test "messages come back whole, however their bytes are split" (sent: List<Delivery>, size: u8) {
   stream = sent.flat_map(delivery => encode(delivery))

@@ -6,7 +6,8 @@ import system
 import ./client { Client }
 import ./command { UserCommand }
 import ./consumer { Ending }
-import ./scan { Delivery, Request }
+import ./outbox { Delivery }
+import ./scan { Request }
 
 // The result is what `filter` prints when it's given the rows, or without one, the rows themselves.
 // It's saved in `out`, or printed if that's none.

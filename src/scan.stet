@@ -1,43 +1,21 @@
 // The shared scan: who gets which rows of each pass, and whether the export is needed. It uses no
 // ports. The server tells it what happens, and sends on its deliveries.
-import bytes { Bytes }
-import ./columns
 import ./export_format { Heading, Row }
-import ./progress { Place, Progress }
-import ./row_hash { RowHash }
+import ./outbox { Delivery, Outbox }
+import ./pass { Pass }
+import ./progress { Progress }
+import ./scan_report { Report }
 import ./summary { Summary }
 
 // An empty `columns` means all of them.
 pub data Request { columns: List<Text> = [], is_ordered: Bool = false }
 
-// What a report is sent. `complete` or `failed` comes last.
-pub type Delivery =
-  | csv(Text)   // the header, or some whole rows
-  | start_over  // Forget all that came before.
-  | complete
-  | failed(reason: Text)
-
-pub Delivery is Bytes
-
-type Deliveries = List<(Int, Delivery)>
-
-// How far the running pass has come. `hash` covers its rows so far.
-type Pass { number: Size, heading: Heading, rows: Size = 0, hash: RowHash }
-
 type Phase = idle | starting | streaming(Pass)
-
-type Report {
-  id: Int,
-  wanted: List<Text>,
-  progress: Progress,
-  positions: List<Size> = [],  // where the wanted columns are, in the pass that it joined
-  first_pass: Size? = none,    // the number of the first pass that it joined
-}
 
 pub type Scan {
   phase: Phase = :idle,
   reports: List<Report> = [],
-  deliveries: Deliveries = [],
+  outbox: Outbox = Outbox.new(),
   pub readonly passes_run: Size = 0,
   rows_exported: Size = 0,
   finished: Finished = Finished {},
@@ -69,8 +47,8 @@ type Finished {
 pub fn Scan.new() -> Scan { Scan {} }
 
 pub fn Scan.add_report(edit self, id: Int, request: Request) {
-  var report = Report { id, wanted: request.columns, progress: Progress.new(request.is_ordered) }
-  if @phase is :streaming(pass) { report.join_if_allowed(pass, edit @deliveries) }
+  var report = Report.new(id, request.columns, request.is_ordered)
+  if @phase is :streaming(pass) { report.join_if_allowed(pass, edit @outbox) }
   @reports.push(report)
   @remove_finished()
 }
@@ -81,7 +59,7 @@ pub fn Scan.remove_report(edit self, id: Int) {
   @finished.add(@reports.remove(position), @passes_run)
 }
 
-pub fn Scan.take_deliveries(edit self) -> List<(Int, Delivery)> { replace(edit @deliveries, []) }
+pub fn Scan.take_deliveries(edit self) -> List<(Int, Delivery)> { @outbox.take_all() }
 
 pub fn Scan.needs_new_pass(self) -> Bool { @phase is :idle and not @reports.is_empty() }
 
@@ -111,17 +89,16 @@ pub fn Scan.stop_pass(edit self) {
 pub fn Scan.add_heading(edit self, heading: Heading) {
   require @phase is :starting
 
-  pass = Pass { number: @passes_run, heading, hash: RowHash.new() }
-  for edit report in @reports { report.begin_pass(pass, edit @deliveries) }
+  pass = Pass.new(@passes_run, heading)
+  for edit report in @reports { report.begin_pass(pass, edit @outbox) }
   @phase = :streaming(pass)
   @remove_finished()
 }
 
 pub fn Scan.add_rows(edit self, rows: [Row]) {
   if edit @phase is :streaming(pass) {
-    for edit report in @reports { report.take_rows(pass, rows, edit @deliveries) }
-    pass.rows += rows.size
-    pass.hash = pass.hash.after(rows)
+    for edit report in @reports { report.take_rows(pass, rows, edit @outbox) }
+    pass.add_rows(rows)
   } else {
     panic("rows come after a heading")
   }
@@ -134,7 +111,7 @@ pub fn Scan.add_rows(edit self, rows: [Row]) {
 pub fn Scan.end_pass(edit self) {
   require @phase is :streaming(_)
 
-  for edit report in @reports { report.end_pass(edit @deliveries) }
+  for edit report in @reports { report.end_pass(edit @outbox) }
   @phase = :idle
   @remove_finished()
 }
@@ -144,9 +121,7 @@ pub fn Scan.fail_pass(edit self, reason: Str) {
   require @phase is not :idle
 
   for edit report in @reports {
-    if @phase is :starting or report.progress.is_on_pass() {
-      report.reject(reason, edit @deliveries)
-    }
+    if @phase is :starting or report.progress.is_on_pass() { report.reject(reason, edit @outbox) }
   }
 
   @phase = :idle
@@ -170,7 +145,7 @@ pub fn Scan.summary(self) -> Summary {
 
 fn Scan.remove_finished(edit self) {
   for report in @reports {
-    if report.progress.stage is :complete { @deliveries.push((report.id, :complete)) }
+    if report.progress.stage is :complete { @outbox.send(report.id, :complete) }
     if report.is_finished() { @finished.add(report, @passes_run) }
   }
 
@@ -188,62 +163,4 @@ fn Finished.add(edit self, report: Report, last_pass: Size) {
   @rows_supplied += report.progress.total_rows
   first_pass = report.first_pass else panic("a complete report has joined a pass")
   for number in first_pass..=last_pass { @passes_used.add(number) }
-}
-
-fn Report.is_finished(self) -> Bool { @progress.stage is :complete | :failed }
-
-fn Report.join_if_allowed(edit self, pass: Pass, edit deliveries: Deliveries) {
-  if not @progress.may_join_at(pass.rows) { return }
-
-  @positions = columns.find(pass.heading.columns, @wanted) catch e {
-    @reject("{e}", edit deliveries)
-    return
-  }
-
-  @progress.join(Place {
-    heading: pass.heading,
-    row: pass.rows,
-    fingerprint: pass.hash.fingerprint(),
-  })
-
-  if @first_pass is none { @first_pass = pass.number }
-  deliveries.push((@id, :csv(columns.to_csv([pass.heading.columns], @positions))))
-}
-
-fn Report.begin_pass(edit self, pass: Pass, edit deliveries: Deliveries) {
-  if @progress.stage is :wrapping {
-    @progress.wrap_around(pass.heading)
-    @announce_if_started_over(edit deliveries)
-  }
-
-  @join_if_allowed(pass, edit deliveries)
-}
-
-fn Report.take_rows(edit self, pass: Pass, rows: [Row], edit deliveries: Deliveries) {
-  taken = rows[..@progress.take_rows(pass.rows, rows.size)]
-  if not taken.is_empty() {
-    deliveries.push((@id, :csv(columns.to_csv(taken, @positions))))
-  }
-
-  if @progress.is_at_seam() {
-    @progress.close_seam(pass.hash.after(taken).fingerprint())
-    @announce_if_started_over(edit deliveries)
-  }
-}
-
-fn Report.end_pass(edit self, edit deliveries: Deliveries) {
-  if not @progress.is_on_pass() { return }
-
-  @progress.end_pass()
-  @announce_if_started_over(edit deliveries)
-}
-
-// Call this after a step that began with the report holding rows.
-fn Report.announce_if_started_over(self, edit deliveries: Deliveries) {
-  if @progress.stage is :waiting { deliveries.push((@id, :start_over)) }
-}
-
-fn Report.reject(edit self, reason: Str, edit deliveries: Deliveries) {
-  @progress.give_up()
-  deliveries.push((@id, :failed(reason)))
 }
