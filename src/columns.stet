@@ -14,12 +14,20 @@ BadColumn is Shown {
   }
 }
 
+pub spec fn are_positions_of(positions: [Size], header: [Text], wanted: [Text]) -> Bool {
+  opaque
+  if wanted.is_empty() {
+    return positions.size == header.size and every at, position in positions { position == at }
+  }
+
+  positions.size == wanted.size
+    and every at, position in positions { header.get(position) == wanted[at] }
+}
+
 // Returns the position of each wanted column in the header. An empty `wanted` means all of them.
 pub fn find(header: [Text], wanted: [Text]) -> List<Size> {
   claim succeeds == every name in wanted { header.count_of(name) == 1 }
-  claim if succeeds {
-    result.map(position => header[position]) == if wanted.is_empty() { header } else { wanted }
-  }
+  claim if succeeds { are_positions_of(result, header, wanted) }
 
   if wanted.is_empty() { return List.filled_by(header.size, position => position) }
 
@@ -72,4 +80,19 @@ pub fn to_csv(rows: [Row], positions: [Size]) -> Text {
   }
 
   writer.take_text()
+}
+
+pub proof fn selections_join(
+  text: [u8],
+  rows: [Row],
+  more_text: [u8],
+  more_rows: [Row],
+  positions: [Size],
+) {
+  require spells(text, selected(rows, positions)), spells(more_text, selected(more_rows, positions))
+  claim spells(text + more_text, selected(rows + more_rows, positions))
+
+  csv_spec.pieces_join(text, selected(rows, positions), more_text, selected(more_rows, positions))
+  prove selected(rows + more_rows, positions)
+    == selected(rows, positions) + selected(more_rows, positions)
 }

@@ -10,6 +10,11 @@ pub type Row = List<Text>
 // All that the export says before its first row.
 pub data Heading { version: Text?, columns: List<Text> }
 
+// Each of the rows has a cell for each column.
+pub spec fn Heading.fits(self, rows: [Row]) -> Bool {
+  every row in rows { row.size == @columns.size }
+}
+
 // What a piece of output completed. Each pass has one heading, which comes before any row.
 pub data Batch { heading: Heading? = none, rows: List<Row> = [] }
 

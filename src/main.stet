@@ -8,9 +8,15 @@ import tasks
 import unix
 import ./client
 import ./command { UserCommand }
+import ./outbox
 import ./report
 import ./scan { Request }
+import ./scan_report
 import ./server
+
+// These are the only ways to tell a report that it's complete, and to empty the outbox.
+claim never uses outbox.Outbox.send_complete except [scan_report.Report.announce_if_complete]
+claim never uses outbox.Outbox.take_all except [scan.Scan.take_deliveries]
 
 // Lets reports share the passes of one slow export.
 data Options {

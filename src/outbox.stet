@@ -11,10 +11,61 @@ pub type Delivery =
 pub Delivery is Bytes
 
 // Each delivery goes with its report's id.
-pub type Outbox { pub readonly queued: List<(Int, Delivery)> = [] }
+pub type Outbox {
+  pub readonly queued: List<(Int, Delivery)> = [],
+  // All that `take_all` has returned, in order.
+  taken: ProofOnly<List<(Int, Delivery)>> = proof_only([]),
+}
 
-pub fn Outbox.new() -> Outbox { Outbox {} }
+pub fn Outbox.new() -> Outbox {
+  claim every id: Int { result.csv_for(id).is_empty() }
 
-pub fn Outbox.send(edit self, id: Int, take delivery: Delivery) { @queued.push((id, delivery)) }
+  Outbox {}
+}
 
-pub fn Outbox.take_all(edit self) -> List<(Int, Delivery)> { replace(edit @queued, []) }
+pub fn Outbox.send(edit self, id: Int, take delivery: Delivery) {
+  proved require delivery is not :complete
+  claim @csv_for(id) == csv_after((old self).csv_for(id), old delivery)
+  claim @is_same_for_others(old self, id)
+
+  @queued.push((id, delivery))
+}
+
+// This lets a report publish what it has been sent, so the caller has to prove what that is.
+pub fn Outbox.send_complete(edit self, id: Int) {
+  claim every any_id: Int { @csv_for(any_id) == (old self).csv_for(any_id) }
+
+  @queued.push((id, :complete))
+}
+
+pub fn Outbox.take_all(edit self) -> List<(Int, Delivery)> {
+  claim @taken == old @taken + result and @queued.is_empty()
+  claim every id: Int { @csv_for(id) == (old self).csv_for(id) }
+
+  @taken = proof_only(@taken + @queued)
+  replace(edit @queued, [])
+}
+
+// The CSV that a report holds, once it has had all its deliveries so far.
+pub spec fn Outbox.csv_for(self, id: Int) -> [u8] {
+  opaque
+  csv_in(@taken + @queued, id)
+}
+
+pub spec fn Outbox.is_same_for_others(self, earlier: Outbox, id: Int) -> Bool {
+  every other: Int { other == id or @csv_for(other) == earlier.csv_for(other) }
+}
+
+spec fn csv_in(deliveries: [(Int, Delivery)], id: Int) -> [u8] {
+  (receiver, delivery) = deliveries.last() else return []
+  held = csv_in(deliveries[..deliveries.size - 1], id)
+  if receiver == id { csv_after(held, delivery) } else { held }
+}
+
+spec fn csv_after(held: [u8], delivery: Delivery) -> [u8] {
+  match delivery {
+    :csv(text) => held + text.bytes
+    :complete => held
+    :start_over | :failed(_) => []
+  }
+}

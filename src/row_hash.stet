@@ -78,8 +78,22 @@ fn encode(rows: [Row]) -> List<u8> {
   encoded
 }
 
+// SHA-256 gives the same digest for their different bytes, or there are too many bytes to say.
+pub spec fn collide(a: [Row], b: [Row]) -> Bool {
+  if max(encoding(a).size, encoding(b).size) >= max_hashed_bytes { return true }
+  encoding(a) != encoding(b) and sha256.sha256_of(encoding(a)) == sha256.sha256_of(encoding(b))
+}
+
 // No change to any cell, or to the order of the rows, is hidden from the hash.
-pub proof fn other_rows_give_other_bytes(a: [Row], b: [Row]) {
+pub proof fn a_fingerprint_identifies_its_rows(fingerprint: Fingerprint, a: [Row], b: [Row]) {
+  require covers(fingerprint, a), covers(fingerprint, b), not collide(a, b)
+  require a.size == b.size, every i in 0..a.size { a[i].size == b[i].size }
+  claim a == b
+
+  other_rows_give_other_bytes(a, b)
+}
+
+proof fn other_rows_give_other_bytes(a: [Row], b: [Row]) {
   require a.size == b.size, every i in 0..a.size { a[i].size == b[i].size }
   require encoding(a) == encoding(b), encoding(a).size < max_hashed_bytes
   decreases a.size

@@ -3,7 +3,6 @@
 import ./export_format { Heading, Row }
 import ./outbox { Delivery, Outbox }
 import ./pass { Pass }
-import ./progress { Progress }
 import ./scan_report { Report }
 import ./summary { Summary }
 
@@ -19,20 +18,27 @@ pub type Scan {
   pub readonly passes_run: Size = 0,
   rows_exported: Size = 0,
   finished: Finished = Finished {},
+  // The ids of all the reports that have ever been added.
+  pub readonly ids: ProofOnly<List<Int>> = proof_only([]),
 }
-  claim every report in @reports { is_in_step(report.progress, @phase) }
+  claim every report in @reports { is_in_step(report, @phase) }
+  claim have_been_sent(@reports, @ids, @outbox)
 
-// No report is left partway through a pass that isn't running. One that's on the running pass is at
-// that pass's next row, and joined under the same version and header.
-spec fn is_in_step(progress: Progress, phase: Phase) -> Bool {
-  if progress.is_on_pass() {
-    phase is :streaming(pass)
-      and progress.next_row == pass.rows
-      and progress.seam is some(seam)
-      and seam.heading == pass.heading
-  } else {
-    true
-  }
+// No report is left partway through a pass that isn't running, or behind on the one that is.
+spec fn is_in_step(report: Report, phase: Phase) -> Bool {
+  not report.progress.is_on_pass()
+    or (phase is :streaming(pass) and report.is_level_with(pass.heading, pass.hash.rows))
+}
+
+// Each report has an id of its own, and has been sent just what it has taken.
+spec fn have_been_sent(reports: [Report], ids: [Int], outbox: Outbox) -> Bool {
+  (every report in reports {
+    ids.has(report.id) and report.has_been_sent(outbox.csv_for(report.id))
+  })
+    and (every i in 0..reports.size {
+      every j in 0..reports.size { i == j or reports[i].id != reports[j].id }
+    })
+    and (every id: Int { ids.has(id) or outbox.csv_for(id).is_empty() })
 }
 
 // Totals for the reports that are no longer in the scan.
@@ -47,6 +53,9 @@ type Finished {
 pub fn Scan.new() -> Scan { Scan {} }
 
 pub fn Scan.add_report(edit self, id: Int, request: Request) {
+  proved require not @ids.has(id)
+
+  @ids = proof_only(@ids + [id])
   var report = Report.new(id, request.columns, request.is_ordered)
   if @phase is :streaming(pass) { report.join_if_allowed(pass, edit @outbox) }
   @reports.push(report)
@@ -59,7 +68,11 @@ pub fn Scan.remove_report(edit self, id: Int) {
   @finished.add(@reports.remove(position), @passes_run)
 }
 
-pub fn Scan.take_deliveries(edit self) -> List<(Int, Delivery)> { @outbox.take_all() }
+pub fn Scan.take_deliveries(edit self) -> List<(Int, Delivery)> {
+  claim result == old @outbox.queued
+
+  @outbox.take_all()
+}
 
 pub fn Scan.needs_new_pass(self) -> Bool { @phase is :idle and not @reports.is_empty() }
 
@@ -88,6 +101,7 @@ pub fn Scan.stop_pass(edit self) {
 
 pub fn Scan.add_heading(edit self, heading: Heading) {
   require @phase is :starting
+  claim @phase is :streaming(begun) and begun.heading == heading and begun.rows == 0
 
   pass = Pass.new(@passes_run, heading)
   for edit report in @reports { report.begin_pass(pass, edit @outbox) }
@@ -96,8 +110,29 @@ pub fn Scan.add_heading(edit self, heading: Heading) {
 }
 
 pub fn Scan.add_rows(edit self, rows: [Row]) {
+  claim old @phase is :streaming(earlier)
+    and @phase is :streaming(now)
+    and now.hash.rows == earlier.hash.rows + rows
+
   if edit @phase is :streaming(pass) {
-    for edit report in @reports { report.take_rows(pass, rows, edit @outbox) }
+    if rows.any(row => row.size != pass.heading.columns.size) {
+      panic("the parser refuses such a row")
+    }
+
+    for done, edit report in @reports {
+      invariant have_been_sent(@reports, @ids, @outbox)
+      invariant every at, other in @reports {
+        if other.progress.is_on_pass() {
+          other.is_level_with(
+            pass.heading,
+            if at < done { pass.hash.rows + rows } else { pass.hash.rows },
+          )
+        }
+      }
+
+      report.take_rows(pass, rows, edit @outbox)
+    }
+
     pass.add_rows(rows)
   } else {
     panic("rows come after a heading")
@@ -145,7 +180,7 @@ pub fn Scan.summary(self) -> Summary {
 
 fn Scan.remove_finished(edit self) {
   for report in @reports {
-    if report.progress.stage is :complete { @outbox.send(report.id, :complete) }
+    report.announce_if_complete(edit @outbox)
     if report.is_finished() { @finished.add(report, @passes_run) }
   }
 

@@ -1,9 +1,11 @@
 // One report as the scan sees it, and what it's sent at each step of a pass.
 import ./columns
-import ./export_format { Row }
+import ./csv_spec { spells }
+import ./export_format { Heading, Row }
 import ./outbox { Outbox }
 import ./pass { Pass }
 import ./progress { Place, Progress }
+import ./row_hash { covers }
 
 pub type Report {
   pub readonly id: Int,
@@ -11,6 +13,58 @@ pub type Report {
   pub readonly progress: Progress,
   positions: List<Size> = [],  // where the wanted columns are, in the pass that it joined
   pub readonly first_pass: Size? = none,  // the number of the first pass that it joined
+  // All the rows so far of the pass that it joined, including those that it missed.
+  joined_rows: ProofOnly<List<Row>> = proof_only([]),
+  // The rows that it has taken from the pass after that.
+  caught_up_rows: ProofOnly<List<Row>> = proof_only([]),
+}
+  claim if @progress.seam is not none {
+    @joined_rows.size
+      == if @progress.stage is :reading { @progress.next_row } else { @progress.total_rows }
+  }
+  claim if @progress.seam is some(seam) {
+    @caught_up_rows.size == match @progress.stage {
+      :catching_up => @progress.next_row
+      :complete => seam.row
+      else => 0
+    }
+  }
+  claim if @progress.seam is some(seam) {
+    columns.are_positions_of(@positions, seam.heading.columns, @wanted)
+  }
+  claim if @progress.seam is some(seam) {
+    seam.heading.fits(@joined_rows) and seam.heading.fits(@caught_up_rows)
+  }
+  // The seam's fingerprint is of just the rows that it missed.
+  claim if @progress.seam is some(seam) { covers(seam.fingerprint, @joined_rows[..seam.row]) }
+  // It's only complete if that's also the fingerprint of just the rows that it caught up on.
+  claim if @progress.seam is some(seam) and @progress.stage is :complete {
+    covers(seam.fingerprint, @caught_up_rows)
+  }
+
+// The CSV that it holds is the wanted columns of the header, and of the rows that it has taken.
+pub spec fn Report.has_been_sent(self, text: [u8]) -> Bool {
+  seam = @progress.seam else return text.is_empty()
+  spells(text, columns.selected([seam.heading.columns] + @rows_taken(), @positions))
+}
+
+spec fn Report.rows_taken(self) -> [Row] {
+  seam = @progress.seam else return []
+  @joined_rows[seam.row..] + @caught_up_rows
+}
+
+// It joined under this version and header, and has been offered just these rows of the running
+// pass.
+pub spec fn Report.is_level_with(self, heading: Heading, rows: [Row]) -> Bool {
+  @progress.seam is some(seam)
+    and seam.heading == heading
+    and @progress.next_row == rows.size
+    and rows == if @progress.stage is :reading { @joined_rows } else { @caught_up_rows }
+}
+
+// A step has sent this report just what it took, and has left the others' CSV alone.
+spec fn Report.is_served(self, outbox: Outbox, earlier: Outbox) -> Bool {
+  @has_been_sent(outbox.csv_for(@id)) and outbox.is_same_for_others(earlier, @id)
 }
 
 pub fn Report.new(id: Int, wanted: [Text], is_ordered: Bool) -> Report {
@@ -20,6 +74,9 @@ pub fn Report.new(id: Int, wanted: [Text], is_ordered: Bool) -> Report {
 pub fn Report.is_finished(self) -> Bool { @progress.stage is :complete | :failed }
 
 pub fn Report.join_if_allowed(edit self, pass: Pass, edit outbox: Outbox) {
+  proved require @has_been_sent(outbox.csv_for(@id))
+  claim @is_served(outbox, old outbox)
+
   if not @progress.may_join_at(pass.rows) { return }
 
   @positions = columns.find(pass.heading.columns, @wanted) catch e {
@@ -33,11 +90,18 @@ pub fn Report.join_if_allowed(edit self, pass: Pass, edit outbox: Outbox) {
     fingerprint: pass.hash.fingerprint(),
   })
 
+  @joined_rows = pass.hash.rows
+  @caught_up_rows = proof_only([])
   if @first_pass is none { @first_pass = pass.number }
   outbox.send(@id, :csv(columns.to_csv([pass.heading.columns], @positions)))
 }
 
 pub fn Report.begin_pass(edit self, pass: Pass, edit outbox: Outbox) {
+  proved require @has_been_sent(outbox.csv_for(@id))
+  proved require pass.rows == 0 and not @progress.is_on_pass()
+  claim @is_served(outbox, old outbox)
+  claim if @progress.is_on_pass() { @is_level_with(pass.heading, pass.hash.rows) }
+
   if @progress.stage is :wrapping {
     @progress.wrap_around(pass.heading)
     @announce_if_started_over(edit outbox)
@@ -47,9 +111,40 @@ pub fn Report.begin_pass(edit self, pass: Pass, edit outbox: Outbox) {
 }
 
 pub fn Report.take_rows(edit self, pass: Pass, rows: [Row], edit outbox: Outbox) {
-  taken = rows[..@progress.take_rows(pass.rows, rows.size)]
-  if not taken.is_empty() { outbox.send(@id, :csv(columns.to_csv(taken, @positions))) }
+  proved require pass.heading.fits(rows)
+  proved require @has_been_sent(outbox.csv_for(@id))
+  proved require if @progress.is_on_pass() { @is_level_with(pass.heading, pass.hash.rows) }
+  claim @is_served(outbox, old outbox)
+  claim if @progress.is_on_pass() { @is_level_with(pass.heading, pass.hash.rows + rows) }
 
+  spec earlier = self
+  spec held = outbox.csv_for(@id)
+  taken = rows[..@progress.take_rows(pass.rows, rows.size)]
+  if @progress.stage is :reading {
+    @joined_rows = proof_only(@joined_rows + taken)
+  } else {
+    @caught_up_rows = proof_only(@caught_up_rows + taken)
+  }
+
+  prove @rows_taken() == earlier.rows_taken() + taken
+  if not taken.is_empty() {
+    text = columns.to_csv(taken, @positions)
+    prove @has_been_sent(held + text.bytes) by {
+      if @progress.seam is some(seam) {
+        columns.selections_join(
+          held,
+          [seam.heading.columns] + earlier.rows_taken(),
+          text,
+          taken,
+          @positions,
+        )
+      }
+    }
+
+    outbox.send(@id, :csv(text))
+  }
+
+  prove @is_served(outbox, old outbox)
   if @progress.is_at_seam() {
     @progress.close_seam(pass.hash.after(taken).fingerprint())
     @announce_if_started_over(edit outbox)
@@ -57,6 +152,9 @@ pub fn Report.take_rows(edit self, pass: Pass, rows: [Row], edit outbox: Outbox)
 }
 
 pub fn Report.end_pass(edit self, edit outbox: Outbox) {
+  proved require @has_been_sent(outbox.csv_for(@id))
+  claim @is_served(outbox, old outbox)
+
   if not @progress.is_on_pass() { return }
 
   @progress.end_pass()
@@ -68,7 +166,57 @@ fn Report.announce_if_started_over(self, edit outbox: Outbox) {
   if @progress.stage is :waiting { outbox.send(@id, :start_over) }
 }
 
+pub fn Report.announce_if_complete(self, edit outbox: Outbox) {
+  proved require @has_been_sent(outbox.csv_for(@id))
+  claim before Outbox.send_complete(current, id) {
+    id == @id and @progress.stage is :complete and @has_been_sent(current.csv_for(id))
+  }
+
+  if @progress.stage is :complete { outbox.send_complete(@id) }
+}
+
 pub fn Report.reject(edit self, reason: Str, edit outbox: Outbox) {
+  claim @is_served(outbox, old outbox)
+
   @progress.give_up()
   outbox.send(@id, :failed(reason))
+}
+
+// The row numbers that Progress accounts for are those of the rows that were sent.
+pub proof fn a_report_is_sent_the_rows_that_it_received(report: Report) {
+  claim report.rows_taken().size == report.progress.received.size
+  claim if report.progress.seam is some(seam) {
+    every position, number in report.progress.received {
+      report.rows_taken()[position]
+        == if number < seam.row {
+          report.caught_up_rows[number]
+        } else {
+          report.joined_rows[number]
+        }
+    }
+  }
+}
+
+// A result never lacks a row, repeats one or mixes two versions, unless SHA-256 has collided.
+pub proof fn a_complete_report_has_all_of_one_pass(report: Report, seam: Place, text: [u8]) {
+  require report.progress.stage is :complete, report.progress.seam == seam
+  require report.has_been_sent(text)
+  require not row_hash.collide(report.joined_rows[..seam.row], report.caught_up_rows)
+  claim csv_spec.reads_as(
+    text,
+    columns.selected([seam.heading.columns] + report.rows_taken(), report.positions),
+  )
+  claim is_permutation(report.rows_taken(), report.joined_rows)
+  claim if report.progress.is_ordered { report.rows_taken() == report.joined_rows }
+
+  csv_spec.spelled_rows_read_back(
+    text,
+    columns.selected([seam.heading.columns] + report.rows_taken(), report.positions),
+  )
+  row_hash.a_fingerprint_identifies_its_rows(
+    seam.fingerprint,
+    report.joined_rows[..seam.row],
+    report.caught_up_rows,
+  )
+  prove report.joined_rows == report.caught_up_rows + report.joined_rows[seam.row..]
 }

@@ -31,6 +31,9 @@ type Server {
   // Only the clients that have fallen behind have one.
   backlogs: Map<Int, Backlog> = Map(),
 }
+  // No two reports ever have the same id.
+  claim every id in @scan.ids { id < @next_id and not @partial_calls.has(id) }
+  claim every id, _ in @partial_calls { id < @next_id }
 
 // Serves until the task is canceled.
 pub fn serve(listener: net.Conn, export: UserCommand, gather: Duration) -> Summary {
