@@ -22,6 +22,24 @@ pub type Exporter {
       last Children<Int>.next(_) returned some(:exited(_, run)) and command.ended_cleanly(run)
     }
   }
+  // `state` doesn't lose track of an export. One that no longer counts as running has exited, or
+  // has been told to stop, and no other is started until it has exited.
+  claim every pub method {
+    if old @state is :running(_) and @state is not :running(_) {
+      has_seen_exit() or (@state is :stopping and Children<Int>.stop(_, command.key) called)
+    }
+  }
+  claim every pub method {
+    if old @state is :stopping and @state is not :stopping { has_seen_exit() }
+  }
+  claim every pub method { UserCommand.start.calls.size <= 1 }
+  claim every pub method {
+    if UserCommand.start called {
+      old @state is :idle | :gathering(_) and @state is :running(_)
+    }
+  }
+
+spec fn has_seen_exit() -> Bool { Children<Int>.next returned some(:exited(_, _)) }
 
 // Each pass is put off for `gather`, so that reports that are launched together all get to share
 // it.
@@ -38,9 +56,29 @@ pub fn Exporter.wait(edit self) {
   }
 }
 
+// The export is running, and hasn't been told to stop, just when the scan has a pass.
+pub spec fn Exporter.agrees_with(self, scan: Scan) -> Bool {
+  (@state is :running(_)) == scan.has_pass()
+}
+
+// No export is running or due for nobody, and no report is waiting for one that will never come.
+pub spec fn Exporter.is_doing_what_is_needed(self, scan: Scan) -> Bool {
+  match @state {
+    :idle => not scan.has_reports()
+    :gathering(_) => scan.has_reports()
+    :running(_) => scan.is_pass_wanted()
+    :stopping => not scan.is_pass_wanted()
+  }
+}
+
 // Passes on what `wait` found.
 pub fn Exporter.feed(edit self, edit scan: Scan) {
+  proved require @agrees_with(scan)
+  claim @agrees_with(scan) and scan.ids == old scan.ids
+
   while @process.next() is some(event) {
+    invariant @agrees_with(scan) and scan.ids == old scan.ids
+
     match take event {
       :output(_, output) => @read_output(output, edit scan)
       :exited(_, result) => @finish(result, edit scan)
@@ -51,6 +89,16 @@ pub fn Exporter.feed(edit self, edit scan: Scan) {
 
 // Starts or stops the export, if that's what the scan needs.
 pub fn Exporter.follow(edit self, edit scan: Scan) {
+  proved require @agrees_with(scan)
+  claim @agrees_with(scan) and @is_doing_what_is_needed(scan)
+
+  // A pass is never stopped while somebody wants it.
+  claim if (old scan).is_pass_wanted() { Children<Int>.stop never called and scan.is_pass_wanted() }
+
+  // The export is only started for somebody.
+  claim if not (old scan).has_reports() { UserCommand.start never called }
+  claim if @state is :running(_) and old @state is not :running(_) { UserCommand.start called }
+
   if scan.is_pass_unneeded() {
     Log.line("pass {scan.passes_run} stopped: nobody needs the rest")
     scan.stop_pass()

@@ -22,6 +22,15 @@ fn deliveries_from(script: Script) -> List<Delivery> {
   scan.take_deliveries().map(sent => sent.1)
 }
 
+fn Exporter.run_for(edit self, time: Duration, edit scan: Scan) {
+  end = Clock.monotonic() + time
+  while Clock.monotonic() < end {
+    @follow(edit scan)
+    tasks.limit_waits(end - Clock.monotonic(), () => @wait())
+    @feed(edit scan)
+  }
+}
+
 test "an unfinished last line is a row only if the export succeeded" {
   expect deliveries_from(Script { steps: [:stdout("id\n1")] })
     == [:csv("id\n"), :csv("1\n"), :complete]
@@ -45,4 +54,23 @@ test "an export that prints a bad row is stopped, even if it ignores SIGTERM" {
   script = Script { steps: [:stdout("a,b\n1\n"), :sleep(24h)], ignores_signals: true }
   expect deliveries_from(script) is [:failed(reason)] and reason.starts_with("line 2 of the export")
   expect Exec.signals.has(:term) and Exec.signals.has(:kill)
+}
+
+test "an unneeded export that ignores SIGTERM is killed, before the next one starts" {
+  output = each("", "id\n1\n")
+  Exec.register("export", Script { steps: [:stdout(output), :sleep(24h)], ignores_signals: true })
+  var scan = Scan.new()
+  var exporter = Exporter.new(UserCommand { program: "export", arguments: [] }, gather: 0s)
+  scan.add_report(1, Request {})
+  exporter.run_for(1m, edit scan)
+  expect Exec.calls.size == 1 and Exec.signals.is_empty()
+
+  scan.remove_report(1)
+  exporter.follow(edit scan)
+  scan.add_report(2, Request {})
+  exporter.run_for(1.9s, edit scan)
+  expect Exec.calls.size == 1 and Exec.signals.has(:term) and not Exec.signals.has(:kill)
+
+  exporter.run_for(1s, edit scan)
+  expect Exec.calls.size == 2 and Exec.signals.has(:kill)
 }

@@ -103,6 +103,7 @@ pub fn Progress.end_pass(edit self) {
 pub fn Progress.wrap_around(edit self, heading: Heading) {
   require @stage is :wrapping
   claim if old @seam is some(seam) and seam.heading != heading { @stage is :waiting }
+  claim if old @seam is some(seam) and seam.heading == heading { @stage is :catching_up }
 
   if @seam is some(seam) and seam.heading == heading {
     @next_row = 0
@@ -121,6 +122,7 @@ pub fn Progress.is_at_seam(self) -> Bool {
 pub fn Progress.close_seam(edit self, fingerprint: Fingerprint) {
   require @is_at_seam()
   claim if old @seam is some(seam) and seam.fingerprint != fingerprint { @stage is :waiting }
+  claim if old @seam is some(seam) and seam.fingerprint == fingerprint { @stage is :complete }
 
   if @seam is some(seam) and seam.fingerprint == fingerprint {
     @stage = :complete

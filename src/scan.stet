@@ -23,6 +23,7 @@ pub type Scan {
 }
   claim every report in @reports { is_in_step(report, @phase) }
   claim have_been_sent(@reports, @ids, @outbox)
+  claim every method except [add_report] { @ids == old @ids }
 
 // No report is left partway through a pass that isn't running, or behind on the one that is.
 spec fn is_in_step(report: Report, phase: Phase) -> Bool {
@@ -74,6 +75,17 @@ pub fn Scan.take_deliveries(edit self) -> List<(Int, Delivery)> {
   @outbox.take_all()
 }
 
+pub spec fn Scan.has_pass(self) -> Bool { @phase is not :idle }
+
+pub spec fn Scan.has_reports(self) -> Bool { @reports.size > 0 }
+
+// Some report is taking rows from the running pass, or will once that has printed its heading.
+pub spec fn Scan.is_pass_wanted(self) -> Bool {
+  any report in @reports {
+    @phase is :starting or report.progress.stage is :reading | :catching_up
+  }
+}
+
 pub fn Scan.needs_new_pass(self) -> Bool { @phase is :idle and not @reports.is_empty() }
 
 // Whether the running pass has nothing left to give anyone. Reports that are waiting for a fresh
@@ -103,8 +115,24 @@ pub fn Scan.add_heading(edit self, heading: Heading) {
   require @phase is :starting
   claim @phase is :streaming(begun) and begun.heading == heading and begun.rows == 0
 
+  // Nobody who was waiting is left for a later pass.
+  claim every report in @reports { report.progress.stage is :reading | :catching_up }
+
   pass = Pass.new(@passes_run, heading)
-  for edit report in @reports { report.begin_pass(pass, edit @outbox) }
+  for done, edit report in @reports {
+    invariant have_been_sent(@reports, @ids, @outbox)
+    invariant every at, other in @reports {
+      if at < done {
+        other.is_finished()
+          or (other.progress.is_on_pass() and other.is_level_with(heading, pass.hash.rows))
+      } else {
+        not other.progress.is_on_pass()
+      }
+    }
+
+    report.begin_pass(pass, edit @outbox)
+  }
+
   @phase = :streaming(pass)
   @remove_finished()
 }
@@ -145,6 +173,7 @@ pub fn Scan.add_rows(edit self, rows: [Row]) {
 // The export has printed its last row, and exited successfully.
 pub fn Scan.end_pass(edit self) {
   require @phase is :streaming(_)
+  claim @phase is :idle
 
   for edit report in @reports { report.end_pass(edit @outbox) }
   @phase = :idle
@@ -154,6 +183,7 @@ pub fn Scan.end_pass(edit self) {
 // Fails the reports that were relying on this pass. Those that were waiting for the next still are.
 pub fn Scan.fail_pass(edit self, reason: Str) {
   require @phase is not :idle
+  claim @phase is :idle
 
   for edit report in @reports {
     if @phase is :starting or report.progress.is_on_pass() { report.reject(reason, edit @outbox) }
@@ -179,6 +209,8 @@ pub fn Scan.summary(self) -> Summary {
 }
 
 fn Scan.remove_finished(edit self) {
+  claim @reports == (old @reports).filter(report => not report.is_finished())
+
   for report in @reports {
     report.announce_if_complete(edit @outbox)
     if report.is_finished() { @finished.add(report, @passes_run) }

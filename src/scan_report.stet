@@ -77,6 +77,13 @@ pub fn Report.join_if_allowed(edit self, pass: Pass, edit outbox: Outbox) {
   proved require @has_been_sent(outbox.csv_for(@id))
   claim @is_served(outbox, old outbox)
 
+  // It joins if its columns are there, unless it needs a first row that has gone by.
+  claim if old @progress.stage is :waiting {
+    (@progress.stage is :reading)
+      == ((every name in @wanted { pass.heading.columns.count_of(name) == 1 })
+        and (pass.rows == 0 or not (@progress.is_ordered or @progress.has_started_over)))
+  }
+
   if not @progress.may_join_at(pass.rows) { return }
 
   @positions = columns.find(pass.heading.columns, @wanted) catch e {
@@ -100,7 +107,7 @@ pub fn Report.begin_pass(edit self, pass: Pass, edit outbox: Outbox) {
   proved require @has_been_sent(outbox.csv_for(@id))
   proved require pass.rows == 0 and not @progress.is_on_pass()
   claim @is_served(outbox, old outbox)
-  claim if @progress.is_on_pass() { @is_level_with(pass.heading, pass.hash.rows) }
+  claim @is_finished() or (@progress.is_on_pass() and @is_level_with(pass.heading, pass.hash.rows))
 
   if @progress.stage is :wrapping {
     @progress.wrap_around(pass.heading)

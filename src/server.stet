@@ -34,6 +34,7 @@ type Server {
   // No two reports ever have the same id.
   claim every id in @scan.ids { id < @next_id and not @partial_calls.has(id) }
   claim every id, _ in @partial_calls { id < @next_id }
+  claim @exporter.agrees_with(@scan)
 
 // Serves until the task is canceled.
 pub fn serve(listener: net.Conn, export: UserCommand, gather: Duration) -> Summary {
@@ -50,16 +51,23 @@ pub fn serve(listener: net.Conn, export: UserCommand, gather: Duration) -> Summa
 
 fn Server.run_round(edit self, listener: net.Conn) {
   @exporter.follow(edit @scan)
-  tasks.cancel_when_with(
-    edit @exporter,
-    () => @connections.wait_and_accept([listener.id()]),
-    (edit exporter) => exporter.wait(),
-  )
+  @wait(listener)
 
   // Clients come first, so that one who arrives along with the first rows still gets them.
   while @connections.next() is some(event) { @handle(event) }
   @exporter.feed(edit @scan)
   for (id, delivery) in @scan.take_deliveries() { @send(id, protocol.encode(delivery)) }
+}
+
+fn Server.wait(edit self, listener: net.Conn) {
+  // This may take hours, so the export has to be stopped or scheduled first.
+  proved require @exporter.is_doing_what_is_needed(@scan)
+
+  tasks.cancel_when_with(
+    edit @exporter,
+    () => @connections.wait_and_accept([listener.id()]),
+    (edit exporter) => exporter.wait(),
+  )
 }
 
 fn Server.handle(edit self, take event: conns.Event<Int>) {
