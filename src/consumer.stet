@@ -22,6 +22,8 @@ pub fn run<E>(
   draft: io.File,
   supply: fn(net.Conn) -> Ending fails E,
 ) -> Ending {
+  claim if succeeds and result is :complete { has_seen_clean_exit() }
+
   // The read end stays open here too, to see afterward whether the command left any rows unread.
   :ok(read_end, write_end) = Exec.pipe() else fail error.other("couldn't make a pipe")
   options = exec.Start { input: :conn(read_end.id()), output: :pipe, error: :inherit }
@@ -51,6 +53,12 @@ pub fn run<E>(
   if ending is :start_over { return :start_over }
   if not running.outcome.is_success() or not is_drained(read_end) { fail running.outcome.error() }
   :complete
+}
+
+pub spec fn has_seen_clean_exit() -> Bool {
+  any Children<Int>.next(_) returned event {
+    event is some(:exited(_, exit)) and command.ended_cleanly(exit)
+  }
 }
 
 // Returns when the command has exited, its output can't be kept or the task is canceled.

@@ -28,6 +28,7 @@ fn report_program(name: Str) -> u8 {
     "head" => for _ in 0..2 {
       _ = io.read_stdin_line(100) catch _ { return 9 }
     }
+    "cat" => io.each_stdin_line(line => io.write_stdout(concat([line, "\n"]))) catch _ { return 9 }
     else => {
       Console.print("{name} began")
       rows = io.read_stdin() catch _ { return 9 }
@@ -240,5 +241,34 @@ test "whatever crashes or fails, a result is the earlier one or a whole new one"
       simulate(() => run_command("report -s scan.sock --ordered -c id -o out.csv").exit_code)
     saved = read_file("out.csv")
     expect saved == "id\n1\n2\n3\n" or (saved == "earlier" and exit_code != 0)
+  })
+}
+
+test "the same holds for the result of a command" {
+  with_server(_ => {
+    write_file("out.csv", "earlier")
+    exit_code =
+      simulate(() => run_command("report -s scan.sock --ordered -c id -o out.csv join").exit_code)
+    saved = read_file("out.csv")
+    expect saved == "join began\nid 1 2 3\n" or (saved == "earlier" and exit_code != 0)
+  })
+}
+
+test "a disk that's full for a moment fails a report, and doesn't leave a gap in its result" {
+  with_server(_ => {
+    write_file("out.csv", "earlier")
+    unlucky = start_report("-o out.csv {each("", "cat")}")
+    scenarios.wait(15s)
+    scenarios.set_disk_fault(:full)
+    scenarios.wait(10s)
+    scenarios.set_disk_fault(:ok)
+    expect outcome(unlucky).exit_code == 1 and read_file("out.csv") == "earlier"
+  })
+}
+
+test "a command publishes nothing if the export fails after its last row" {
+  with_server(_ => {
+    Exec.register("export", export_script("1", code: 3))
+    expect outcome(start_report("cat")) == failure("the export exited with code 3")
   })
 }

@@ -12,6 +12,10 @@ import ./scan { Request }
 // The result is what `filter` prints when it's given the rows, or without one, the rows themselves.
 // It's saved in `out`, or printed if that's none.
 pub fn run(socket: Path, request: Request, filter: UserCommand?, out: Path?) {
+  // It neither copies a draft out nor succeeds, until the server has said that it's complete.
+  claim before io.File.read_with { Client.next<Delivery> returned :complete }
+  claim if succeeds { Client.next<Delivery> returned :complete }
+
   // The save begins first, so that a path that can't be written is refused before the long wait.
   io.save_or_print(out, add => produce_result(socket, request, filter).read_with(add))
 }
@@ -19,6 +23,9 @@ pub fn run(socket: Path, request: Request, filter: UserCommand?, out: Path?) {
 // Each attempt writes a draft of its own. That file has no name, so nobody can mistake it for a
 // result, and it's gone however this process ends.
 fn produce_result(socket: Path, request: Request, filter: UserCommand?) -> io.File {
+  claim if succeeds { Client.next<Delivery> returned :complete }
+  claim if succeeds and filter is not none { consumer.has_seen_clean_exit() }
+
   var client = Client.call(socket, :report(request))
   loop {
     draft = file_changes.create_unnamed(io.temp_folder())
@@ -35,6 +42,12 @@ fn produce_result(socket: Path, request: Request, filter: UserCommand?) -> io.Fi
 
 // Passes one attempt's CSV to `add`, as it arrives.
 fn relay<E>(edit client: Client, add: fn([u8]) fails E) -> Ending {
+  // An attempt is only complete if the server says so, and never goes on past a start-over.
+  claim if succeeds and result is :complete {
+    last Client.next<Delivery> returned :complete
+      and every Client.next<Delivery>(_) returned delivery { delivery is :csv(_) | :complete }
+  }
+
   loop {
     match client.next<Delivery>() {
       :csv(text) => add(text)
