@@ -1,8 +1,11 @@
 // These tests run the real main, as a server and its clients, on a simulated machine.
 import exec { Script }
 import server/scenarios {
-  CommandResult, HostProcess, becomes_true, read_file, run_command, start_command, write_file,
+  CommandResult, HostProcess, becomes_true, main_host, read_file, run_command, start_command,
+  write_file,
 }
+import ./outbox { Delivery }
+import ./protocol { Call }
 
 with scenarios
 
@@ -270,5 +273,89 @@ test "a command publishes nothing if the export fails after its last row" {
   with_server(_ => {
     Exec.register("export", export_script("1", code: 3))
     expect outcome(start_report("cat")) == failure("the export exited with code 3")
+  })
+}
+
+test "a server that's stopped lets its export clean up" {
+  with_server(process => {
+    _ = start_report("")
+    scenarios.wait(15s)
+    process.signal(:term)
+    expect process.wait_for_exit(10s) == 0 and Exec.signals.first() == :term
+  })
+}
+
+test "a client that sends nonsense, too much or a second call is dropped, and spoils nobody" {
+  with_server(_ => {
+    good = start_report("-c id")
+    call = protocol.encode(Call.report(Request { is_ordered: true }))
+    pieces: List<List<u8>> = match each(0..3) {
+      0 => [[0, 0, 0, 0, 0, 0, 0, 1, 0xff]]
+      1 => [List.filled((1 << 20) + 1, u8(0xff))]
+      else => [call, call]
+    }
+
+    scenarios.wait(15s)
+    main_host().run_function(() => {
+      connection = net.connect_at("scan.sock")
+      for piece in pieces {
+        connection.add(piece)
+        scenarios.wait(1s)
+      }
+
+      var answer = List<u8>()
+      expect Net.read_some(connection, edit answer, 1) is :broken
+    })
+
+    expect outcome(good) == success("id\n1\n2\n3\n")
+    scenarios.wait(1m)
+    expect Exec.calls.size == 1
+  })
+}
+
+// Each burst is more than a connection holds. The second comes a minute after the first.
+fn bursts_script() -> Script {
+  Script { steps: [:stdout("text\n{burst("a")}"), :sleep(1m), :stdout(burst("b"))] }
+}
+
+fn burst(letter: Str) -> Text {
+  List.filled_by(100, n => "{n}{letter.repeat(10_000)}\n").join("")
+}
+
+// Gives the scene a client that has read nothing of the first burst.
+fn with_slow_client<E>(scene: fn(edit client.Client) fails E) {
+  Exec.register("export", bursts_script())
+  main_host().run_function(() => {
+    var slow = client.Client.call("scan.sock", :report(Request {}))
+    scenarios.wait(10s)
+    scene(edit slow)
+  })
+}
+
+fn read_csv(edit reader: client.Client) -> Text {
+  var all = ""
+  while reader.next<Delivery>() is :csv(text) { all.add(text) }
+  all
+}
+
+test "a report that has fallen behind and caught up goes on getting rows" {
+  with_server(_ => with_slow_client((edit slow) => {
+    expect read_csv(edit slow) == "text\n{burst("a")}{burst("b")}"
+  }))
+}
+
+test "a slow report is dropped if its rows can't be read back" {
+  with_server(process => with_slow_client((edit slow) => {
+    Disk.read_at.answer_next(:failed(:other))
+    expect read_csv(edit slow) fails _
+    expect process.stderr().contains("dropped a slow report")
+  }))
+}
+
+test "the export stops when its last report goes away with rows unread" {
+  with_server(_ => {
+    with_slow_client((edit _slow) => expect Exec.signals.is_empty())
+    scenarios.wait(10s)
+    expect Exec.signals.has(:term) and summary_has("reports dropped: 1")
   })
 }
