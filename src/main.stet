@@ -8,13 +8,17 @@ import tasks
 import unix
 import ./client
 import ./command { UserCommand }
+import ./exporter
 import ./outbox
+import ./progress
 import ./report
 import ./scan { Request }
 import ./scan_report
 import ./server
 
-// These are the only ways to tell a report that it's complete, and to empty the outbox.
+// The functions after `except` have claims about these calls, so nothing may go around them.
+claim never uses scan.Scan.end_pass except [exporter.Exporter.feed]
+claim never uses progress.Progress.end_pass except [scan.Scan.end_pass]
 claim never uses outbox.Outbox.send_complete except [scan_report.Report.announce_if_complete]
 claim never uses outbox.Outbox.take_all except [scan.Scan.take_deliveries]
 

@@ -33,6 +33,7 @@ pub fn Outbox.send(edit self, id: Int, take delivery: Delivery) {
 
 // This lets a report publish what it has been sent, so the caller has to prove what that is.
 pub fn Outbox.send_complete(edit self, id: Int) {
+  claim @queued == old @queued + [(id, :complete)]
   claim every any_id: Int { @csv_for(any_id) == (old self).csv_for(any_id) }
 
   @queued.push((id, :complete))

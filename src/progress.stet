@@ -42,6 +42,11 @@ pub type Progress {
   }
   claim if @seam is some(seam) and (@is_ordered or @has_started_over) { seam.row == 0 }
   claim if @stage is :catching_up { not @is_ordered and not @has_started_over }
+  claim every method { @is_ordered == old @is_ordered }
+  // A report that's reading only gets further when its pass ends.
+  claim every method except [end_pass] {
+    if old @stage is :reading { @stage is :reading | :waiting | :failed }
+  }
   // Starting over is always recorded, and never forgotten.
   claim every method {
     if old @has_started_over or (@stage is :waiting and old @stage is not :waiting) {

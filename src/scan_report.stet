@@ -41,6 +41,7 @@ pub type Report {
   claim if @progress.seam is some(seam) and @progress.stage is :complete {
     covers(seam.fingerprint, @caught_up_rows)
   }
+  claim every method { @id == old @id and @wanted == old @wanted }
 
 // The CSV that it holds is the wanted columns of the header, and of the rows that it has taken.
 pub spec fn Report.has_been_sent(self, text: [u8]) -> Bool {
@@ -178,6 +179,8 @@ pub fn Report.announce_if_complete(self, edit outbox: Outbox) {
   claim before Outbox.send_complete(current, id) {
     id == @id and @progress.stage is :complete and @has_been_sent(current.csv_for(id))
   }
+
+  claim if @progress.stage is :complete { Outbox.send_complete called }
 
   if @progress.stage is :complete { outbox.send_complete(@id) }
 }
