@@ -93,6 +93,4 @@ pub proof fn selections_join(
   claim spells(text + more_text, selected(rows + more_rows, positions))
 
   csv_spec.pieces_join(text, selected(rows, positions), more_text, selected(more_rows, positions))
-  prove selected(rows + more_rows, positions)
-    == selected(rows, positions) + selected(more_rows, positions)
 }

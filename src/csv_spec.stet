@@ -22,8 +22,6 @@ spec fn continues(start: Document, text: [u8], rows: [Row]) -> Bool {
 pub proof fn spelled_rows_read_back(text: [u8], rows: [Row]) {
   require spells(text, rows)
   claim reads_as(text, rows)
-
-  prove continues(Document { text: [], rows: [] }, text, rows)
 }
 
 pub proof fn no_text_spells_no_rows() { claim spells([], []) }
@@ -31,15 +29,6 @@ pub proof fn no_text_spells_no_rows() { claim spells([], []) }
 pub proof fn pieces_join(text: [u8], rows: [Row], more_text: [u8], more_rows: [Row]) {
   require spells(text, rows), spells(more_text, more_rows)
   claim spells(text + more_text, rows + more_rows)
-
-  prove every start: Document { continues(start, text + more_text, rows + more_rows) } by {
-    prove continues(start, text, rows)
-    prove continues(
-      Document { text: start.text + text, rows: start.rows + rows },
-      more_text,
-      more_rows,
-    )
-  }
 }
 
 pub proof fn one_more_row(text: [u8], rows: [Row], row: Row, writer: csv.Writer) {
@@ -49,10 +38,8 @@ pub proof fn one_more_row(text: [u8], rows: [Row], row: Row, writer: csv.Writer)
 
   csv.started_row_ends(writer, text, row)
   line = writer.pending_text()[text.size..]
-  prove writer.pending_text() == text + line
   prove every start: Document { continues(start, line, [row]) } by {
     if reads_as(start.text, start.rows) {
-      prove csv.appends_row(start.text + line, start.text, row, writer)
       csv.written_table_grows(
         start.text + line,
         start.text,

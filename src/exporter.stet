@@ -77,8 +77,6 @@ pub fn Exporter.feed(edit self, edit scan: Scan) {
   claim @agrees_with(scan) and scan.ids == old scan.ids
 
   while @process.next() is some(event) {
-    invariant @agrees_with(scan) and scan.ids == old scan.ids
-
     match take event {
       :output(_, output) => @read_output(output, edit scan)
       :exited(_, result) => @finish(result, edit scan)

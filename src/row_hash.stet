@@ -27,12 +27,6 @@ pub fn RowHash.after(self, rows: [Row]) -> RowHash {
 
   var hash = @hash
   hash.add(encode(rows))
-  prove encoding(@rows + rows) == encoding(@rows) + encoding(rows)
-  prove if encoding(@rows + rows).size < max_hashed_bytes {
-    hash.has_input(encoding(@rows + rows))
-  } by {
-    hash.add_appends_input(@hash, encoding(@rows), encoding(rows))
-  }
 
   RowHash { hash, rows: proof_only(@rows + rows) }
 }
@@ -65,8 +59,6 @@ fn encode(rows: [Row]) -> List<u8> {
 
   var encoded = List<u8>()
   for done, row in rows {
-    invariant encoded == encoding(rows[..done])
-
     for position, cell in row {
       invariant encoded == encoding(rows[..done]) + row_encoding(row[..position])
 
@@ -114,8 +106,6 @@ proof fn same_first_row(a: [Text], after_a: [u8], b: [Text], after_b: [u8]) {
   claim a == b and after_a == after_b
 
   if not a.is_empty() {
-    prove row_encoding(a) == cell_encoding(a[0]) + row_encoding(a[1..])
-    prove row_encoding(b) == cell_encoding(b[0]) + row_encoding(b[1..])
     same_first_cell(a[0], row_encoding(a[1..]) + after_a, b[0], row_encoding(b[1..]) + after_b)
     same_first_row(a[1..], after_a, b[1..], after_b)
   }
@@ -126,6 +116,5 @@ proof fn same_first_cell(a: Text, after_a: [u8], b: Text, after_b: [u8]) {
   require cell_encoding(a).size + after_a.size < max_hashed_bytes
   claim a == b and after_a == after_b
 
-  prove u64.wrap(a.size).le_bytes() == u64.wrap(b.size).le_bytes()
   prove a.size == b.size
 }

@@ -148,7 +148,10 @@ pub fn Scan.add_rows(edit self, rows: [Row]) {
     }
 
     for done, edit report in @reports {
+      // One report's turn leaves the others' CSV alone.
       invariant have_been_sent(@reports, @ids, @outbox)
+
+      // Those that have had their turn are ahead of the pass, by just these rows.
       invariant every at, other in @reports {
         if other.progress.is_on_pass() {
           other.is_level_with(

@@ -152,7 +152,6 @@ pub fn Report.take_rows(edit self, pass: Pass, rows: [Row], edit outbox: Outbox)
     outbox.send(@id, :csv(text))
   }
 
-  prove @is_served(outbox, old outbox)
   if @progress.is_at_seam() {
     @progress.close_seam(pass.hash.after(taken).fingerprint())
     @announce_if_started_over(edit outbox)
@@ -228,5 +227,7 @@ pub proof fn a_complete_report_has_all_of_one_pass(report: Report, seam: Place, 
     report.joined_rows[..seam.row],
     report.caught_up_rows,
   )
+
+  // So it has the two parts of the pass that it joined, the second one first.
   prove report.joined_rows == report.caught_up_rows + report.joined_rows[seam.row..]
 }
