@@ -55,6 +55,11 @@ pub fn Scan.new() -> Scan { Scan {} }
 
 pub fn Scan.add_report(edit self, id: Int, request: Request) {
   proved require not @ids.has(id)
+  claim every added in @reports {
+    if added.id == id {
+      added.wanted == request.columns and added.progress.is_ordered == request.is_ordered
+    }
+  }
 
   @ids = proof_only(@ids + [id])
   var report = Report.new(id, request.columns, request.is_ordered)

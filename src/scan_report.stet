@@ -9,7 +9,7 @@ import ./row_hash { covers }
 
 pub type Report {
   pub readonly id: Int,
-  wanted: List<Text>,
+  pub readonly wanted: List<Text>,
   pub readonly progress: Progress,
   positions: List<Size> = [],  // where the wanted columns are, in the pass that it joined
   pub readonly first_pass: Size? = none,  // the number of the first pass that it joined
@@ -109,6 +109,9 @@ pub fn Report.begin_pass(edit self, pass: Pass, edit outbox: Outbox) {
   proved require pass.rows == 0 and not @progress.is_on_pass()
   claim @is_served(outbox, old outbox)
   claim @is_finished() or (@progress.is_on_pass() and @is_level_with(pass.heading, pass.hash.rows))
+  claim if old @progress.stage is :wrapping and old @progress.seam is some(seam) {
+    @progress.has_started_over == (seam.heading != pass.heading)
+  }
 
   if @progress.stage is :wrapping {
     @progress.wrap_around(pass.heading)
