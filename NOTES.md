@@ -33,6 +33,7 @@
 - Column names match exactly. `--columns` is a row of CSV, so a name with a comma goes in quotes.
 - Cells are passed on unchanged, but are quoted only where they have to be, and rows end in LF.
   Blank lines are skipped, unless the export has one column, where they're empty cells.
+- A client is dropped if its call is invalid or over 1 MiB, or it sends more once that's handled.
 - If the server can't keep a slow report's rows, as on a full disk, that report fails.
 - A report counts as supplied once the server has queued its last row, even if it fails after that.
 - Passes saved is the number of supplied reports, less the passes that they took part in. Part of a

@@ -44,21 +44,47 @@ Anyone who may write to the socket can read the export. Unfinished results, and 
 report hasn't read yet, take up room in `$TMPDIR`. NOTES.md has the finer rules.
 
 ## How far it's checked
-**Proved,** of the scan's account of which row numbers each report has taken (src/progress.stet and
-src/scan.stet):
-- A report is only complete once it has taken each row number of the pass that it joined exactly
-  once, counting those that it caught up on.
-- An ordered report takes its rows in order, from the first.
+`stet prove --list-claims` lists the claims. They rely on those of Stet's CSV and SHA-256 libraries.
+
+**Proved, of what's queued for each report** (src/scan.stet, src/scan_report.stet and the modules
+that they use). This starts at the parsed rows and requests, and ends at the messages that the
+server is given to send.
+- A report is only told that it's complete once its CSV, since it last started over, reads back as a
+  header and each row of the pass that it joined, exactly once. For a report that wrapped around,
+  that assumes no SHA-256 collision, and less than an exabyte of rows.
+- An ordered report's rows are in order, from the first.
+- That CSV has just the columns that the report named, in that order, with their cells unchanged.
+  Its names are refused only if one is missing or repeated in the header. Nothing that's queued for
+  one report is in another's CSV.
 - A report only takes rows under the version and the header that it joined with. It starts over if
-  the next pass has others, or if the hash of the rows that it missed differs. It never starts over
-  twice.
-- A report that's reading is always at the running pass's next row, and is never left reading a
-  pass that has been stopped.
+  the next pass has others, and isn't complete unless the rows that it caught up on hash like those
+  that it missed. Those hashes cover every cell of just those rows. It never starts over twice.
+- When a pass prints its header, no report is left waiting for a later one.
 
-It's also proved that a report's column names are matched to just those columns of the header, in
-the order that it asked, and are refused only if one is missing or repeated there.
+**Proved, of running the export** (src/exporter.stet). This ends at the calls that start it, tell it
+to stop and report its exit.
+- Whenever the server waits for something to happen, an export that nobody is reading or about to
+  read has been told to stop. If a report is waiting, a pass is running or due, or the last one is
+  still being stopped.
+- A pass isn't stopped as unneeded while somebody is reading it. None is started for nobody, or
+  before the last one has exited.
+- A pass only counts as whole if the export exited with 0 and left no process running.
 
-**Only tested** is all the rest: parsing, hashing and writing the rows, their way through sockets,
-pipes and files, that every report finishes, starting and stopping the export, publishing only on
-success, and the summary. The tests include random arrivals, changes and crashes, simulated disk
-errors and power cuts, and real processes and signals, with 24 reports on a million rows.
+**Proved, of a report** (src/report.stet and src/consumer.stet): it only has a result to publish
+once the server has said that it's complete, and its command, if it has one, has exited with 0 and
+left no process running.
+
+**Checked as it runs:** that each row has a cell for each column, and that the scan is given a
+header before any rows. The parser is tested to see to both, and the server would stop if it didn't.
+Nothing is proved not to panic.
+
+**Only tested** is all the rest:
+- parsing the export and the command line, and the summary
+- the rows' way from the queue through sockets, pipes and files, and dropping them on a start-over
+- that a command has emptied its pipe, and that a failure leaves an earlier result alone
+- that a process which is told to stop does so
+- that every report finishes, starting over if its missed rows have changed
+- that a slow or broken report holds up nobody
+
+The tests include random arrivals, changes and crashes, broken clients, simulated disk errors and
+power cuts, and real processes and signals, with 24 reports on a million rows.
