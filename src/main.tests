@@ -32,6 +32,16 @@ fn report_program(name: Str) -> u8 {
       _ = io.read_stdin_line(100) catch _ { return 9 }
     }
     "cat" => io.each_stdin_line(line => io.write_stdout(concat([line, "\n"]))) catch _ { return 9 }
+    // Refuses a repeated row, as a table with a primary key does.
+    "load" => {
+      var seen = List<List<u8>>()
+      while (io.read_stdin_line(100) catch _ { return 9 }) is some(line) {
+        if seen.has(line) { return 5 }
+        seen.push(line)
+      }
+
+      Console.print("loaded {seen.size - 1} rows")
+    }
     else => {
       Console.print("{name} began")
       rows = io.read_stdin() catch _ { return 9 }
@@ -201,6 +211,26 @@ test "a report's command is stopped and run again after a new version" {
     Exec.register("export", export_script("2"))
     expect outcome(start_report("-c id join")).stdout == "join began\nid 1 2 3\n"
     expect Exec.calls.count(call => call == ["join"]) == 2
+  })
+}
+
+// An export with no version. It prints a row every 10 seconds, and exits 10 s after the last.
+fn script_of(ids: [Int]) -> Script {
+  var script = Script { steps: [:stdout("id\n"), :sleep(10s)] }
+  for id in ids { script.steps += [:stdout("{id}\n"), :sleep(10s)] }
+  script
+}
+
+test "a command that refuses a repeated row starts over if the rows come back in another order" {
+  with_server(_ => {
+    Exec.register("export", script_of([1, 2, 3]))
+    _ = start_report("")
+    scenarios.wait(25s)
+    Exec.register("export", script_of([3, 2, 1]))
+    expect outcome(start_report("load")) == CommandResult {
+      stdout: "loaded 3 rows\n",
+      stderr: "sharescan: the export has changed, so this report is starting over\n",
+    }
   })
 }
 
