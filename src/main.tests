@@ -32,6 +32,8 @@ fn report_program(name: Str) -> u8 {
       _ = io.read_stdin_line(100) catch _ { return 9 }
     }
     "cat" => io.each_stdin_line(line => io.write_stdout(concat([line, "\n"]))) catch _ { return 9 }
+    // Logs what it's given, so that a test can see even the runs that were stopped.
+    "spy" => io.each_stdin_line(line => io.print_error(line.utf8_lossy())) catch _ { return 9 }
     // Refuses a repeated row, as a table with a primary key does.
     "load" => {
       var seen = List<List<u8>>()
@@ -231,6 +233,30 @@ test "a command that refuses a repeated row starts over if the rows come back in
       stdout: "loaded 3 rows\n",
       stderr: "sharescan: the export has changed, so this report is starting over\n",
     }
+  })
+}
+
+const editions: List<List<Int>> = [[1, 2, 3], [3, 2, 1], [1, 4, 3], [1, 3, 3, 2], [3]]
+
+fn are_all_from(rows: [Int], edition: [Int]) -> Bool {
+  rows.all(row => rows.count(other => other == row) <= edition.count(other => other == row))
+}
+
+test "even a run that's stopped is only given rows of one pass, once each" {
+  (first, second) = (each(editions), each(editions))
+  rows_missed = each(1..=3)
+  with_server(_ => {
+    Exec.register("export", script_of(first))
+    _ = start_report("")
+    scenarios.wait(10s * rows_missed + 5s)
+    Exec.register("export", script_of(second))
+    late = outcome(start_report("spy"))
+
+    runs = late.stderr.split_text("id\n").map(log => log.lines().filter_map(line => line.to_int()))
+    expect runs.all(rows => are_all_from(rows, first) or are_all_from(rows, second))
+
+    last_run = runs[runs.size - 1].sorted()
+    expect late.exit_code == 0 and (last_run == first.sorted() or last_run == second.sorted())
   })
 }
 
