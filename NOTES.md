@@ -10,6 +10,7 @@
 1. A report that succeeds got every row of the export exactly once.
 2. An order-sensitive report gets the rows in order, from the first.
 3. No result mixes two versions of the export. A report that straddles a change starts over.
+   Even a run of its command that's then stopped is only given rows of one pass, once each.
 4. A report gets only the columns that it asked for.
 5. A report that fails publishes nothing, and leaves its earlier result alone.
 6. The export runs once for everyone who is waiting, and stops when nobody needs it.
@@ -18,6 +19,7 @@
 ## Other rules
 - One run of the export is taken to be one version. A change in the middle of a run can't be seen.
 - An ordered report may join a running pass until that prints its first row.
+- A late report's command gets the rows that it missed only once they have all come and been checked.
 - A report starts over at most once, since it then waits for a first row as an ordered one does.
 - A pass is stopped once nobody is reading it, even if ordered reports are waiting. They get a new
   one. Two passes never run at once.

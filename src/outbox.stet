@@ -3,8 +3,9 @@ import bytes { Bytes }
 
 // What a report is sent. `complete` or `failed` comes last.
 pub type Delivery =
-  | csv(Text)   // the header, or some whole rows
-  | start_over  // Forget all that came before.
+  | csv(Text)            // the header, or some whole rows
+  | unchecked_csv(Text)  // rows from the next pass, which may not be the ones that it missed
+  | start_over           // Forget all that came before.
   | complete
   | failed(reason: Text)
 
@@ -65,7 +66,7 @@ spec fn csv_in(deliveries: [(Int, Delivery)], id: Int) -> [u8] {
 
 spec fn csv_after(held: [u8], delivery: Delivery) -> [u8] {
   match delivery {
-    :csv(text) => held + text.bytes
+    :csv(text) | :unchecked_csv(text) => held + text.bytes
     :complete => held
     :start_over | :failed(_) => []
   }

@@ -40,19 +40,27 @@ fn produce_result(socket: Path, request: Request, filter: UserCommand?) -> io.Fi
   }
 }
 
-// Passes one attempt's CSV to `add`, as it arrives.
+// Passes one attempt's CSV to `add`. Rows from the pass that it joined go as they arrive. Those
+// from the next wait until the server has checked them, since a changed export could repeat a row.
 fn relay<E>(edit client: Client, add: fn([u8]) fails E) -> Ending {
   // An attempt is only complete if the server says so, and never goes on past a start-over.
   claim if succeeds and result is :complete {
     last Client.next<Delivery> returned :complete
-      and every Client.next<Delivery>(_) returned delivery { delivery is :csv(_) | :complete }
+      and every Client.next<Delivery>(_) returned delivery {
+        delivery is :csv(_) | :unchecked_csv(_) | :complete
+      }
   }
 
+  unchecked = file_changes.create_unnamed(io.temp_folder())
   loop {
     match client.next<Delivery>() {
       :csv(text) => add(text)
+      :unchecked_csv(text) => unchecked.add(text)
       :start_over => return :start_over
-      :complete => return :complete
+      :complete => {
+        unchecked.read_with(add)
+        return :complete
+      }
       :failed(reason) => fail error.other(system.unquoted_line(reason))
     }
   }

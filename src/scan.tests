@@ -14,7 +14,7 @@ fn Scan.export(edit self, keys: Str) {
 // Returns all that a report has been sent, on one line.
 fn Scan.sent_to(self, id: Int) -> Text {
   parts = @outbox.queued.filter(sent => sent.0 == id).map(sent => match sent.1 {
-    :csv(text) => text.lines().join(" ")
+    :csv(text) | :unchecked_csv(text) => text.lines().join(" ")
     :start_over => "START-OVER"
     :complete => "COMPLETE"
     :failed(reason) => "FAILED: {reason}"

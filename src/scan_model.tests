@@ -96,7 +96,7 @@ fn World.deliver(edit self, has_crashed: Bool) {
     edit client = @clients[id]
     expect not client.is_done
     match delivery {
-      :csv(text) => client.output.add(text)
+      :csv(text) | :unchecked_csv(text) => client.output.add(text)
       :start_over => (client.output, client.start_overs) = ("", client.start_overs + 1)
       :complete => expect @whole.any(edition => client.has_all_of(edition))
       :failed(_) => expect has_crashed

@@ -152,7 +152,7 @@ pub fn Report.take_rows(edit self, pass: Pass, rows: [Row], edit outbox: Outbox)
       }
     }
 
-    outbox.send(@id, :csv(text))
+    outbox.send(@id, if @progress.stage is :reading { :csv(text) } else { :unchecked_csv(text) })
   }
 
   if @progress.is_at_seam() {
