@@ -1,5 +1,6 @@
 // These tests run the real main, as a server and its clients, on a simulated machine.
 import exec { Script }
+import file_details
 import server/scenarios {
   CommandResult, HostProcess, becomes_true, main_host, read_file, run_command, start_command,
   write_file,
@@ -196,6 +197,19 @@ test "a wrong column or output path fails just that report" {
     expect outcome(start_report("-c id,name")) == failure("the export has no column named name")
     expect start_report("-o missing/out.csv").wait_for_exit(1s) == 1
     expect outcome(good) == success("id\n1\n2\n3\n")
+  })
+}
+
+fn mode_of(path: Path) -> Int? { file_details.metadata(path, follow: true)?.mode }
+
+test "a result that's made private while its report runs stays private" {
+  with_server(_ => {
+    write_file("out.csv", "earlier")
+    running = start_report("-c id -o out.csv")
+    scenarios.wait(15s)
+    main_host().run_function(() => file_details.chmod("out.csv", 0o600))
+    expect outcome(running) == success("") and read_file("out.csv") == "id\n1\n2\n3\n"
+    main_host().run_function(() => expect mode_of("out.csv") == 0o600)
   })
 }
 
