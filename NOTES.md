@@ -41,4 +41,6 @@
 - Passes saved is the number of supplied reports, less the passes that they took part in. Part of a
   pass counts as a whole one, so compare the rows exported and supplied for a finer measure.
 - The summary covers one run of the server. Its socket stays behind, and the next server replaces it.
-- SIGKILL leaves a report's hidden temporary file beside its `--out` file.
+- `--out` is refused at once if it can't be written. The result goes where that name leads when the
+  report ends, and keeps the permissions that the file has then.
+- SIGKILL during the save leaves a hidden temporary file beside the `--out` file.

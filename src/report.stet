@@ -16,8 +16,22 @@ pub fn run(socket: Path, request: Request, filter: UserCommand?, out: Path?) {
   claim before io.File.read_with { Client.next<Delivery> returned :complete }
   claim if succeeds { Client.next<Delivery> returned :complete }
 
-  // The save begins first, so that a path that can't be written is refused before the long wait.
-  io.save_or_print(out, add => produce_result(socket, request, filter).read_with(add))
+  // A pipe is opened first, and only once, so that its reader sees it end whatever happens.
+  if out is some(path) and io.stat(path) is some(found) and found.kind is not :file {
+    return io.save_or_print(out, add => produce_result(socket, request, filter).read_with(add))
+  }
+
+  // A save keeps to the folder and the permissions that it began with, so it comes after the wait.
+  check_writable(out)
+  draft = produce_result(socket, request, filter)
+  io.save_or_print(out, add => draft.read_with(add))
+}
+
+data Abandoned {}
+
+// Begins a save and abandons it, which leaves the file as it was.
+fn check_writable(out: Path?) {
+  io.save_or_print(out, _ => fail Abandoned {}) catch Abandoned(_) {}
 }
 
 // Each attempt writes a draft of its own. That file has no name, so nobody can mistake it for a

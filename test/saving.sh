@@ -72,7 +72,7 @@ report -o pipe &
 touch go
 test "$(timeout 30 paste -s pipe)" = $'id\t1'
 wait $!
-report -o pipe -c missing 2> /dev/null &
+"$PROGRAM" report -s scan.sock -o pipe -c missing 2> /dev/null &
 timeout 30 cmp /dev/null pipe
 if wait $!; then exit 1; fi
 
