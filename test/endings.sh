@@ -68,5 +68,25 @@ echo '{ sleep 0.1; echo 3; } &' > ending
 report -o result
 printf 'id\n1\n2\n3\n' | cmp - result
 
+# A command whose report is killed doesn't take the rows so far for all of them. That's a race
+# between its input ending and its own SIGKILL, so it's tried many times.
+echo 'sleep 60' > ending
+cat > count.sh <<'END'
+read -r header
+echo $$ > command.pid
+rows=0
+while read -r row; do rows=$((rows + 1)); done
+echo $rows > total
+END
+echo earlier > total
+for _ in $(seq 30); do
+  rm command.pid
+  "$PROGRAM" report -s scan.sock -- sh count.sh &
+  wait_for test -s command.pid
+  kill -KILL $!
+  wait_for is_gone command.pid
+  test "$(cat total)" = earlier
+done 2> /dev/null
+
 kill -TERM $server
 wait $server
