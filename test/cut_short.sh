@@ -1,0 +1,54 @@
+#!/bin/bash
+# However a report is cut short, its command's input mustn't end while any of its processes lives.
+set -Eeu
+trap 'echo "failed at line $LINENO"; cat log' ERR
+ulimit -c 0
+
+wait_for() {
+  for _ in $(seq 600); do
+    if "$@"; then return; fi
+    sleep 0.05
+  done
+  echo "still not true: $*"
+  return 1
+}
+
+is_serving() { "$PROGRAM" summary -s scan.sock > /dev/null 2>&1; }
+
+# try_ending ENDING: reads the command's pipe from outside, where nothing kills the reader.
+try_ending() {
+  rm -f export.pid command.pid
+  "$PROGRAM" serve -s scan.sock --gather 0s sh export.sh > /dev/null &
+  local server=$!
+  wait_for is_serving
+  "$PROGRAM" report -s scan.sock -- sh command.sh &
+  local report=$!
+  wait_for test -s command.pid -a -s export.pid
+
+  local pid
+  pid=$(cat command.pid)
+  {
+    eval "$1"
+    while read -r -t 30 _; do :; done
+    if kill -0 "$pid"; then echo "the command outlived its input after: $1" >> wrong; fi
+  } < "/proc/$pid/fd/0"
+  kill $server || true
+  wait
+} 2>> log
+
+cat > export.sh <<'END'
+printf 'id\n1\n'
+echo $$ > export.pid
+exec sleep 60
+END
+
+cat > command.sh <<'END'
+setsid -fw sh -c 'echo $$ > command.pid; exec sleep 60'
+END
+
+trap 'kill $(jobs -p) 2> /dev/null || true' EXIT
+: > wrong
+for signal in TERM KILL USR1 ABRT; do try_ending "kill -$signal \$report"; done
+for signal in TERM KILL; do try_ending "kill -$signal \$server"; done
+try_ending 'kill -KILL $(cat export.pid)'
+diff /dev/null wrong
