@@ -12,7 +12,8 @@
 3. No result mixes two versions of the export. A report that straddles a change starts over.
    Even a run of its command that's then stopped is only given rows of one pass, once each.
 4. A report gets only the columns that it asked for.
-5. A report that fails publishes nothing, and leaves its earlier result alone.
+5. A report that fails publishes nothing, and leaves its earlier result alone. Its command only sees
+   its input end after the last row, even if the report is killed.
 6. The export runs once for everyone who is waiting, and stops when nobody needs it.
 7. A report that is slow, broken or killed doesn't hold up or spoil another.
 
@@ -28,6 +29,8 @@
 - Nothing has a time limit. A hung export runs until its reports are stopped.
 - An export or a report's command is stopped by SIGTERM, and SIGKILL 2 s later, along with all that
   it started. It fails if it leaves a process running 2 s after it exits, or reads the terminal.
+- A report with a command runs a helper, `/proc/self/exe --keep-pipe`. If the report is killed, its
+  command gets SIGKILL at once, and the helper holds that command's input open for 2 s more.
 - The export's errors go to the server's standard error, and a command's go to its report's. A
   command runs as the report's user, in its folder and with its variables.
 - A command fails its report if it exits before its input has ended, or leaves a byte in its pipe.

@@ -8,6 +8,7 @@ import net
 import system
 import tasks
 import ./command { UserCommand }
+import ./pipe_keeper { PipeKeeper }
 
 // Whether the command was given all of its rows, or has to start over.
 pub type Ending = complete | start_over
@@ -26,6 +27,7 @@ pub fn run<E>(
 
   // The read end stays open here too, to see afterward whether the command left any rows unread.
   :ok(read_end, write_end) = Exec.pipe() else fail error.other("couldn't make a pipe")
+  keeper = PipeKeeper.start(write_end)
   options = exec.Start { input: :conn(read_end.id()), output: :pipe, error: :inherit }
   var running = Run { process: report.start(options) }
 
@@ -36,6 +38,7 @@ pub fn run<E>(
     () => {
       supplied = supply(write_end)
       if supplied is :complete {
+        keeper.let_go()
         Net.close(write_end)
         _ = tasks.sleep(forever)  // The command's exit cancels this.
       }

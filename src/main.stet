@@ -10,6 +10,7 @@ import ./client
 import ./command { UserCommand }
 import ./exporter
 import ./outbox
+import ./pipe_keeper
 import ./progress
 import ./report
 import ./scan { Request }
@@ -112,6 +113,11 @@ fn run(options: Options) {
 }
 
 fn main() -> u8 {
+  if pipe_keeper.is_this_process() {
+    pipe_keeper.hold_until_killed()
+    return 0
+  }
+
   options = cli.read<Options>("sharescan") catch e { return cli.report(e) }
   run(options) catch e { return io.report(1, "sharescan: {e}") }
 

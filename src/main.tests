@@ -29,6 +29,7 @@ fn export_script(version: Str, grade: Str = "A", code: Int = 0) -> Script {
 // The commands that reports run.
 fn report_program(name: Str) -> u8 {
   match name {
+    "/proc/self/exe" => return main()
     "head" => for _ in 0..2 {
       _ = io.read_stdin_line(100) catch _ { return 9 }
     }
