@@ -5,6 +5,17 @@
   header, after an optional first line `#version TEXT`. The version comes from the same run as the
   rows, because a separate check could be out of date by the time the export began.
 - Should a failed export be tried again? For now it isn't, and the reports on that pass fail.
+- Should a command that stops early, such as `head`, be allowed? For now timing decides on a small
+  export. Trusting its exit code would be steady, but would pass one that skipped rows by mistake.
+- Should the export have a time limit? For now one that hangs holds up every report, old and new,
+  until all its readers have been stopped by hand.
+- Can the export change in the middle of a run? Its reports would then mix old and new rows, and
+  succeed. To catch that, it would have to print its version again at the end.
+- Should a report whose command fails count as a pass saved? For now it does if its last row had
+  been queued. Otherwise each report would have to tell the server how it ended.
+- Who may connect? For now the umask decides, and they get any column. It could be the owner alone.
+- Should the rows kept for slow reports have a limit? For now each keeps its own copy, and if they
+  fill `$TMPDIR`, reports that share that disk fail too, despite rule 7.
 
 ## Rules that must always hold
 1. A report that succeeds got every row of the export exactly once.
@@ -19,6 +30,7 @@
 
 ## Other rules
 - One run of the export is taken to be one version. A change in the middle of a run can't be seen.
+- Only a first line that begins with `#version` and a space is a version. Any other is read as CSV.
 - An ordered report may join a running pass until that prints its first row.
 - A late report's command gets the rows that it missed only once they have all come and been checked.
 - A report starts over at most once, since it then waits for a first row as an ordered one does.
@@ -40,10 +52,12 @@
   Blank lines are skipped, unless the export has one column, where they're empty cells.
 - A client is dropped if its call is invalid or over 1 MiB, or it sends more once that's handled.
 - If the server can't keep a slow report's rows, as on a full disk, that report fails.
+- If the reports use up the server's hard limit on open files, a pass can't start, and they fail.
 - A report counts as supplied once the server has queued its last row, even if it fails after that.
 - Passes saved is the number of supplied reports, less the passes that they took part in. Part of a
   pass counts as a whole one, so compare the rows exported and supplied for a finer measure.
 - The summary covers one run of the server. Its socket stays behind, and the next server replaces it.
 - `--out` is refused at once if it can't be written. The result goes where that name leads when the
   report ends, and keeps the permissions that the file has then.
+- A link inside /tmp or `$TMPDIR` that leads out of it is refused, as `--out` or as `$TMPDIR`.
 - SIGKILL during the save leaves a hidden temporary file beside the `--out` file.

@@ -36,7 +36,8 @@ for a mistake in the command line.
 ended. Whether it used those bytes can't be seen. So a command that stops early, such as `head`,
 usually fails, but may succeed if one read took all that was left, as on a small export. To keep
 just the first rows, use `sed -n 1,10p`, which reads to the end. To start over, a command is stopped
-and run again, so it should be safe to repeat.
+and run again, so it should be safe to repeat. After wrapping around, it gets the rows that it missed
+all together, once they have been checked, so no run of it gets a row twice.
 
 **The server** waits 250 ms before each pass, or `--gather TIME`, so that reports that are launched
 together share it. It logs each pass, and prints the summary when it gets SIGINT, SIGTERM or SIGHUP.
@@ -47,8 +48,8 @@ report hasn't read yet, take up room in `$TMPDIR`. NOTES.md has the finer rules.
 `stet prove --list-claims` lists the claims. They rely on those of Stet's CSV and SHA-256 libraries.
 
 **Proved, of what's queued for each report** (src/scan.stet, src/scan_report.stet and the modules
-that they use). This starts at the parsed rows and requests, and ends at the messages that the
-server is given to send.
+that they use). This starts at the rows and requests that the scan is handed, and ends at the
+messages that the server is given to send.
 - A report is only told that it's complete once its CSV, since it last started over, reads back as a
   header and each row of the pass that it joined, exactly once. For a report that wrapped around,
   that assumes no SHA-256 collision, and less than an exabyte of rows.
@@ -80,10 +81,12 @@ Nothing is proved not to panic.
 
 **Only tested** is all the rest:
 - parsing the export and the command line, and the summary
+- that the scan is handed every parsed row, and each request as it was made
 - the rows' way from the queue through sockets, pipes and files, and dropping them on a start-over
 - that a command has emptied its pipe, and that a failure leaves an earlier result alone
+- that a command gets no unchecked rows, and that its input doesn't end early
 - that a process which is told to stop does so
-- that every report finishes, starting over if its missed rows have changed
+- that every report finishes, starts over if its missed rows have changed, and only fails for a cause
 - that a slow or broken report holds up nobody
 
 The tests include random arrivals, changes and crashes, broken clients, simulated disk errors and
