@@ -1,19 +1,8 @@
 # Notes
 
 ## Open questions
-- SPEC.md doesn't say what the export prints, or how its version is known. We assume CSV with a
-  header, after an optional first line `#version TEXT`. The version comes from the same run as the
-  rows, because a separate check could be out of date by the time the export began.
-- Should a failed export be tried again? For now it isn't, and the reports on that pass fail.
-- Should a command that stops early, such as `head`, be allowed? For now timing decides on a small
-  export. Trusting its exit code would be steady, but would pass one that skipped rows by mistake.
 - Should the export have a time limit? For now one that hangs holds up every report, old and new,
   until all its readers have been stopped by hand.
-- Can the export change in the middle of a run? Its reports would then mix old and new rows, and
-  succeed. To catch that, it would have to print its version again at the end.
-- Should a report whose command fails count as a pass saved? For now it does if its last row had
-  been queued. Otherwise each report would have to tell the server how it ended.
-- Who may connect? For now the umask decides, and they get any column. It could be the owner alone.
 - Should the rows kept for slow reports have a limit? For now each keeps its own copy, and if they
   fill `$TMPDIR`, reports that share that disk fail too, despite rule 7.
 
@@ -29,7 +18,8 @@
 7. A report that is slow, broken or killed doesn't hold up or spoil another.
 
 ## Other rules
-- One run of the export is taken to be one version. A change in the middle of a run can't be seen.
+- The export prints CSV with a header, after an optional first line `#version TEXT`.
+- One run of the export is one version. A change in the middle of a run can't be seen.
 - Only a first line that begins with `#version` and a space is a version. Any other is read as CSV.
 - An ordered report may join a running pass until that prints its first row.
 - A late report's command gets the rows that it missed only once they have all come and been checked.
@@ -38,6 +28,7 @@
   one. Two passes never run at once.
 - A pass fails if the export fails, or prints a row that's invalid or has the wrong number of cells.
   That fails its readers, or everyone if it hadn't printed its header. Other reports go on waiting.
+- A failed export isn't tried again for the reports that it failed.
 - Nothing has a time limit. A hung export runs until its reports are stopped.
 - An export or a report's command is stopped by SIGTERM, and SIGKILL 2 s later, along with all that
   it started. It fails if it leaves a process running 2 s after it exits, or reads the terminal.
@@ -45,15 +36,17 @@
   command gets SIGKILL at once, and the helper holds that command's input open for 2 s more.
 - The export's errors go to the server's standard error, and a command's go to its report's. A
   command runs as the report's user, in its folder and with its variables.
-- A command fails its report if it exits before its input has ended, or leaves a byte in its pipe.
-  One that takes every byte and ignores some succeeds, as `head` may on a small export.
+- A command has to read all of its input, so `head` isn't supported. It fails its report if it exits
+  before its input has ended, or leaves a byte in its pipe.
 - Column names match exactly. `--columns` is a row of CSV, so a name with a comma goes in quotes.
 - Cells are passed on unchanged, but are quoted only where they have to be, and rows end in LF.
   Blank lines are skipped, unless the export has one column, where they're empty cells.
+- The umask decides who may connect.
 - A client is dropped if its call is invalid or over 1 MiB, or it sends more once that's handled.
 - If the server can't keep a slow report's rows, as on a full disk, that report fails.
 - If the reports use up the server's hard limit on open files, a pass can't start, and they fail.
-- A report counts as supplied once the server has queued its last row, even if it fails after that.
+- A report counts as supplied once the server has queued its last row. It counts toward passes
+  saved, even if it or its command fails after that.
 - Passes saved is the number of supplied reports, less the passes that they took part in. Part of a
   pass counts as a whole one, so compare the rows exported and supplied for a finer measure.
 - The summary covers one run of the server. Its socket stays behind, and the next server replaces it.

@@ -25,7 +25,9 @@ kill $server
 **The export** is any command that prints CSV in UTF-8, with a header, and exits with 0. Its first
 line may be `#version TEXT`. If the version or the header changes between passes, a report that
 straddles them starts over. So does one whose missed rows come back changed or in another order,
-which is checked by SHA-256, so an export without a version is safe too.
+which is checked by SHA-256, so an export without a version is safe too. One run of the export is
+one version: if its data changes in the middle of a run, reports get a mix, and succeed. A failed
+export isn't tried again for the reports that it failed, so run those again yourself.
 
 **A report** gets a header and its rows as CSV. That's its result, unless there's a command after
 `--`, which then reads them as they arrive, and prints the result. The result is printed, or saved
@@ -33,16 +35,20 @@ with `-o`, only once the report has succeeded. The exit code is 0 for success, 1
 for a mistake in the command line.
 
 **A report's command** has to take every byte from its pipe, and exit with 0 after its input has
-ended. Whether it used those bytes can't be seen. So a command that stops early, such as `head`,
-usually fails, but may succeed if one read took all that was left, as on a small export. To keep
+ended. Whether it used those bytes can't be seen. So `head`, or any command that stops early, isn't
+supported: it usually fails, but may succeed if one read took all that was left. To keep
 just the first rows, use `sed -n 1,10p`, which reads to the end. To start over, a command is stopped
 and run again, so it should be safe to repeat. After wrapping around, it gets the rows that it missed
 all together, once they have been checked, so no run of it gets a row twice.
 
 **The server** waits 250 ms before each pass, or `--gather TIME`, so that reports that are launched
 together share it. It logs each pass, and prints the summary when it gets SIGINT, SIGTERM or SIGHUP.
-Anyone who may write to the socket can read the export. Unfinished results, and rows that a slow
-report hasn't read yet, take up room in `$TMPDIR`. NOTES.md has the finer rules.
+A report that was supplied counts toward passes saved, even if its command then fails. The server's
+umask decides who may connect: anyone who may write to the socket can read every column.
+
+Unfinished results, and rows that a slow report hasn't read yet, take up room in `$TMPDIR`.
+
+NOTES.md has the finer rules.
 
 ## How far it's checked
 `stet prove --list-claims` lists the claims. They rely on those of Stet's CSV and SHA-256 libraries.
