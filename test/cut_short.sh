@@ -4,14 +4,7 @@ set -Eeu
 trap 'echo "failed at line $LINENO"; cat log' ERR
 ulimit -c 0
 
-wait_for() {
-  for _ in $(seq 600); do
-    if "$@"; then return; fi
-    sleep 0.05
-  done
-  echo "still not true: $*"
-  return 1
-}
+. "$(dirname "$0")/helpers.sh"
 
 is_serving() { "$PROGRAM" summary -s scan.sock > /dev/null 2>&1; }
 

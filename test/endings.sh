@@ -3,17 +3,8 @@
 set -Eeu
 trap 'echo "failed at line $LINENO"; cat log err' ERR
 
-wait_for() {
-  for _ in $(seq 600); do
-    if "$@"; then return; fi
-    sleep 0.05
-  done
-  echo "still not true: $*"
-  return 1
-}
+. "$(dirname "$0")/helpers.sh"
 
-report() { "$PROGRAM" report -s scan.sock "$@"; }
-summary_has() { "$PROGRAM" summary -s scan.sock 2> /dev/null | grep -qx "$1"; }
 is_gone() { test -s "$1" && ! kill -0 "$(cat "$1")" 2> /dev/null; }
 
 # fails_with MESSAGE ARGUMENT...: runs a report, which has to fail and keep its earlier result.

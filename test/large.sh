@@ -3,16 +3,7 @@
 set -eu
 trap 'echo "failed at line $LINENO"; cat log' ERR
 
-wait_for() {
-  for _ in $(seq 1200); do
-    if "$@"; then return; fi
-    sleep 0.05
-  done
-  echo "still not true: $*"
-  return 1
-}
-
-summary_has() { "$PROGRAM" summary -s scan.sock 2> /dev/null | grep -qx "$1"; }
+. "$(dirname "$0")/helpers.sh"
 
 {
   echo id,course,note

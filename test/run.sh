@@ -4,18 +4,8 @@
 set -eu
 trap 'echo "failed at line $LINENO"; cat log' ERR
 
-# wait_for TEST...: waits up to thirty seconds for the test to pass.
-wait_for() {
-  for _ in $(seq 600); do
-    if "$@"; then return; fi
-    sleep 0.05
-  done
-  echo "still not true: $*"
-  return 1
-}
+. "$(dirname "$0")/helpers.sh"
 
-report() { "$PROGRAM" report -s scan.sock "$@"; }
-summary_has() { "$PROGRAM" summary -s scan.sock 2> /dev/null | grep -qx "$1"; }
 has_lines() { test "$(paste -sd ' ' "$1")" = "$2"; }
 is_gone() { ! kill -0 "$(cat "$1")" 2> /dev/null; }
 

@@ -4,17 +4,7 @@ set -Eeu
 trap 'echo "failed at line $LINENO"; cat log' ERR
 umask 022
 
-wait_for() {
-  for _ in $(seq 600); do
-    if "$@"; then return; fi
-    sleep 0.05
-  done
-  echo "still not true: $*"
-  return 1
-}
-
-report() { "$PROGRAM" report -s scan.sock "$@"; }
-summary_has() { "$PROGRAM" summary -s scan.sock 2> /dev/null | grep -qx "$1"; }
+. "$(dirname "$0")/helpers.sh"
 
 set_up() {
   rm -rf place
