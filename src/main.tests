@@ -62,10 +62,10 @@ fn start_server(options: Str = "") -> HostProcess {
   process
 }
 
-fn with_server(scene: fn(HostProcess)) {
+fn with_server(options: Str = "", scene: fn(HostProcess)) {
   scenarios.run(main, autostart: false, other_programs: report_program, () => {
     Exec.register("export", export_script("1"))
-    scene(start_server())
+    scene(start_server(options))
   })
 }
 
@@ -428,5 +428,25 @@ test "the export stops when its last report goes away with rows unread" {
     with_slow_client((edit _slow) => expect Exec.signals.is_empty())
     scenarios.wait(10s)
     expect Exec.signals.has(:term) and summary_has("reports dropped: 1")
+  })
+}
+
+fn stalled(time: Duration) -> CommandResult {
+  failure("the export stalled: it printed nothing for {time}")
+}
+
+test "an export that hangs fails its reader after an hour, and an ordered report gets a new pass" {
+  with_server(_ => {
+    write_file("old.csv", "earlier")
+    Exec.register_once("export", Script { steps: [:stdout("id\n1\n"), :sleep(24h)] })
+    reader = start_report("-o old.csv")
+    scenarios.wait(1m)
+    ordered = start_report("--ordered -c id")
+    scenarios.wait(58m)
+    expect reader.exit_code() is none
+
+    expect outcome(reader) == stalled(1h) and read_file("old.csv") == "earlier"
+    expect outcome(ordered) == success("id\n1\n2\n3\n")
+    expect ["reports supplied: 1", "reports dropped: 1", "passes run: 2"].all(summary_has)
   })
 }
