@@ -1,8 +1,6 @@
 # Notes
 
 ## Open questions
-- Should the export have a time limit? For now one that hangs holds up every report, old and new,
-  until all its readers have been stopped by hand.
 - Should the rows kept for slow reports have a limit? For now each keeps its own copy, and if they
   fill `$TMPDIR`, reports that share that disk fail too, despite rule 7.
 
@@ -16,6 +14,7 @@
    its input end after the last row, even if the report is killed.
 6. The export runs once for everyone who is waiting, and stops when nobody needs it.
 7. A report that is slow, broken or killed doesn't hold up or spoil another.
+8. A stalled pass never counts as whole, however the export exits once it's stopped.
 
 ## Other rules
 - The export prints CSV with a header, after an optional first line `#version TEXT`.
@@ -29,7 +28,9 @@
 - A pass fails if the export fails, or prints a row that's invalid or has the wrong number of cells.
   That fails its readers, or everyone if it hadn't printed its header. Other reports go on waiting.
 - A failed export isn't tried again for the reports that it failed.
-- Nothing has a time limit. A hung export runs until its reports are stopped.
+- A pass also fails if the export goes for `--stall` without printing to standard output or exiting.
+  It has only exited once all that it started has. What it prints after it's stopped is ignored.
+- Nothing else has a time limit, including a report.
 - An export or a report's command is stopped by SIGTERM, and SIGKILL 2 s later, along with all that
   it started. It fails if it leaves a process running 2 s after it exits, or reads the terminal.
 - A report with a command runs a helper, `/proc/self/exe --keep-pipe`. If the report is killed, its

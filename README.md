@@ -46,6 +46,11 @@ together share it. It logs each pass, and prints the summary when it gets SIGINT
 A report that was supplied counts toward passes saved, even if its command then fails. The server's
 umask decides who may connect: anyone who may write to the socket can read every column.
 
+**A hung export** is stopped once it has gone an hour, or `--stall TIME`, without printing a byte to
+its standard output or exiting. Its readers fail with "stalled", as do all the waiting reports if it
+hadn't printed its header. The others get a new pass. An export that keeps printing may take as long
+as it likes, and so may a report.
+
 Unfinished results, and rows that a slow report hasn't read yet, take up room in `$TMPDIR`.
 
 NOTES.md has the finer rules.

@@ -7,19 +7,30 @@ import ./command { UserCommand }
 import ./export_format { Batch, Parser }
 import ./scan { Scan }
 
+const last_look = 20ms
+
 // A pass only starts once the last one's processes are gone.
 type State = idle | gathering(until: MonotonicTime) | running(Parser) | stopping
 
 pub type Exporter {
   command: UserCommand,
   gather: Duration,
+  stall: Duration,
   process: Children<Int>,
   state: State = :idle,
+  deadline: MonotonicTime,  // A running export has to print or exit by then.
+  is_overdue: Bool = false,
 }
   // The scan is only told that it has had the last row if the export has just ended cleanly.
   claim every pub method {
     before Scan.end_pass(_) {
       last Children<Int>.next(_) returned some(:exited(_, run)) and command.ended_cleanly(run)
+    }
+  }
+  // Nor is it told so once the export has been told to stop, however that then exits.
+  claim every pub method {
+    before Scan.end_pass(_) {
+      old @state is :running(_) and Children<Int>.stop never called
     }
   }
   // `state` doesn't lose track of an export. One that no longer counts as running has exited, or
@@ -42,19 +53,28 @@ pub type Exporter {
 spec fn has_seen_exit() -> Bool { Children<Int>.next returned some(:exited(_, _)) }
 
 // Each pass is put off for `gather`, so that reports that are launched together all get to share
-// it.
-pub fn Exporter.new(export: UserCommand, gather: Duration) -> Exporter {
-  Exporter { command: export, gather, process: Children<Int>.new(max_queued_bytes: 0) }
+// it. A pass fails if the export goes for `stall` without printing or exiting.
+pub fn Exporter.new(export: UserCommand, gather: Duration, stall: Duration) -> Exporter {
+  process = Children<Int>.new(max_queued_bytes: 0)
+  Exporter { command: export, gather, stall, process, deadline: Clock.monotonic() }
 }
 
-// Waits for the export to print, to end or to be due. Canceling it loses nothing.
+// Waits for the export to print, to end, to stall or to be due. Canceling it loses nothing.
 pub fn Exporter.wait(edit self) {
-  if @state is :gathering(until) {
-    _ = tasks.sleep(until - Clock.monotonic())
-  } else {
-    @process.wait()
+  match @state {
+    :gathering(until) => _ = tasks.sleep(until - Clock.monotonic())
+    :running(_) => {
+      tasks.limit_waits(@deadline - Clock.monotonic(), () => @process.wait())
+      @is_overdue = Clock.monotonic() >= @deadline
+
+      // A server that was busy or suspended may have yet to notice what the export has printed.
+      if @is_overdue { tasks.uncanceled(last_look, () => @process.wait()) }
+    }
+    :idle | :stopping => @process.wait()
   }
 }
+
+fn Exporter.has_stalled(self) -> Bool { @state is :running(_) and @is_overdue }
 
 // The export is running, and hasn't been told to stop, just when the scan has a pass.
 pub spec fn Exporter.agrees_with(self, scan: Scan) -> Bool {
@@ -75,13 +95,23 @@ pub spec fn Exporter.is_doing_what_is_needed(self, scan: Scan) -> Bool {
 pub fn Exporter.feed(edit self, edit scan: Scan) {
   proved require @agrees_with(scan)
   claim @agrees_with(scan) and scan.ids == old scan.ids
+  claim not @has_stalled()
 
   while @process.next() is some(event) {
+    invariant if @state is :running(_) {
+      old @state is :running(_) and Children<Int>.stop never called
+    }
+
     match take event {
       :output(_, output) => @read_output(output, edit scan)
       :exited(_, result) => @finish(result, edit scan)
       :error(_, _) | :writable(_) => panic("only the export's output is piped")
     }
+  }
+
+  if @has_stalled() {
+    fail_pass(edit scan, "the export stalled: it printed nothing for {@stall}")
+    @stop()
   }
 }
 
@@ -120,6 +150,12 @@ fn Exporter.start(edit self, edit scan: Scan) {
   Log.line("pass {scan.passes_run} started")
   @process = @command.start(exec.Start { output: :pipe, error: :inherit })
   @state = :running(Parser.new())
+  @renew_deadline()
+}
+
+fn Exporter.renew_deadline(edit self) {
+  @deadline = Clock.monotonic() + @stall
+  @is_overdue = false
 }
 
 fn Exporter.stop(edit self) {
@@ -128,6 +164,7 @@ fn Exporter.stop(edit self) {
 }
 
 fn Exporter.read_output(edit self, take output: List<u8>, edit scan: Scan) {
+  @renew_deadline()
   if edit @state is :running(parser) {
     batch = parser.add(output) catch e {
       fail_pass(edit scan, "{e}")

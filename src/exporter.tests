@@ -6,11 +6,15 @@ import ./scan { Request }
 
 with Exec, Scripts = FakeExec.new(), Net = FakeStreams.new(), Log = FakeLog.new()
 
+fn new_exporter() -> Exporter {
+  Exporter.new(UserCommand { program: "export", arguments: [] }, gather: 0s, stall: 1h)
+}
+
 // Runs the export for one report, and returns what that's sent.
 fn deliveries_from(script: Script) -> List<Delivery> {
   Exec.register("export", script)
   var scan = Scan.new()
-  var exporter = Exporter.new(UserCommand { program: "export", arguments: [] }, gather: 0s)
+  var exporter = new_exporter()
   scan.add_report(1, Request {})
   exporter.follow(edit scan)
   while exporter.state is not :idle {
@@ -60,7 +64,7 @@ test "an unneeded export that ignores SIGTERM is killed, before the next one sta
   output = each("", "id\n1\n")
   Exec.register("export", Script { steps: [:stdout(output), :sleep(24h)], ignores_signals: true })
   var scan = Scan.new()
-  var exporter = Exporter.new(UserCommand { program: "export", arguments: [] }, gather: 0s)
+  var exporter = new_exporter()
   scan.add_report(1, Request {})
   exporter.run_for(1m, edit scan)
   expect Exec.calls.size == 1 and Exec.signals.is_empty()
@@ -73,4 +77,16 @@ test "an unneeded export that ignores SIGTERM is killed, before the next one sta
 
   exporter.run_for(1s, edit scan)
   expect Exec.calls.size == 2 and Exec.signals.has(:kill)
+}
+
+test "an export hasn't stalled if it printed while the server was busy" {
+  Exec.register("export", Script { steps: [:sleep(30m), :stdout("id\n"), :sleep(24h)] })
+  var scan = Scan.new()
+  var exporter = new_exporter()
+  scan.add_report(1, Request {})
+  exporter.run_for(1m, edit scan)
+  _ = tasks.sleep(1h)
+  exporter.feed(edit scan)
+  exporter.run_for(1m, edit scan)
+  expect scan.take_deliveries() == [(1, :csv("id\n"))]
 }

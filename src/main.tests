@@ -490,3 +490,19 @@ test "an export may take any time, so long as it prints a byte now and then" {
     expect outcome(patient) == success("id\n123\n")
   })
 }
+
+test "--stall sets the time, which doesn't include gathering" {
+  with_server("--gather 1m --stall 11s", _ => {
+    expect outcome(start_report("-c id")) == success("id\n1\n2\n3\n")
+    Exec.register("export", Script { steps: [:stdout("id\n"), :sleep(12s)] })
+    expect outcome(start_report("")) == stalled(11s)
+  })
+}
+
+test "a limit that's out of range is a mistake in the command line" {
+  (option, value) = each(("--stall", "0s"), ("--stall", "-1s"))
+  with_server(_ => {
+    refused = run_command("serve -s other.sock {option} {value} export")
+    expect refused.exit_code == 2 and refused.stderr.contains(option)
+  })
+}

@@ -21,6 +21,8 @@ const limits = conns.Limits {
   write_timeout: forever,
 }
 
+pub data Settings { export: UserCommand, gather: Duration, stall: Duration }
+
 type Server {
   scan: Scan,
   exporter: Exporter,
@@ -37,10 +39,10 @@ type Server {
   claim @exporter.agrees_with(@scan)
 
 // Serves until the task is canceled.
-pub fn serve(listener: net.Conn, export: UserCommand, gather: Duration) -> Summary {
+pub fn serve(listener: net.Conn, settings: Settings) -> Summary {
   var server = Server {
     scan: Scan.new(),
-    exporter: Exporter.new(export, gather),
+    exporter: Exporter.new(settings.export, settings.gather, settings.stall),
     connections: Conns<Int>.new(limits),
   }
 
