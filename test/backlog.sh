@@ -1,0 +1,56 @@
+#!/bin/bash
+# Runs slow reports over 50 MB of rows, and watches the room that the server takes for them.
+set -Eeu
+trap 'echo "failed at line $LINENO"; cat log' ERR
+
+. "$(dirname "$0")/helpers.sh"
+
+# The server's files have no names, but they can be reached through its descriptors.
+room() {
+  find "/proc/$server/fd" -lname "$(pwd -P)/spill/*" -exec stat -Lc %s {} + |
+    awk '{ total += $1 } END { print total + 0 }'
+}
+
+count() { report "$@" -- sh -c 'until test -e wake; do sleep 0.05; done; wc -l'; }
+
+# share_pass MB: runs a whole pass for a narrow report and a wide one, before either reads a row.
+share_pass() {
+  rm -f start wake
+  TMPDIR=$PWD/spill "$PROGRAM" serve -s scan.sock --backlog "$1" sh export.sh > /dev/null 2> log &
+  server=$!
+  wait_for summary_has 'passes run: 0'
+  count -c id > narrow &
+  local narrow=$!
+  { count || echo "exit code $?"; } > wide 2> err &
+  local wide=$!
+  wait_for summary_has 'reports reading: 2'
+  touch start
+  wait_for grep -q 'pass 1 ended' log
+  test "$(room)" -gt 0
+  test "$(room)" -le "$1"000000
+
+  touch wake
+  wait $narrow
+  wait $wide
+  test "$(room)" = 0
+  kill -TERM $server
+  wait $server
+}
+
+cat > export.sh <<'END'
+echo id,pad
+until test -e start; do sleep 0.05; done
+seq -f "%.0f,$(printf %093d 0 | tr 0 x)" 0 499999
+END
+
+mkdir spill
+trap 'touch wake; kill $(jobs -p) 2> /dev/null || true' EXIT
+
+share_pass 20
+test "$(cat narrow)" = 500001
+test "$(cat wide)" = 'exit code 1'
+grep -q 'too far behind' err
+
+share_pass 100
+test "$(cat narrow)" = 500001
+test "$(cat wide)" = 500001
