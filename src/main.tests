@@ -506,3 +506,79 @@ test "a limit that's out of range is a mistake in the command line" {
     expect refused.exit_code == 2 and refused.stderr.contains(option)
   })
 }
+
+// Prints 50 KB a second.
+fn steady_script(seconds: Size) -> Script {
+  var script = Script { steps: [:stdout("text\n")] }
+  for n in 0..seconds {
+    script.steps += [:sleep(1s), :stdout("{n}{"x".repeat(50_000)}\n")]
+  }
+
+  script
+}
+
+type Seconds = Int where 0 <= it <= 60
+
+// A client that's idle for a while at first, and then pauses after each message.
+data Reader { idle: Seconds, pause: Seconds = 0 }
+
+// Returns whether it got all of the export. If it didn't, it has to have been told why.
+fn Reader.keeps_up(self, script: Script) -> Bool {
+  var reader = client.Client.call("scan.sock", :report(Request {})), got = ""
+  _ = tasks.sleep(1s * @idle)
+  loop {
+    match reader.next<Delivery>() {
+      :csv(text) => got.add(text)
+      :complete => break
+      ending => {
+        expect ending is :failed(reason) and reason.contains("too far behind")
+        return false
+      }
+    }
+
+    _ = tasks.sleep(1s * @pause)
+  }
+
+  expect got
+    == script.steps.map(step => if step is :stdout(text) { copy text } else { "" }).join("")
+  true
+}
+
+// They arrive in this order, and share a pass. The disk has no more room than the server may take.
+fn who_keeps_up(readers: [Reader], seconds: Size) -> List<Bool> {
+  var results = List<Bool>()
+  script = steady_script(seconds)
+  with_server("--backlog 1", _ => {
+    Exec.register("export", script)
+    main_host().edit_disk((edit disk) => disk.free_bytes = 1_000_000)
+    results = main_host().run_function(() => tasks.map_index(readers.size, at => {
+      _ = tasks.sleep(50ms * at)
+      readers[at].keeps_up(script) catch _ { panic("the report was cut off") }
+    }))
+  })
+
+  results
+}
+
+test "however slowly reports read, they never fill the disk or fail one that keeps up" (
+  slow: [Reader; 3],
+) {
+  results = who_keeps_up([slow[0], slow[1], slow[2], Reader { idle: 0 }], seconds: 32)
+  expect results[3]
+}
+
+test "the report that takes the most room fails, whenever it arrived" {
+  // The first has read a little by the time that room runs out.
+  (ahead, behind) = (Reader { idle: 0, pause: 2 }, Reader { idle: 60 })
+  expect who_keeps_up([ahead, behind], seconds: 26) == [true, false]
+  expect who_keeps_up([behind, ahead], seconds: 26) == [false, true]
+}
+
+test "in a tie, the later arrival fails" {
+  results = who_keeps_up(List.filled(each(2..=4), Reader { idle: 60 }), seconds: each(18, 22))
+  expect results[0] and not results[results.size - 1] and results.reversed().is_sorted()
+}
+
+test "a report that stays a little behind doesn't run out of room" {
+  expect who_keeps_up([Reader { idle: 20, pause: 1 }], seconds: 80) == [true]
+}
