@@ -1,8 +1,7 @@
 # Notes
 
 ## Open questions
-- Should the rows kept for slow reports have a limit? For now each keeps its own copy, and if they
-  fill `$TMPDIR`, reports that share that disk fail too, despite rule 7.
+None.
 
 ## Rules that must always hold
 1. A report that succeeds got every row of the export exactly once.
@@ -15,6 +14,7 @@
 6. The export runs once for everyone who is waiting, and stops when nobody needs it.
 7. A report that is slow, broken or killed doesn't hold up or spoil another.
 8. A stalled pass never counts as whole, however the export exits once it's stopped.
+9. The room that the server takes for slow reports never exceeds `--backlog`.
 
 ## Other rules
 - The export prints CSV with a header, after an optional first line `#version TEXT`.
@@ -44,6 +44,9 @@
   Blank lines are skipped, unless the export has one column, where they're empty cells.
 - The umask decides who may connect.
 - A client is dropped if its call is invalid or over 1 MiB, or it sends more once that's handled.
+- A slow report's room is the most that has waited for it on disk since it last caught up, in whole
+  blocks of 4096 bytes. To choose who is too far behind, the rows that wouldn't fit are counted too.
+- A report can be too far behind until it has read its last row, even if its own pass has ended.
 - If the server can't keep a slow report's rows, as on a full disk, that report fails.
 - If the reports use up the server's hard limit on open files, a pass can't start, and they fail.
 - A report counts as supplied once the server has queued its last row. It counts toward passes

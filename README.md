@@ -51,7 +51,17 @@ its standard output or exiting. Its readers fail with "stalled", as do all the w
 hadn't printed its header. The others get a new pass. An export that keeps printing may take as long
 as it likes, and so may a report.
 
-Unfinished results, and rows that a slow report hasn't read yet, take up room in `$TMPDIR`.
+**Slow reports** have their unread rows kept in the server's `$TMPDIR`, up to 2000 million bytes for
+all of them together, or `--backlog MB`. When more wouldn't fit, the report that takes the most room
+fails with "too far behind", or in a tie, the later arrival. Its room is freed at once, but it only
+finds out when it has read the rows that were already on their way. The limit doesn't cover:
+- what each report keeps in its own `$TMPDIR`: its unfinished result, and the rows that it missed,
+  until they're checked
+- what the export and the reports' commands write themselves, or the file system's own records
+- memory: the server holds 256 KiB of rows for each report, or more if they're huge, and its socket
+  holds about as much
+
+Nor does it reserve the room. If the disk fills up first, a report whose rows can't be kept fails.
 
 NOTES.md has the finer rules.
 

@@ -37,7 +37,9 @@ type Action =
 data Serve {
   gather: Gather = 250ms,  // how long to wait for more reports before each pass
   stall: Stall = 1h,       // how long the export may print nothing, before its pass fails
-  export: cli.Setting,     // the program that prints the CSV
+  // the room in $TMPDIR for all slow reports' rows, in millions of bytes
+  backlog: Megabytes = 2000,
+  export: cli.Setting,  // the program that prints the CSV
   arguments: cli.Rest,
 }
 
@@ -50,6 +52,7 @@ data Report {
 
 type Gather = Duration where it >= 0s, "can't be negative"
 type Stall = Duration where it > 0s, "has to be above zero"
+type Megabytes = Int where it >= 1, "has to be at least 1"
 
 // The names are a row of CSV, so one that has a comma can be quoted.
 type Columns = Text where column_names(it) is not none, "has to be names with commas between them"
@@ -62,7 +65,11 @@ fn column_names(option: Str) -> List<Text>? {
 Options is cli.Cli { socket as "-s --socket PATH", action as "COMMAND" }
 
 Serve is cli.Cli {
-  gather as "--gather TIME", stall as "--stall TIME", export as "EXPORT", arguments as "ARGUMENT"
+  gather as "--gather TIME",
+  stall as "--stall TIME",
+  backlog as "--backlog MB",
+  export as "EXPORT",
+  arguments as "ARGUMENT"
 }
 
 Report is cli.Cli {
@@ -76,7 +83,13 @@ const time_to_stop = command.grace * 3
 
 fn serve(socket: Path, options: Serve) {
   export = UserCommand { program: options.export.text(), arguments: options.arguments.texts() }
-  settings = server.Settings { export, gather: options.gather, stall: options.stall }
+  settings = server.Settings {
+    export,
+    gather: options.gather,
+    stall: options.stall,
+    backlog_bytes: i128(options.backlog) * 1_000_000,
+  }
+
   (summary, _) = sockets.until_signal(stop_signals, time_to_stop, () => {
     listener = net.listen_at(socket)
     Log.line("listening at {socket.display()}")

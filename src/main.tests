@@ -500,7 +500,8 @@ test "--stall sets the time, which doesn't include gathering" {
 }
 
 test "a limit that's out of range is a mistake in the command line" {
-  (option, value) = each(("--stall", "0s"), ("--stall", "-1s"))
+  (option, value) =
+    each(("--stall", "0s"), ("--stall", "-1s"), ("--backlog", "0"), ("--backlog", "1.5"))
   with_server(_ => {
     refused = run_command("serve -s other.sock {option} {value} export")
     expect refused.exit_code == 2 and refused.stderr.contains(option)
@@ -581,4 +582,38 @@ test "in a tie, the later arrival fails" {
 
 test "a report that stays a little behind doesn't run out of room" {
   expect who_keeps_up([Reader { idle: 20, pause: 1 }], seconds: 80) == [true]
+}
+
+test "a report that's too far behind fails even after its pass has ended, and its room is freed" {
+  with_server("--backlog 1", _ => {
+    script = steady_script(24)
+    Exec.register("export", script)
+    main_host().edit_disk((edit disk) => disk.free_bytes = 1_000_000)
+    results = main_host().run_function(
+      () => tasks.all(
+        () => Reader { idle: 60 }.keeps_up(script),
+        () => {
+          _ = tasks.sleep(30s)
+          Reader { idle: 60 }.keeps_up(script)
+        },
+      )
+    )
+
+    expect results == (false, true)
+  })
+}
+
+test "the export stops when its last report is too far behind" {
+  with_server("--backlog 1", _ => {
+    script = steady_script(50)
+    Exec.register("export", script)
+    main_host().run_function(() => expect not Reader { idle: 60 }.keeps_up(script))
+    expect Exec.signals.has(:term) and summary_has("reports dropped: 1")
+  })
+}
+
+test "the limits may be as large as you like" {
+  with_server("--backlog {Int.max_value()} --stall 1000000h", _ => with_slow_client((edit slow) => {
+    expect read_csv(edit slow) == "text\n{burst("a")}{burst("b")}"
+  }))
 }

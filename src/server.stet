@@ -2,10 +2,12 @@
 import conns { Conns }
 import io
 import net
+import system
 import tasks
-import ./backlog { Backlog }
+import ./backlogs { Backlogs }
 import ./command { UserCommand }
 import ./exporter { Exporter }
+import ./outbox { Delivery }
 import ./protocol { Call }
 import ./scan { Scan }
 import ./summary { Summary }
@@ -21,7 +23,12 @@ const limits = conns.Limits {
   write_timeout: forever,
 }
 
-pub data Settings { export: UserCommand, gather: Duration, stall: Duration }
+pub data Settings {
+  export: UserCommand,
+  gather: Duration,
+  stall: Duration,
+  backlog_bytes: backlogs.Room,
+}
 
 type Server {
   scan: Scan,
@@ -31,7 +38,7 @@ type Server {
   // What has arrived so far from each client that hasn't finished making its call.
   partial_calls: Map<Int, List<u8>> = Map(),
   // Only the clients that have fallen behind have one.
-  backlogs: Map<Int, Backlog> = Map(),
+  backlogs: Backlogs,
 }
   // No two reports ever have the same id.
   claim every id in @scan.ids { id < @next_id and not @partial_calls.has(id) }
@@ -44,6 +51,7 @@ pub fn serve(listener: net.Conn, settings: Settings) -> Summary {
     scan: Scan.new(),
     exporter: Exporter.new(settings.export, settings.gather, settings.stall),
     connections: Conns<Int>.new(limits),
+    backlogs: Backlogs.new(settings.backlog_bytes),
   }
 
   while not tasks.is_canceled() { server.run_round(listener) }
@@ -59,6 +67,7 @@ fn Server.run_round(edit self, listener: net.Conn) {
   while @connections.next() is some(event) { @handle(event) }
   @exporter.feed(edit @scan)
   for (id, delivery) in @scan.take_deliveries() { @send(id, protocol.encode(delivery)) }
+  @store_backlogs()
 }
 
 fn Server.wait(edit self, listener: net.Conn) {
@@ -102,18 +111,29 @@ fn Server.read_call(edit self, id: Int, received: [u8]) {
 fn Server.send(edit self, id: Int, message: [u8]) {
   // A message mustn't overtake those in the backlog.
   if not @backlogs.has(id) and @connections.send(id, message) is not :full { return }
-  @add_to_backlog(id, message) catch e { @give_up_on(id, e) }
+  @backlogs.add(id, message) catch e { @give_up_on(id, e) }
 }
 
-fn Server.add_to_backlog(edit self, id: Int, message: [u8]) {
-  if not @backlogs.has(id) { @backlogs[id] = Backlog.new() }
-  @backlogs[id].add(message)
+// This comes after every report has been given the round's rows. Otherwise one that's served early
+// would seem further behind than its equals.
+fn Server.store_backlogs(edit self) {
+  while @backlogs.too_far_behind() is some(id) { @fail_slow_report(id) }
+  for (id, cause) in @backlogs.store() { @give_up_on(id, cause) }
 }
 
 fn Server.send_backlog(edit self, id: Int) {
-  edit backlog = @backlogs.get(id) else return
-  backlog.drain(piece => @connections.send(id, piece) is :queued)
-  if backlog.is_empty() { _ = @backlogs.swap_remove(id) }
+  @backlogs.drain(id, piece => @connections.send(id, piece) is :queued)
+}
+
+fn Server.fail_slow_report(edit self, id: Int) {
+  Log.line("dropped a slow report, since it was too far behind")
+  @forget(id)
+
+  // Its connection is full, but this is the last that it's sent.
+  failure =
+    Delivery.failed("this report fell too far behind, so the server has no room for its rows")
+  @connections.set_max_unsent(id, system.no_limit)
+  _ = @connections.send(id, protocol.encode(failure))
 }
 
 // With a gap in its rows, the report has to fail, and it does when it loses its connection.
@@ -129,6 +149,6 @@ fn Server.disconnect(edit self, id: Int) {
 
 fn Server.forget(edit self, id: Int) {
   _ = @partial_calls.swap_remove(id)
-  _ = @backlogs.swap_remove(id)
+  @backlogs.remove(id)
   @scan.remove_report(id)
 }
