@@ -11,10 +11,13 @@ None.
 4. A report gets only the columns that it asked for.
 5. A report that fails publishes nothing, and leaves its earlier result alone. Its command only sees
    its input end after the last row, even if the report is killed.
-6. The export runs once for everyone who is waiting, and stops when nobody needs it.
-7. A report that is slow, broken or killed doesn't hold up or spoil another.
+6. The export runs once for all the waiting reports that the server has files for, and stops when
+   nobody needs it.
+7. A report that is slow, broken or killed doesn't spoil another, and only holds up one that the
+   server has no files for. Slow reports do share `--backlog`.
 8. A stalled pass never counts as whole, however the export exits once it's stopped.
 9. The room that the server takes for slow reports never exceeds `--backlog`.
+10. A report that the server has taken on never fails because the server is short of files.
 
 ## Other rules
 - The export prints CSV with a header, after an optional first line `#version TEXT`.
@@ -48,7 +51,8 @@ None.
   blocks of 4096 bytes. To choose who is too far behind, the rows that wouldn't fit are counted too.
 - A report can be too far behind until it has read its last row, even if its own pass has ended.
 - If the server can't keep a slow report's rows, as on a full disk, that report fails.
-- If the reports use up the server's hard limit on open files, a pass can't start, and they fail.
+- The server sets aside two files for each client, until that disconnects, and takes on at most
+  10,000. It goes by its hard limit on open files as it starts, and exits with 1 if that's too low.
 - A report counts as supplied once the server has queued its last row. It counts toward passes
   saved, even if it or its command fails after that.
 - Passes saved is the number of supplied reports, less the passes that they took part in. Part of a

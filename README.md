@@ -63,6 +63,11 @@ finds out when it has read the rows that were already on their way. The limit do
 
 Nor does it reserve the room. If the disk fills up first, a report whose rows can't be kept fails.
 
+**A crowd** of reports may be more than the server has files for, since it sets aside two for each.
+The rest wait until others have left, even if that takes more passes. Until then the summary doesn't
+count them, and `summary` waits its turn too. If `ulimit -n` is too low for one report, which needs
+about 18, the server refuses to start.
+
 NOTES.md has the finer rules.
 
 ## How far it's checked

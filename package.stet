@@ -4,6 +4,8 @@ stet 55 sha384:26ddffcae810c9e652173bd82c143449b901fbec22662ef3d37be99e9c436ea6b
 limits src/main.stet
   may connect to $--socket
   may listen on $--socket
+  // The server counts the files that it was started with.
+  may read /proc/self/fd
   may edit $--out, $TMPDIR, /tmp
   // The user chooses the export, and each report's command.
   may run anything

@@ -8,9 +8,17 @@ import ./summary { Summary }
 pub type Client { connection: net.Conn, received: List<u8> = [] }
 
 pub fn Client.call(socket: Path, call: Call) -> Client {
-  connection = net.connect_at(socket) catch e { fail error.other("can't reach the server at {e}") }
+  connection = connect(socket) catch e { fail error.other("can't reach the server at {e}") }
   connection.add(protocol.encode(call))
   Client { connection }
+}
+
+// Clients that the server has no files for wait in its socket's queue. An attempt only times out if
+// that's full too, and then the client has to go on waiting.
+fn connect(socket: Path) -> net.Conn {
+  loop {
+    return net.connect_at(socket) catch error.Error { cause: :timed_out, .. } { continue }
+  }
 }
 
 // Waits for the server's next message.

@@ -16,6 +16,7 @@ import ./report
 import ./scan { Request }
 import ./scan_report
 import ./server
+import ./open_files
 
 // The functions after `except` have claims about these calls, so nothing may go around them.
 claim never uses scan.Scan.end_pass except [exporter.Exporter.feed]
@@ -88,6 +89,7 @@ fn serve(socket: Path, options: Serve) {
     gather: options.gather,
     stall: options.stall,
     backlog_bytes: i128(options.backlog) * 1_000_000,
+    max_clients: open_files.max_clients(),
   }
 
   (summary, _) = sockets.until_signal(stop_signals, time_to_stop, () => {

@@ -57,6 +57,7 @@ fn report_program(name: Str) -> u8 {
 }
 
 fn start_server(options: Str = "") -> HostProcess {
+  main_host().run_function(() => io.make_folders("/proc/self/fd"))
   process = start_command("serve -s scan.sock {options} export")
   expect becomes_true(1s, () => process.stderr().contains("listening"))
   process
@@ -616,4 +617,11 @@ test "the limits may be as large as you like" {
   with_server("--backlog {Int.max_value()} --stall 1000000h", _ => with_slow_client((edit slow) => {
     expect read_csv(edit slow) == "text\n{burst("a")}{burst("b")}"
   }))
+}
+
+test "a report goes on waiting if even the socket's queue is full" {
+  with_server(_ => {
+    for _ in 0..3 { Net.connect.answer_next(:timed_out) }
+    expect outcome(start_report("-c id")) == success("id\n1\n2\n3\n")
+  })
 }

@@ -28,6 +28,7 @@ pub data Settings {
   gather: Duration,
   stall: Duration,
   backlog_bytes: backlogs.Room,
+  max_clients: Size,  // Any more wait to be accepted.
 }
 
 type Server {
@@ -47,10 +48,11 @@ type Server {
 
 // Serves until the task is canceled.
 pub fn serve(listener: net.Conn, settings: Settings) -> Summary {
+  max_connections = min(limits.max_connections, settings.max_clients)
   var server = Server {
     scan: Scan.new(),
     exporter: Exporter.new(settings.export, settings.gather, settings.stall),
-    connections: Conns<Int>.new(limits),
+    connections: Conns<Int>.new(conns.Limits { ..limits, max_connections }),
     backlogs: Backlogs.new(settings.backlog_bytes),
   }
 

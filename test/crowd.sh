@@ -60,7 +60,7 @@ try_limits() {
       outcomes+=$'refused\n'
     fi
   done
-  test "$(printf %s "$outcomes" | uniq)" = $'refused\nserved'
+  test "$(printf %s "$outcomes" | sort -u)" = $'refused\nserved'
 }
 
 try_limits 6 28

@@ -1,0 +1,45 @@
+// How many clients the server can take on, and never run out of files for them or for the export.
+import error
+import io
+import tasks
+import unix
+
+// A client has its connection, and may need a backlog.
+const files_per_client = 2
+
+// The server takes one to listen, and five to start the export, or to run it and create a backlog.
+// Two are spare. test/crowd.sh checks that this is enough.
+const files_for_server = 8
+
+// Call this before the server listens. It fails if the answer would be 0.
+pub fn max_clients() -> Size {
+  :ok(limit, _) =
+    Process.resource_limit(:files) else fail error.other("can't read the limit on open files")
+
+  // Counting takes files too, so this is what fails under the very lowest limits.
+  open = count_open(limit) catch e {
+    fail error.other(
+      "the limit on open files (ulimit -n) is {limit}, and counting them failed: {e}"
+    )
+  }
+
+  reserved = open + files_for_server
+  needed = reserved + files_per_client
+  if limit < needed {
+    fail error.other(
+      "the limit on open files (ulimit -n) is {limit}, but one report needs {needed}"
+    )
+  }
+
+  (limit - reserved) / files_per_client
+}
+
+// The limit is on a file's number, so an inherited file with a higher one doesn't count.
+fn count_open(limit: Int) -> Int {
+  // A thread of the runtime opens two files as the program starts. This gives it time to, so that
+  // the count is steady. If it's later still, it gets the two spare ones.
+  _ = tasks.sleep(20ms)
+
+  numbers = io.list_names("/proc/self/fd").filter_map(name => name.to_int())
+  numbers.count(number => number < limit) - 1  // One was the listing's own.
+}
