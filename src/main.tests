@@ -115,6 +115,38 @@ test "a mistake in the command line exits with 2" {
   })
 }
 
+test "an option that's given a value twice is named, and nothing is done" {
+  (arguments, option) = each(
+    ("report -s scan.sock -c id --columns grade", "--columns"),
+    ("report -s scan.sock --columns=id -cid", "--columns"),
+    ("report -s scan.sock -o a -o b", "--out"),
+    ("report -s scan.sock --out a --ordered -o b -- cat", "--out"),
+    ("report -s other.sock --socket scan.sock -o a", "--socket"),
+    ("-s other.sock summary -s scan.sock", "--socket"),
+    ("serve -s a -s b export", "--socket"),
+    ("serve -s a --gather 1s --gather 2s export", "--gather"),
+    ("serve -s a --stall 1s --stall=2s export", "--stall"),
+    ("serve -s a --backlog 1 --backlog 1 export", "--backlog"),
+  )
+  with_server(_ => {
+    refused = outcome(start_command(arguments))
+    expect refused.exit_code == 2 and refused.stdout == ""
+    expect refused.stderr.contains("{option} was given twice")
+    expect Exec.calls.is_empty() and read_file("a") is none and read_file("b") is none
+  })
+}
+
+test "a flag may be repeated, and so may the arguments of the export or a command" {
+  scenarios.run(main, autostart: false, other_programs: report_program, () => {
+    Exec.register("export", export_script("1"))
+    _ = start_server("export --gather 1s --gather 2s")
+    expect outcome(start_report("--ordered --ordered -c id -- cat -c -o a -o b"))
+      == success("id\n1\n2\n3\n")
+    expect Exec.calls.has(["export", "--gather", "1s", "--gather", "2s", "export"])
+    expect Exec.calls.has(["cat", "-c", "-o", "a", "-o", "b"])
+  })
+}
+
 test "reports share a pass, a late one wraps around, and an ordered one waits" {
   with_server(_ => {
     everything = start_report("")
