@@ -42,6 +42,8 @@ None.
   command runs as the report's user, in its folder and with its variables.
 - A command has to read all of its input, so `head` isn't supported. It fails its report if it exits
   before its input has ended, or leaves a byte in its pipe.
+- No option that takes a value may be given twice, even with the same value, but `--ordered` may.
+  The export's arguments don't count, and nor do a command's that come after `--`.
 - Column names match exactly. `--columns` is a row of CSV, so a name with a comma goes in quotes.
 - Cells are passed on unchanged, but are quoted only where they have to be, and rows end in LF.
   Blank lines are skipped, unless the export has one column, where they're empty cells.

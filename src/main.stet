@@ -136,7 +136,7 @@ fn main() -> u8 {
     return 0
   }
 
-  options = cli.read<Options>("sharescan") catch e { return cli.report(e) }
+  options = cli.read<Options>("sharescan", reject_repeats: true) catch e { return cli.report(e) }
   run(options) catch e { return io.report(1, "sharescan: {e}") }
 
   0
