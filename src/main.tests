@@ -657,3 +657,28 @@ test "a report goes on waiting if even the socket's queue is full" {
     expect outcome(start_report("-c id")) == success("id\n1\n2\n3\n")
   })
 }
+
+fn report_on(output: Str) -> CommandResult {
+  Exec.register("export", Script { steps: [:stdout(output)] })
+  outcome(start_report(""))
+}
+
+test "a botched version line fails the report" {
+  output = each(
+    "#version\nid\n1\n2\n",
+    "#version\t7\nid\n1\n",
+    "\n#version 3\nid\n1\n",
+    "#version 3\rid\n1\n2\n",
+  )
+  with_server(_ => {
+    refused = report_on(output)
+    expect refused.stdout == "" and refused.exit_code == 1 and refused.stderr.contains("version")
+  })
+}
+
+test "a version may be empty or end in CR LF, and a row may look like one" {
+  with_server(_ => {
+    expect report_on("#version 3\r\nid\r\n#version 4\r\n") == success("id\n#version 4\n")
+    expect report_on("#version \nid\n1\n") == success("id\n1\n")
+  })
+}
