@@ -48,3 +48,37 @@ test "any bytes give whole rows or are refused" (output: List<u8>) {
   batch = parse(concat(["a,b\n", output])) catch _ { return }
   expect batch.rows.all(row => row.size == 2)
 }
+
+test "however a version line is written, the header stays the header or the version is blamed" {
+  lead = each("", "\u{feff}", "\n", "\r\n\n", "#version 1\n", "#version 1\n\n")
+  line = each(
+    "#version",
+    "#version ",
+    "#version 3",
+    "#version\t3",
+    "#version=3,4",
+    "#versions",
+    "#version:\"3\"",
+    "\"#version 3\"",
+    "#version 3\r4",
+  )
+  ending = each("\n", "\r\n", "\n\n", "\r", "\r\r\n")
+  batch = parse("{lead}{line}{ending}id\n1\n2\n", each(1, 1000)) catch e {
+    expect lead.has('\n') or line is not "#version " | "#version 3" or ending is "\r" | "\r\r\n"
+    expect "{e}".contains("version")
+    return
+  }
+
+  expect batch.heading == Heading { version: line.trim_prefix("#version "), columns: ["id"] }
+  expect line is "#version " | "#version 3"
+  expect batch.rows == [["1"], ["2"]]
+}
+
+test "a version line can't end in a CR at the end of the output" {
+  _ = parse(each("#version 3\r", "#version 3\rid\r1\r")) catch e {
+    expect "{e}".contains("version")
+    return
+  }
+
+  panic("it was accepted")
+}
