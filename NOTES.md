@@ -22,7 +22,8 @@ None.
 ## Other rules
 - The export prints CSV with a header, after an optional first line `#version TEXT`.
 - One run of the export is one version. A change in the middle of a run can't be seen.
-- Only a first line that begins with `#version` and a space is a version. Any other is read as CSV.
+- Only a first line that begins with `#version` and a space is a version, which may be empty. A row
+  may begin with `#version`, but the header's first name may not, even in quotes.
 - An ordered report may join a running pass until that prints its first row.
 - A late report's command gets the rows that it missed only once they have all come and been checked.
 - A report starts over at most once, since it then waits for a first row as an ordered one does.

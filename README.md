@@ -27,7 +27,9 @@ line may be `#version TEXT`. If the version or the header changes between passes
 straddles them starts over. So does one whose missed rows come back changed or in another order,
 which is checked by SHA-256, so an export without a version is safe too. One run of the export is
 one version: if its data changes in the middle of a run, reports get a mix, and succeed. A failed
-export isn't tried again for the reports that it failed, so run those again yourself.
+export isn't tried again for the reports that it failed, so run those again yourself. A pass fails,
+with "version" in the error, if its header's first name begins with `#version`, or if its version
+line has a CR that isn't just before its LF.
 
 **A report** gets a header and its rows as CSV. That's its result, unless there's a command after
 `--`, which then reads them as they arrive, and prints the result. The result is printed, or saved

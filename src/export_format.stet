@@ -18,12 +18,18 @@ pub spec fn Heading.fits(self, rows: [Row]) -> Bool {
 // What a piece of output completed. Each pass has one heading, which comes before any row.
 pub data Batch { heading: Heading? = none, rows: List<Row> = [] }
 
-pub type Malformed = no_header | bad_row(line: Size, reason: csv.ErrorKind)
+pub type Malformed =
+  | no_header
+  | version_as_header
+  | cr_in_version
+  | bad_row(line: Size, reason: csv.ErrorKind)
 
 Malformed is Shown {
   fn text(self) -> LogLine {
     match self {
       :no_header => "the export printed no header"
+      :version_as_header => "the export's header begins with #version, but a version has to be the first line, as #version TEXT"
+      :cr_in_version => "the export's version line has a CR that isn't just before its LF"
       :bad_row(line, reason) => "line {line} of the export is invalid: {reason.message()}"
     }
   }
@@ -75,8 +81,14 @@ fn Parser.read_lines(edit self, take output: List<u8>, ended: Bool) -> Batch {
 fn Parser.read_line(edit self) -> Row? {
   line = @lines.line()
   if @lines.number == 1 and version_in(line) is some(version) {
+    if version.has('\r') { fail Malformed.cr_in_version }
     @version = copy (version.utf8() else fail Malformed.bad_row(1, :invalid_utf8))
     return none
+  }
+
+  // A botched version line mustn't become the header, which would make the real one a row.
+  if @column_count is none and not @records.is_mid_row() and looks_like_version(line) {
+    fail Malformed.version_as_header
   }
 
   // The CSV reader skips blank lines, but with only one column, that's how an empty cell looks.
@@ -89,6 +101,12 @@ fn Parser.read_line(edit self) -> Row? {
   }
 }
 
-fn version_in(first_line: [u8]) -> [u8]? {
-  (first_line.strip_prefix(byte_order_mark) else first_line).strip_prefix("#version ")
+fn version_in(first_line: [u8]) -> [u8]? { without_mark(first_line).strip_prefix("#version ") }
+
+// Whether the line's first cell begins with #version, even if the rest isn't valid CSV.
+fn looks_like_version(line: [u8]) -> Bool {
+  cells = without_mark(line)
+  cells.starts_with("#version") or cells.starts_with("\"#version")
 }
+
+fn without_mark(line: [u8]) -> [u8] { line.strip_prefix(byte_order_mark) else line }
