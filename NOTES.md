@@ -1,7 +1,10 @@
 # Notes
 
 ## Open questions
-None.
+- Should `summary` be answered while the server has no files to spare? For now it waits behind the
+  reports, so it's silent for as long as hung commands hold every place. It would need its own socket.
+- Should a report that has failed stop its command at once? For now it only finds out after the rows
+  that were on their way, so one whose command never reads never ends, even if it's too far behind.
 
 ## Rules that must always hold
 1. A report that succeeds got every row of the export exactly once.

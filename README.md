@@ -97,7 +97,15 @@ to stop and report its exit.
   still being stopped.
 - A pass isn't stopped as unneeded while somebody is reading it. None is started for nobody, or
   before the last one has exited.
-- A pass only counts as whole if the export exited with 0 and left no process running.
+- A pass only counts as whole if the export exited with 0 and left no process running. It never does
+  once the export has been told to stop, as it is when it stalls.
+
+**Proved, of the room for slow reports** (src/backlogs.stet and src/backlog.stet). This ends at the
+calls that write their files.
+- The rooms that they're given never add up to more than the limit, and no report's rows are written
+  outside its room.
+- A report is only picked as too far behind if the rows wouldn't fit. It's the one that would take
+  the most room, or of several, the one that the server numbered last.
 
 **Proved, of a report** (src/report.stet and src/consumer.stet): it only has a result to publish
 once the server has said that it's complete, and its command, if it has one, has exited with 0 and
@@ -113,9 +121,13 @@ Nothing is proved not to panic.
 - the rows' way from the queue through sockets, pipes and files, and dropping them on a start-over
 - that a command has emptied its pipe, and that a failure leaves an earlier result alone
 - that a command gets no unchecked rows, and that its input doesn't end early
-- that a process which is told to stop does so
+- that a stall is noticed on time, and that a process which is told to stop does so
+- that the limit on room is `--backlog`, and that a report which is too far behind is told so, and
+  has its file freed
+- that the server has files for the export and for every report that it takes on
 - that every report finishes, starts over if its missed rows have changed, and only fails for a cause
-- that a slow or broken report holds up nobody
+- that a slow or broken report holds up no other that has been taken on
 
 The tests include random arrivals, changes and crashes, broken clients, simulated disk errors and
-power cuts, and real processes and signals, with 24 reports on a million rows.
+power cuts, and real processes and signals, with 24 reports on a million rows, and 50 under
+`ulimit -n 40`.
