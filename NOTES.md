@@ -2,7 +2,8 @@
 
 ## Open questions
 - Should `summary` be answered while the server has no files to spare? For now it waits behind the
-  reports, so it's silent for as long as hung commands hold every place. It would need its own socket.
+  reports, so it's silent for as long as hung commands hold every place. It would need its own
+  socket.
 - Should a report that has failed stop its command at once? For now it only finds out after the rows
   that were on their way, so one whose command never reads never ends, even if it's too far behind.
 
@@ -28,7 +29,8 @@
 - Only a first line that begins with `#version` and a space is a version, which may be empty. A row
   may begin with `#version`, but the header's first name may not, even in quotes.
 - An ordered report may join a running pass until that prints its first row.
-- A late report's command gets the rows that it missed only once they have all come and been checked.
+- A late report's command gets the rows that it missed only once they have all come and been
+  checked.
 - A report starts over at most once, since it then waits for a first row as an ordered one does.
 - A pass is stopped once nobody is reading it, even if ordered reports are waiting. They get a new
   one. Two passes never run at once.
@@ -63,7 +65,8 @@
   saved, even if it or its command fails after that.
 - Passes saved is the number of supplied reports, less the passes that they took part in. Part of a
   pass counts as a whole one, so compare the rows exported and supplied for a finer measure.
-- The summary covers one run of the server. Its socket stays behind, and the next server replaces it.
+- The summary covers one run of the server. Its socket stays behind, and the next server replaces
+  it.
 - `--out` is refused at once if it can't be written. The result goes where that name leads when the
   report ends, and keeps the permissions that the file has then.
 - A link inside /tmp or `$TMPDIR` that leads out of it is refused, as `--out` or as `$TMPDIR`.

@@ -38,10 +38,10 @@ for a mistake in the command line, such as giving twice an option that takes a v
 
 **A report's command** has to take every byte from its pipe, and exit with 0 after its input has
 ended. Whether it used those bytes can't be seen. So `head`, or any command that stops early, isn't
-supported: it usually fails, but may succeed if one read took all that was left. To keep
-just the first rows, use `sed -n 1,10p`, which reads to the end. To start over, a command is stopped
-and run again, so it should be safe to repeat. After wrapping around, it gets the rows that it missed
-all together, once they have been checked, so no run of it gets a row twice.
+supported: it usually fails, but may succeed if one read took all that was left. To keep just the
+first rows, use `sed -n 1,10p`, which reads to the end. To start over, a command is stopped and run
+again, so it should be safe to repeat. After wrapping around, it gets the rows that it missed all
+together, once they have been checked, so no run of it gets a row twice.
 
 **The server** waits 250 ms before each pass, or `--gather TIME`, so that reports that are launched
 together share it. It logs each pass, and prints the summary when it gets SIGINT, SIGTERM or SIGHUP.
@@ -125,7 +125,8 @@ Nothing is proved not to panic.
 - that the limit on room is `--backlog`, and that a report which is too far behind is told so, and
   has its file freed
 - that the server has files for the export and for every report that it takes on
-- that every report finishes, starts over if its missed rows have changed, and only fails for a cause
+- that every report finishes, starts over if its missed rows have changed, and only fails for a
+  cause
 - that a slow or broken report holds up no other that has been taken on
 
 The tests include random arrivals, changes and crashes, broken clients, simulated disk errors and

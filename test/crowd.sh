@@ -8,7 +8,8 @@ trap 'echo "failed at line $LINENO"; cat log' ERR
 # start_server LIMIT GATHER
 start_server() {
   : > log
-  (ulimit -n "$1" && exec "$PROGRAM" serve -s scan.sock --gather "$2" cat export.csv) > /dev/null 2> log &
+  (ulimit -n "$1" && exec "$PROGRAM" serve -s scan.sock --gather "$2" cat export.csv) \
+    > /dev/null 2> log &
   server=$!
   wait_for test -s log
 }
@@ -42,8 +43,8 @@ all_print 50 "$(cat export.csv)"
 all_print 50 20001 -- sh -c 'sleep 2; wc -l'
 stop_server
 
-# try_limits FROM TO: under each limit, the server either refuses to start, or serves a crowd of slow
-# reports, whose files are still open as later passes start. The range has to have both kinds.
+# try_limits FROM TO: under each limit, the server either refuses to start, or serves a crowd of
+# slow reports, whose files are still open as later passes start. The range has to have both kinds.
 try_limits() {
   local limit code outcomes=
   for limit in $(seq "$1" "$2"); do

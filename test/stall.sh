@@ -48,7 +48,8 @@ wait_for is_gone export.pid
 echo 'echo id; exec sleep 60 >&-' > export.sh
 stalls
 
-# An export that keeps printing may take longer, and so may a report, even if the server is suspended.
+# An export that keeps printing may take longer, and so may a report, even if the server is
+# suspended.
 echo 'echo id; for row in 1 2 3 4 5; do sleep 1; echo $row; done' > export.sh
 report -- sh -c 'sleep 8; wc -l' > count &
 slow=$!
