@@ -1,11 +1,9 @@
 # Notes
 
 ## Open questions
-- Should `summary` be answered while the server has no files to spare? For now it waits behind the
-  reports, so it's silent for as long as hung commands hold every place. It would need its own
-  socket.
-- Should a report that has failed stop its command at once? For now it only finds out after the rows
-  that were on their way, so one whose command never reads never ends, even if it's too far behind.
+- Should a waiting batch hold back those who come after it? For now whoever fits goes first, since
+  rule 7 says that a slow report only holds up one that the server has no files for. So a steady
+  stream of reports can keep a large batch waiting.
 
 ## Rules that must always hold
 1. A report that succeeds got every row of the export exactly once.
@@ -22,6 +20,12 @@
 8. A stalled pass never counts as whole, however the export exits once it's stopped.
 9. The room that the server takes for slow reports never exceeds `--backlog`.
 10. A report that the server has taken on never fails because the server is short of files.
+11. All the results that one batch saves come from the very same rows of the export, even if it
+    changes between passes and has no version line.
+12. A report is `ok` in a batch's table just when its new result was saved. Otherwise its earlier
+    file is as it was.
+13. A crowd never splits a batch, and waiting batches never leave each other stuck.
+14. A batch that's killed leaves no report running.
 
 ## Other rules
 - The export prints CSV with a header, after an optional first line `#version TEXT`.
@@ -61,6 +65,10 @@
 - If the server can't keep a slow report's rows, as on a full disk, that report fails.
 - The server sets aside two files for each client, until that disconnects, and takes on at most
   10,000. It goes by its hard limit on open files as it starts, and exits with 1 if that's too low.
+- While the server has no files to spare, `summary` waits its turn behind the reports. So does a
+  batch, even to be told that it has too many.
+- A report only finds out that it has failed after the rows that were on their way. So it may not
+  end until its command reads on, even if it's too far behind.
 - A report counts as supplied once the server has queued its last row. It counts toward passes
   saved, even if it or its command fails after that.
 - Passes saved is the number of supplied reports, less the passes that they took part in. Part of a
@@ -71,3 +79,10 @@
   report ends, and keeps the permissions that the file has then.
 - A link inside /tmp or `$TMPDIR` that leads out of it is refused, as `--out` or as `$TMPDIR`.
 - SIGKILL during the save leaves a hidden temporary file beside the `--out` file.
+- A batch's reports join at the same row of the same pass, and start over together. If any in its
+  plan is ordered, they all wait as that does, even if it fails.
+- Otherwise each is a report like any other, and one that fails does so alone, and stays failed.
+- A batch waits until the server has two files for each of its reports, and holds none meanwhile.
+- A batch checks its plan, then its folder, and then that it can reach the server. Whatever goes
+  wrong after that is in its table.
+- In a plan, only an empty line is blank, and no cell is trimmed. Names that differ in case differ.
