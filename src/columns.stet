@@ -3,6 +3,20 @@ import csv
 import ./csv_spec { spells }
 import ./export_format { Row }
 
+// The names are a row of CSV, so one that has a comma can be quoted.
+pub type ColumnList = Text
+  where names_in(it) is not none, "has to be names with commas between them"
+
+fn names_in(list: Str) -> List<Text>? {
+  rows = csv.rows(list, ',') catch _ { return none }
+  if rows.size == 1 { rows[0] } else { none }
+}
+
+// With no list, there are no names, which means every column.
+pub fn wanted_by(list: ColumnList?) -> List<Text> {
+  names_in(list else return []) else panic("the list's type has checked them")
+}
+
 pub type BadColumn = unknown(Text) | ambiguous(Text)
 
 BadColumn is Shown {

@@ -1,12 +1,12 @@
 // sharescan: runs one slow export for all the reports that are waiting for it. See README.md.
 import cli
-import csv
 import io
 import net
 import sockets
 import tasks
 import unix
 import ./client
+import ./columns { ColumnList }
 import ./command { UserCommand }
 import ./exporter
 import ./outbox
@@ -45,23 +45,15 @@ data Serve {
 }
 
 data Report {
-  columns: Columns?,    // the columns that it wants, as in id,grade (default: all)
-  ordered: Bool,        // wait for a fresh pass, to get the rows in order
-  out: cli.File?,       // where to save the result (default: print it)
-  program: List<Text>,  // after --, a command that reads the CSV and prints the result
+  columns: ColumnList?,  // the columns that it wants, as in id,grade (default: all)
+  ordered: Bool,         // wait for a fresh pass, to get the rows in order
+  out: cli.File?,        // where to save the result (default: print it)
+  program: List<Text>,   // after --, a command that reads the CSV and prints the result
 }
 
 type Gather = Duration where it >= 0s, "can't be negative"
 type Stall = Duration where it > 0s, "has to be above zero"
 type Megabytes = Int where it >= 1, "has to be at least 1"
-
-// The names are a row of CSV, so one that has a comma can be quoted.
-type Columns = Text where column_names(it) is not none, "has to be names with commas between them"
-
-fn column_names(option: Str) -> List<Text>? {
-  rows = csv.rows(option, ',') catch _ { return none }
-  if rows.size == 1 { rows[0] } else { none }
-}
 
 Options is cli.Cli { socket as "-s --socket PATH", action as "COMMAND" }
 
@@ -102,15 +94,9 @@ fn serve(socket: Path, options: Serve) {
 }
 
 fn run_report(socket: Path, options: Report) {
-  columns = if options.columns is some(names) {
-    column_names(names) else panic("the option's type has checked them")
-  } else {
-    []
-  }
-
   filter =
     options.program.first().map(program => UserCommand { program, arguments: options.program[1..] })
-  request = Request { columns, is_ordered: options.ordered }
+  request = Request { columns: columns.wanted_by(options.columns), is_ordered: options.ordered }
   (_, received) = sockets.until_signal(stop_signals, time_to_stop, () => {
     // A signal makes the report's waits fail, which isn't worth a message.
     report.run(socket, request, filter, options.out?.path()) catch e {
