@@ -1,6 +1,9 @@
 // What the scan has for its reports, until the server sends it on.
 import bytes { Bytes }
 
+// How many rows a report was given, and their version.
+pub data Tally { rows: Size, version: Text? }
+
 // What a report is sent. `complete` or `failed` comes last.
 pub type Delivery =
   | csv(Text)            // the header, or some whole rows
@@ -8,6 +11,7 @@ pub type Delivery =
   | start_over           // Forget all that came before.
   | complete
   | failed(reason: Text)
+  | tally(Tally)  // A batch's report gets this just before `complete`.
 
 pub Delivery is Bytes
 
@@ -67,7 +71,7 @@ spec fn csv_in(deliveries: [(Int, Delivery)], id: Int) -> [u8] {
 spec fn csv_after(held: [u8], delivery: Delivery) -> [u8] {
   match delivery {
     :csv(text) | :unchecked_csv(text) => held + text.bytes
-    :complete => held
+    :tally(_) | :complete => held
     :start_over | :failed(_) => []
   }
 }

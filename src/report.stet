@@ -61,7 +61,7 @@ fn relay<E>(edit client: Client, add: fn([u8]) fails E) -> Ending {
   claim if succeeds and result is :complete {
     last Client.next<Delivery> returned :complete
       and every Client.next<Delivery>(_) returned delivery {
-        delivery is :csv(_) | :unchecked_csv(_) | :complete
+        delivery is :csv(_) | :unchecked_csv(_) | :tally(_) | :complete
       }
   }
 
@@ -70,6 +70,7 @@ fn relay<E>(edit client: Client, add: fn([u8]) fails E) -> Ending {
     match client.next<Delivery>() {
       :csv(text) => add(text)
       :unchecked_csv(text) => unchecked.add(text)
+      :tally(_) => {}
       :start_over => return :start_over
       :complete => {
         unchecked.read_with(add)

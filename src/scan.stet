@@ -9,6 +9,9 @@ import ./summary { Summary }
 // An empty `columns` means all of them.
 pub data Request { columns: List<Text> = [], is_ordered: Bool = false }
 
+// One of a batch's reports.
+pub data Member { id: Int, columns: List<Text> }
+
 type Phase = idle | starting | streaming(Pass)
 
 pub type Scan {
@@ -23,7 +26,7 @@ pub type Scan {
 }
   claim every report in @reports { is_in_step(report, @phase) }
   claim have_been_sent(@reports, @ids, @outbox)
-  claim every method except [add_report] { @ids == old @ids }
+  claim every method except [add_report, add_batch, add] { @ids == old @ids }
 
 // No report is left partway through a pass that isn't running, or behind on the one that is.
 spec fn is_in_step(report: Report, phase: Phase) -> Bool {
@@ -61,11 +64,24 @@ pub fn Scan.add_report(edit self, id: Int, request: Request) {
     }
   }
 
-  @ids = proof_only(@ids + [id])
-  var report = Report.new(id, request.columns, request.is_ordered)
+  @add(Report.new(id, request.columns, request.is_ordered, batch: none))
+  @remove_finished()
+}
+
+// Which rows a report takes only depends on when it came, and on whether it's ordered. So these
+// join together, and stay together until they fail.
+pub fn Scan.add_batch(edit self, members: [Member], is_ordered: Bool) {
+  for member in members {
+    @add(Report.new(member.id, member.columns, is_ordered, batch: members[0].id))
+  }
+
+  @remove_finished()
+}
+
+fn Scan.add(edit self, take report: Report) {
+  @ids = proof_only(@ids + [report.id])
   if @phase is :streaming(pass) { report.join_if_allowed(pass, edit @outbox) }
   @reports.push(report)
-  @remove_finished()
 }
 
 // The report has gone away. This does nothing if it had already finished.

@@ -16,6 +16,7 @@ fn Scan.sent_to(self, id: Int) -> Text {
   parts = @outbox.queued.filter(sent => sent.0 == id).map(sent => match sent.1 {
     :csv(text) | :unchecked_csv(text) => text.lines().join(" ")
     :start_over => "START-OVER"
+    :tally(tally) => "{tally.rows} OF {tally.version else "NONE"}"
     :complete => "COMPLETE"
     :failed(reason) => "FAILED: {reason}"
   })
@@ -169,4 +170,31 @@ test "a failed pass neither saves nor costs one" {
   scan.begin("1")
   scan.fail_pass("it broke")
   expect scan.summary().passes_run == 1 and scan.summary().passes_saved() == 0
+}
+
+const batch: List<Member> = [
+  Member { id: 2, columns: ["id"] },
+  Member { id: 3, columns: ["typo"] },
+  Member { id: 4, columns: ["id"] },
+]
+
+test "a batch wraps around, waits or starts over as one, and a wrong column fails alone" {
+  (is_ordered, version, keys, expected) = each(
+    (false, "1", "abxy", "id c d a b 4 OF 1 COMPLETE"),
+    (true, "1", "abx", "id a b x 3 OF 1 COMPLETE"),
+    (false, "2", "abx", "id c d START-OVER id a b x 3 OF 2 COMPLETE"),
+  )
+  var scan = Scan.new()
+  scan.add_report(1, ids)
+  scan.begin("1")
+  scan.export("ab")
+  scan.add_batch(batch, is_ordered)
+  scan.export("cd")
+  scan.end_pass()
+  scan.begin(version)
+  scan.export(keys)
+  scan.end_pass()
+  expect scan.sent_to(2) == expected and scan.sent_to(4) == expected
+  expect scan.sent_to(3) == "FAILED: the export has no column named typo"
+  expect scan.summary().reports_supplied == 3 and scan.summary().reports_dropped == 1
 }

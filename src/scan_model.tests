@@ -1,7 +1,8 @@
 // Drives a Scan with random events, and judges it only by what its reports are sent.
 import csv
 import ./export_format { Heading, Row }
-import ./scan { Request, Scan }
+import ./outbox { Tally }
+import ./scan { Member, Request, Scan }
 
 // What the export prints. Some of these differ without saying so in their version.
 table Edition | version: Str | keys: Str {
@@ -15,6 +16,7 @@ table Edition | version: Str | keys: Str {
 
 type Step =
   | arrive(is_ordered: Bool, wants_version: Bool)
+  | arrive_as_batch(is_ordered: Bool, wants_version: [Bool; 3])
   | leave(id: u8)
   | advance(rows: RowsAtOnce)
   | advance_one
@@ -29,6 +31,8 @@ type Client {
   start_overs: Size = 0,
   is_done: Bool = false,
   passes_before: Size,
+  batch: Int? = none,
+  tally: Tally? = none,
 }
 
 type World {
@@ -49,6 +53,17 @@ fn World.apply(edit self, step: Step) {
       @scan.add_report(@clients.size, request)
       @clients.push(Client { request, passes_before: @scan.passes_run })
     }
+    :arrive_as_batch(is_ordered, wants_version) => {
+      var members = List<Member>()
+      batch = @clients.size
+      for wants in wants_version {
+        request = Request { columns: if wants { [] } else { ["key"] }, is_ordered }
+        members.push(Member { id: @clients.size, columns: request.columns })
+        @clients.push(Client { request, passes_before: @scan.passes_run, batch })
+      }
+
+      @scan.add_batch(members, is_ordered)
+    }
     :leave(id) => if not @clients.is_empty() {
       @scan.remove_report(Int(id) % @clients.size)
       @clients[Int(id) % @clients.size].is_done = true
@@ -68,6 +83,14 @@ fn World.apply(edit self, step: Step) {
   if @scan.needs_new_pass() {
     @scan.start_pass()
     (@running, @next_row) = (@edition, none)
+  }
+
+  // A batch's reports have the same rows in the same order, unless they have failed or left.
+  together = @clients
+    .filter(client => client.batch is not none)
+    .filter(client => not client.is_done or client.tally is not none)
+  for _, clients in together.group_by(client => client.batch) {
+    expect clients.all(client => client.is_abreast_of(clients[0]))
   }
 
   // The export is running exactly when somebody needs it.
@@ -98,6 +121,7 @@ fn World.deliver(edit self, has_crashed: Bool) {
     match delivery {
       :csv(text) | :unchecked_csv(text) => client.output.add(text)
       :start_over => (client.output, client.start_overs) = ("", client.start_overs + 1)
+      :tally(tally) => client.tally = tally
       :complete => expect @whole.any(edition => client.has_all_of(edition))
       :failed(_) => expect has_crashed
     }
@@ -107,7 +131,17 @@ fn World.deliver(edit self, has_crashed: Bool) {
   }
 }
 
+fn Client.keys(self) -> List<Text> { @output.lines().map(line => copy line.last_bytes(1)) }
+
+fn Client.is_abreast_of(self, other: Client) -> Bool {
+  @keys() == other.keys() and @start_overs == other.start_overs and @tally == other.tally
+}
+
 fn Client.has_all_of(self, edition: Edition) -> Bool {
+  if @tally != @batch.map(_ => Tally { rows: edition.keys.size, version: edition.version }) {
+    return false
+  }
+
   dropped_cells = if @request.columns.is_empty() { 0 } else { 1 }
   header: Row = ["version", "key"]
   expected = ([header] + edition.rows()).map(row => copy row[dropped_cells..])
@@ -133,7 +167,10 @@ test "a late report gets one whole edition, wherever it joins and whatever chang
   world.apply(:arrive(is_ordered: true, wants_version: true))
   world.apply(:change(each(Edition.all)))
   for _ in 0..each(0..8) { world.apply(:advance_one) }
-  world.apply(:arrive(is_ordered: each(false, true), wants_version: true))
+  is_ordered = each(false, true)
+  world.apply(
+    each(Step.arrive(is_ordered, true), :arrive_as_batch(is_ordered, [true, false, true]))
+  )
 
   rows_at_once = each(1..=3)
   for _ in 0..30 { world.apply(:advance(rows_at_once)) }

@@ -2,7 +2,7 @@
 import ./columns
 import ./csv_spec { spells }
 import ./export_format { Heading, Row }
-import ./outbox { Outbox }
+import ./outbox { Outbox, Tally }
 import ./pass { Pass }
 import ./progress { Place, Progress }
 import ./row_hash { covers }
@@ -10,6 +10,7 @@ import ./row_hash { covers }
 pub type Report {
   pub readonly id: Int,
   pub readonly wanted: List<Text>,
+  pub readonly batch: Int?,  // the id of its batch's first report, if it's in one
   pub readonly progress: Progress,
   positions: List<Size> = [],  // where the wanted columns are, in the pass that it joined
   pub readonly first_pass: Size? = none,  // the number of the first pass that it joined
@@ -41,7 +42,9 @@ pub type Report {
   claim if @progress.seam is some(seam) and @progress.stage is :complete {
     covers(seam.fingerprint, @caught_up_rows)
   }
-  claim every method { @id == old @id and @wanted == old @wanted }
+  claim every method {
+    @id == old @id and @wanted == old @wanted and @batch == old @batch
+  }
 
 // The CSV that it holds is the wanted columns of the header, and of the rows that it has taken.
 pub spec fn Report.has_been_sent(self, text: [u8]) -> Bool {
@@ -68,8 +71,8 @@ spec fn Report.is_served(self, outbox: Outbox, earlier: Outbox) -> Bool {
   @has_been_sent(outbox.csv_for(@id)) and outbox.is_same_for_others(earlier, @id)
 }
 
-pub fn Report.new(id: Int, wanted: [Text], is_ordered: Bool) -> Report {
-  Report { id, wanted, progress: Progress.new(is_ordered) }
+pub fn Report.new(id: Int, wanted: [Text], is_ordered: Bool, batch: Int?) -> Report {
+  Report { id, wanted, batch, progress: Progress.new(is_ordered) }
 }
 
 pub fn Report.is_finished(self) -> Bool { @progress.stage is :complete | :failed }
@@ -184,7 +187,16 @@ pub fn Report.announce_if_complete(self, edit outbox: Outbox) {
 
   claim if @progress.stage is :complete { Outbox.send_complete called }
 
-  if @progress.stage is :complete { outbox.send_complete(@id) }
+  if @progress.stage is not :complete { return }
+  if @batch is not none { outbox.send(@id, :tally(@tally())) }
+  outbox.send_complete(@id)
+}
+
+fn Report.tally(self) -> Tally {
+  require @progress.stage is :complete
+
+  seam = @progress.seam else panic("a complete report has a seam")
+  Tally { rows: @progress.total_rows, version: seam.heading.version }
 }
 
 pub fn Report.reject(edit self, reason: Str, edit outbox: Outbox) {
