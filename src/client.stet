@@ -9,9 +9,12 @@ pub type Client { connection: net.Conn, received: List<u8> = [] }
 
 pub fn Client.call(socket: Path, call: Call) -> Client {
   connection = connect(socket) catch e { fail error.other("can't reach the server at {e}") }
-  connection.add(protocol.encode(call))
-  Client { connection }
+  client = Client { connection }
+  client.send(call)
+  client
 }
+
+pub fn Client.send(self, call: Call) { @connection.add(protocol.encode(call)) }
 
 // Clients that the server has no files for wait in its socket's queue. An attempt only times out if
 // that's full too, and then the client has to go on waiting.

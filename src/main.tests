@@ -1,10 +1,12 @@
 // These tests run the real main, as a server and its clients, on a simulated machine.
+import error
 import exec { Script }
 import file_details
 import server/scenarios {
   CommandResult, HostProcess, becomes_true, main_host, read_file, run_command, start_command,
   write_file,
 }
+import ./lobby { Admission, Batch }
 import ./outbox { Delivery }
 import ./protocol { Call }
 
@@ -393,9 +395,10 @@ test "a client that sends nonsense, too much or a second call is dropped, and sp
   with_server(_ => {
     good = start_report("-c id")
     call = protocol.encode(Call.report(Request { is_ordered: true }))
-    pieces: List<List<u8>> = match each(0..3) {
+    pieces: List<List<u8>> = match each(0..4) {
       0 => [[0, 0, 0, 0, 0, 0, 0, 1, 0xff]]
       1 => [List.filled((1 << 20) + 1, u8(0xff))]
+      2 => [protocol.encode(Call.ready([]))]
       else => [call, call]
     }
 
@@ -681,4 +684,34 @@ test "a version may be empty or end in CR LF, and a row may look like one" {
     expect report_on("#version 3\r\nid\r\n#version 4\r\n") == success("id\n#version 4\n")
     expect report_on("#version \nid\n1\n") == success("id\n1\n")
   })
+}
+
+test "a batch's reports get no rows until they're all ready" {
+  with_server(_ => main_host().run_function(() => {
+    batch = Batch { key: 1, size: 2, is_ordered: false }
+    var first = client.Client.call("scan.sock", :open_batch(batch))
+    expect first.next<Admission>() is :seated
+    var second = client.Client.call("scan.sock", :join_batch(batch.key))
+    expect second.next<Admission>() is :seated
+
+    first.send(:ready(["id"]))
+    scenarios.wait(1m)
+    expect Exec.calls.is_empty()
+
+    second.send(:ready(["grade"]))
+    expect read_csv(edit first) == "id\n1\n2\n3\n" and read_csv(edit second) == "grade\nA\nA\nA\n"
+    expect Exec.calls.size == 1
+  }))
+}
+
+test "a seated client that makes another call is dropped" {
+  batch = Batch { key: 1, size: 2, is_ordered: false }
+  call = each(Call.summary, :report(Request {}), :open_batch(batch), :join_batch(batch.key))
+  with_server(_ => main_host().run_function(() => {
+    var seated = client.Client.call("scan.sock", :open_batch(batch))
+    expect seated.next<Admission>() is :seated
+    seated.send(call)
+    expect seated.next<Delivery>() fails error.Error { .. }
+    expect Exec.calls.is_empty()
+  }))
 }

@@ -1,13 +1,22 @@
 // What the server and its clients say to each other. A client sends one Call. The answer is a
 // Summary, or a report's Deliveries, and the client then closes the connection.
 //
+// A batch has a connection for each report. That begins with `open_batch` or `join_batch`, whose
+// answer is an Admission. Once they're all seated, each sends `ready`, in place of `report`.
+//
 // Each message follows its length, so one that was cut short is never taken for a whole one.
 import bytes { Anywhere, Bytes }
+import ./lobby { Batch }
 import ./scan { Request }
 
 const length_size = 8
 
-pub type Call = report(Request) | summary
+pub type Call =
+  | report(Request)
+  | summary
+  | open_batch(Batch)
+  | join_batch(key: Int)
+  | ready(columns: List<Text>)
 
 pub Call is Bytes
 

@@ -7,6 +7,7 @@ import tasks
 import ./backlogs { Backlogs }
 import ./command { UserCommand }
 import ./exporter { Exporter }
+import ./lobby { Admission, Lobby }
 import ./outbox { Delivery }
 import ./protocol { Call }
 import ./scan { Scan }
@@ -38,6 +39,7 @@ type Server {
   next_id: Int = 1,
   // What has arrived so far from each client that hasn't finished making its call.
   partial_calls: Map<Int, List<u8>> = Map(),
+  lobby: Lobby,
   // Only the clients that have fallen behind have one.
   backlogs: Backlogs,
 }
@@ -53,6 +55,7 @@ pub fn serve(listener: net.Conn, settings: Settings) -> Summary {
     scan: Scan.new(),
     exporter: Exporter.new(settings.export, settings.gather, settings.stall),
     connections: Conns<Int>.new(conns.Limits { ..limits, max_connections }),
+    lobby: Lobby.new(places: max_connections),
     backlogs: Backlogs.new(settings.backlog_bytes),
   }
 
@@ -67,6 +70,10 @@ fn Server.run_round(edit self, listener: net.Conn) {
 
   // Clients come first, so that one who arrives along with the first rows still gets them.
   while @connections.next() is some(event) { @handle(event) }
+  while @lobby.take_ready_batch() is some((batch, members)) {
+    @scan.add_batch(members, batch.is_ordered)
+  }
+
   @exporter.feed(edit @scan)
   for (id, delivery) in @scan.take_deliveries() { @send(id, protocol.encode(delivery)) }
   @store_backlogs()
@@ -86,14 +93,18 @@ fn Server.wait(edit self, listener: net.Conn) {
 fn Server.handle(edit self, take event: conns.Event<Int>) {
   match take event {
     :accepted(connection, _) => {
-      if @connections.add(@next_id, connection) { @partial_calls[@next_id] = [] }
+      if @connections.add(@next_id, connection) {
+        @partial_calls[@next_id] = []
+        @lobby.add_client(@next_id)
+      }
+
       @next_id += 1
     }
     :data(id, received) => @read_call(id, received)
     :writable(id) => @send_backlog(id) catch e { @give_up_on(id, e) }
     // However a client ends, the system closes its socket.
     :read_closed(id) => @disconnect(id)
-    :closed(id, _) => @forget(id)
+    :closed(id, _) => @free_place(id)
   }
 }
 
@@ -105,9 +116,30 @@ fn Server.read_call(edit self, id: Int, received: [u8]) {
   call = protocol.take_message<Call>(edit pending) catch _ { return @disconnect(id) }
   match call {
     none => @partial_calls[id] = pending
-    some(:report(request)) => @scan.add_report(id, request)
+    some(:ready(columns)) if @lobby.is_seated(id) => @lobby.set_ready(id, columns)
+    some(:ready(_)) => @disconnect(id)
+    some(_) if @lobby.is_seated(id) => @disconnect(id)
+    some(:report(request)) => {
+      @scan.add_report(id, request)
+      while @lobby.overflow() is some(displaced) {
+        for client in displaced { @send_away(client) }
+      }
+    }
     some(:summary) => @send(id, protocol.encode(@scan.summary()))
+    some(:open_batch(batch)) => @admit(id, @lobby.open_batch(id, batch))
+    some(:join_batch(key)) => @admit(id, @lobby.join_batch(id, key))
   }
+}
+
+fn Server.admit(edit self, id: Int, admission: Admission) {
+  @send(id, protocol.encode(admission))
+  if admission is :seated { @partial_calls[id] = [] } else { @send_away(id) }
+}
+
+// The client still gets what it has been sent, and its place is free within 2 s.
+fn Server.send_away(edit self, id: Int) {
+  @connections.close(id)
+  @free_place(id)
 }
 
 fn Server.send(edit self, id: Int, message: [u8]) {
@@ -146,6 +178,11 @@ fn Server.give_up_on(edit self, id: Int, cause: io.Error) {
 
 fn Server.disconnect(edit self, id: Int) {
   @connections.abort(id)
+  @free_place(id)
+}
+
+fn Server.free_place(edit self, id: Int) {
+  @lobby.remove_client(id)
   @forget(id)
 }
 
