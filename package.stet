@@ -6,6 +6,8 @@ limits src/main.stet
   may listen on $--socket
   // The server counts the files that it was started with.
   may read /proc/self/fd
+  // This is the plan of a batch.
+  may read $1
   may edit $--out, $TMPDIR, /tmp
   // The user chooses the export, and each report's command.
   may run anything

@@ -5,11 +5,12 @@ import net
 import ./protocol { Call }
 import ./summary { Summary }
 
-pub type Client { connection: net.Conn, received: List<u8> = [] }
+pub type Client { pub readonly connection: net.Conn, received: List<u8> = [] }
+
+pub fn Client.new(take connection: net.Conn) -> Client { Client { connection } }
 
 pub fn Client.call(socket: Path, call: Call) -> Client {
-  connection = connect(socket) catch e { fail error.other("can't reach the server at {e}") }
-  client = Client { connection }
+  client = Client.new(connect(socket))
   client.send(call)
   client
 }
@@ -20,9 +21,14 @@ pub fn Client.send(self, call: Call) { @connection.add(protocol.encode(call)) }
 // that's full too, and then the client has to go on waiting.
 fn connect(socket: Path) -> net.Conn {
   loop {
-    return net.connect_at(socket) catch error.Error { cause: :timed_out, .. } { continue }
+    return net.connect_at(socket) catch e {
+      if e.cause is :timed_out { continue }
+      fail error.other("can't reach the server at {e}")
+    }
   }
 }
+
+pub fn check_reachable(socket: Path) { _ = connect(socket) }
 
 // Waits for the server's next message.
 pub fn Client.next<T: Bytes<Anywhere> + Owned>(edit self) -> T {

@@ -5,12 +5,15 @@ import net
 import sockets
 import tasks
 import unix
+import ./batch
+import ./batch_report
 import ./client
 import ./columns { ColumnList }
 import ./command { UserCommand }
 import ./exporter
 import ./outbox
 import ./pipe_keeper
+import ./plan
 import ./progress
 import ./report
 import ./scan { Request }
@@ -31,9 +34,11 @@ data Options {
 }
 
 type Action =
-  | serve(Serve)    // run the export whenever reports need it
-  | report(Report)  // get every row of the export once
-  | summary         // show how many passes have been saved
+  | serve(Serve)               // run the export whenever reports need it
+  | report(Report)             // get every row of the export once
+  | batch(Batch)               // run a plan of reports, all on the same rows
+  | summary                    // show how many passes have been saved
+  | batch_report(BatchReport)  // (only for batch, which runs this for each of its reports)
 
 data Serve {
   gather: Gather = 250ms,  // how long to wait for more reports before each pass
@@ -50,6 +55,13 @@ data Report {
   out: cli.File?,        // where to save the result (default: print it)
   program: List<Text>,   // after --, a command that reads the CSV and prints the result
 }
+
+data Batch {
+  out: cli.File,   // where to save each result, under its report's name
+  plan: cli.File,  // a CSV file with the header name,columns,ordered,command
+}
+
+data BatchReport { columns: ColumnList?, out: cli.File, shell_command: Text? }
 
 type Gather = Duration where it >= 0s, "can't be negative"
 type Stall = Duration where it > 0s, "has to be above zero"
@@ -68,6 +80,8 @@ Serve is cli.Cli {
 Report is cli.Cli {
   columns as "-c --columns NAMES", out as "-o --out FILE", program as "PROGRAM"
 }
+
+Batch is cli.Cli { out as "-o --out FOLDER", plan as "PLAN" }
 
 const stop_signals: [unix.SignalKind] = [:int, :term, :hup]
 
@@ -97,9 +111,10 @@ fn run_report(socket: Path, options: Report) {
   filter =
     options.program.first().map(program => UserCommand { program, arguments: options.program[1..] })
   request = Request { columns: columns.wanted_by(options.columns), is_ordered: options.ordered }
+  out = options.out?.path()
   (_, received) = sockets.until_signal(stop_signals, time_to_stop, () => {
     // A signal makes the report's waits fail, which isn't worth a message.
-    report.run(socket, request, filter, options.out?.path()) catch e {
+    report.run(socket, request, filter, out) catch e {
       if not tasks.is_canceled() { fail e }
     }
   })
@@ -107,13 +122,27 @@ fn run_report(socket: Path, options: Report) {
   if received is some(signal) { Signals.exit_with_signal(signal) }
 }
 
-fn run(options: Options) {
+fn run_batch(socket: Path, options: Batch) -> u8 {
+  reports = plan.parse(io.read(options.plan.path())) catch e {
+    return io.report(2, "sharescan: {e}")
+  }
+
+  outcomes = batch.run(socket, options.out.path(), reports)
+  io.write_stdout(batch.table_of(reports, outcomes))
+  if outcomes.all(outcome => outcome is :saved(_)) { 0 } else { 1 }
+}
+
+fn run(options: Options) -> u8 {
   socket = options.socket.path()
   match options.action {
     :serve(serve_options) => serve(socket, serve_options)
     :report(report_options) => run_report(socket, report_options)
+    :batch(batch_options) => return run_batch(socket, batch_options)
+    :batch_report(job) => batch_report.run(job.columns, job.shell_command, job.out.path())
     :summary => io.write_stdout(client.ask_for_summary(socket).lines())
   }
+
+  0
 }
 
 fn main() -> u8 {
@@ -123,7 +152,5 @@ fn main() -> u8 {
   }
 
   options = cli.read<Options>("sharescan", reject_repeats: true) catch e { return cli.report(e) }
-  run(options) catch e { return io.report(1, "sharescan: {e}") }
-
-  0
+  run(options) catch e { io.report(1, "sharescan: {e}") }
 }

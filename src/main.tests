@@ -32,6 +32,7 @@ fn export_script(version: Str, grade: Str = "A", code: Int = 0) -> Script {
 fn report_program(name: Str) -> u8 {
   match name {
     "/proc/self/exe" => return main()
+    "/bin/sh" => return report_program(Env.args()[1])
     "head" => for _ in 0..2 {
       _ = io.read_stdin_line(100) catch _ { return 9 }
     }
@@ -714,4 +715,102 @@ test "a seated client that makes another call is dropped" {
     expect seated.next<Delivery>() fails error.Error { .. }
     expect Exec.calls.is_empty()
   }))
+}
+
+// The ticket's small export, which pauses after its first row.
+fn grades_script(first_line: Str = "#version 7\n", last_grade: Str = "A") -> Script {
+  Script {
+    steps: [
+      :stdout("{first_line}id,dept,grade\n1,Law,A\n"),
+      :sleep(10s),
+      :stdout("2,Art,B\n3,Law,{last_grade}\n"),
+    ],
+  }
+}
+
+fn with_grades_server(options: Str = "", scene: fn(HostProcess)) {
+  with_server(options, process => {
+    Exec.register("export", grades_script())
+    scene(process)
+  })
+}
+
+fn write_plan(rows: [Text], folder: Str = "results") {
+  main_host().run_function(() => io.make_folders("./{folder}"))
+  write_file("{folder}.csv", "name,columns,ordered,command\n{rows.join("\n")}\n")
+}
+
+fn start_batch(rows: [Text], folder: Str = "results") -> HostProcess {
+  write_plan(rows, folder)
+  start_command("batch -s scan.sock -o {folder} {folder}.csv")
+}
+
+fn table_with(rows: [Text]) -> Text { "name,status,rows,version,reason\n{rows.join("\n")}\n" }
+
+fn failed_table(rows: [Text]) -> CommandResult {
+  CommandResult { exit_code: 1, stdout: table_with(rows) }
+}
+
+test "a batch saves each result under its name, from one pass" {
+  with_grades_server("--gather 0s", _ => {
+    expect outcome(start_batch([
+      `grades.csv,"id,grade",yes,`,
+      "joined,grade,no,join",
+      "all.csv,,,",
+    ])) == success(table_with(["grades.csv,ok,3,7,", "joined,ok,3,7,", "all.csv,ok,3,7,"]))
+    expect read_file("results/grades.csv") == "id,grade\n1,A\n2,B\n3,A\n"
+    expect read_file("results/joined") == "join began\ngrade A B A\n"
+    expect read_file("results/all.csv") == "id,dept,grade\n1,Law,A\n2,Art,B\n3,Law,A\n"
+    expect ["reports supplied: 3", "passes run: 1", "passes saved: 2"].all(summary_has)
+    expect Exec.calls.has(["/bin/sh", "-c", "join"])
+  })
+}
+
+test "a batch's report fails alone, with the error that a lone report would give" {
+  with_grades_server(_ => {
+    main_host().run_function(() => io.make_folders("results/folder"))
+    write_file("results/typo", "old")
+    write_file("results/broken", "old")
+    expect outcome(start_batch(["typo,grde,,", "broken,id,,broken", "folder,id,,", "good,id,,"]))
+      == failed_table([
+        "typo,failed,,,the export has no column named grde",
+        "broken,failed,,,the report's command exited with code 4",
+        `folder,failed,,,"""results/folder"": it's a folder"`,
+        "good,ok,3,7,",
+      ])
+    expect outcome(start_report("-o results/folder")) == failure(`"results/folder": it's a folder`)
+    expect read_file("results/typo") == "old" and read_file("results/broken") == "old"
+    expect read_file("results/good") == "id\n1\n2\n3\n"
+  })
+}
+
+test "a batch's table is CSV, with each reason on one line" {
+  with_server(_ => {
+    Exec.register("export", grades_script("#version \"7\", final\n"))
+    expect outcome(start_batch(["a,id,,", "b,\"\"\"-x\ny\"\"\",,"])) == failed_table([
+      `a,ok,3,"""7"", final",`,
+      `b,failed,,,"the export has no column named ""-x\x0ay"""`,
+    ])
+  })
+}
+
+test "a bad plan, a bad folder or a missing server stops a batch before it prints a table" {
+  (rows, arguments, exit_code, message) = each(
+    ("a,id,,\na,grade,,", "-s scan.sock -o results results.csv", 2, "line 3"),
+    ("../a,id,,", "-s scan.sock -o results results.csv", 2, "line 2"),
+    ("a,id,maybe,", "-s scan.sock -o results results.csv", 2, "line 2"),
+    ("a,id", "-s other.sock -o missing results.csv", 2, "line 2"),
+    ("", "-s scan.sock -o results results.csv", 2, "no reports"),
+    ("a,id,,", "-s scan.sock -o results missing.csv", 2, "missing.csv"),
+    ("a,id,,", "-s scan.sock -o results -o results results.csv", 2, "given twice"),
+    ("a,id,,", "-s scan.sock -o missing results.csv", 1, "missing"),
+    ("a,id,,", "-s scan.sock -o results.csv results.csv", 1, "results.csv"),
+    ("a,id,,", "-s other.sock -o results results.csv", 1, "can't reach the server"),
+  )
+  with_grades_server(_ => {
+    write_plan([rows])
+    refused = outcome(start_command("batch {arguments}"))
+    expect Int(refused.exit_code) == exit_code and refused.stdout == ""
+    expect refused.stderr.contains(message) and Exec.calls.is_empty()
+  })
 }
