@@ -814,3 +814,125 @@ test "a bad plan, a bad folder or a missing server stops a batch before it print
     expect refused.stderr.contains(message) and Exec.calls.is_empty()
   })
 }
+
+// Starts a batch of x and y while a lone report's pass is paused. Later passes run `next`.
+fn late_batch(rows: [Text], first: Script, next: Script) -> CommandResult {
+  Exec.register("export", first)
+  _ = start_report("")
+  scenarios.wait(5s)
+  Exec.register("export", next)
+  outcome(start_batch(rows))
+}
+
+test "a late batch wraps around, unless any of its reports is ordered" {
+  (ordered, ids, grades) =
+    each(("", "id\n2\n3\n1\n", "grade\nB\nA\nA\n"), ("yes", "id\n1\n2\n3\n", "grade\nA\nB\nA\n"))
+  with_server(_ => {
+    expect late_batch(["x,id,,", "y,grade,{ordered},"], grades_script(), grades_script())
+      == success(table_with(["x,ok,3,7,", "y,ok,3,7,"]))
+    expect read_file("results/x") == ids and read_file("results/y") == grades
+    expect ["reports supplied: 3", "passes run: 2", "passes saved: 1"].all(summary_has)
+  })
+}
+
+test "a late batch's results agree, even if the export changes and has no version" {
+  (ordered, grades) = each(("yes", "grade\nA\nB\nC\n"), ("", "grade\nB\nA\nA\n"))
+  with_server(_ => {
+    expect late_batch(
+      ["x,grade,,", "y,grade,{ordered},"],
+      grades_script(""),
+      grades_script("", "C"),
+    ) == success(table_with(["x,ok,3,,", "y,ok,3,,"]))
+    expect read_file("results/x") == grades and read_file("results/y") == grades
+  })
+}
+
+test "a late batch starts over together, apart from a report that has failed" {
+  with_server(_ => {
+    rows: List<Text> = ["x,grade,,", "y,grade,,cat", "z,typo,,"]
+    late = late_batch(rows, grades_script(), grades_script("#version 8\n", "C"))
+    expect late.stdout
+      == table_with(["x,ok,3,8,", "y,ok,3,8,", "z,failed,,,the export has no column named typo"])
+    expect ["x", "y"].all(name => read_file("results/{name}") == "grade\nA\nB\nC\n")
+    expect summary_has("reports started over: 2")
+  })
+}
+
+test "a batch whose server stops still prints its table" {
+  with_grades_server(process => {
+    running = start_batch(["x,id,,", "y,id,,cat"])
+    scenarios.wait(5s)
+    process.signal(each(unix.SignalKind.term, :kill))
+    expect outcome(running)
+      == failed_table([`x,failed,,,"` + cut_off + `"`, `y,failed,,,"` + cut_off + `"`])
+  })
+}
+
+// The server counts -1 open files in the empty /proc/self/fd, and keeps 8 for itself.
+fn with_small_server(places: Size, scene: fn()) {
+  scenarios.run(main, autostart: false, other_programs: report_program, () => {
+    Exec.register("export", grades_script())
+    limit = 7 + 2 * places
+    Process.resource_limit.answer_next(:ok(limit, limit))
+    _ = start_server()
+    scene()
+  })
+}
+
+test "a batch waits until the server has room for all of it, and holds up nobody meanwhile" {
+  with_small_server(places: 3, () => {
+    lone = start_report("-c id")
+    scenarios.wait(1s)
+    large = start_batch(["a,id,,", "b,id,,", "c,id,,"])
+    scenarios.wait(1s)
+    small = start_batch(["a,id,,"], folder: "small")
+    scenarios.wait(1s)
+    expect summary_has("reports reading: 2") and summary_has("reports waiting: 0")
+
+    expect outcome(lone).exit_code == 0 and outcome(small) == success(table_with(["a,ok,3,7,"]))
+    expect outcome(large) == success(table_with(["a,ok,3,7,", "b,ok,3,7,", "c,ok,3,7,"]))
+  })
+}
+
+test "a batch that could never fit fails whole, and at once" {
+  with_small_server(places: 2, () => {
+    refused = start_batch(["a,id,,", "b,id,,", "c,id,,"])
+    expect refused.wait_for_exit(1s) == 1 and Exec.calls.is_empty()
+    reason = "the batch has too many reports: the server can take on 2 at most"
+    expect outcome(refused) == failed_table(["a", "b", "c"].map(name => "{name},failed,,,{reason}"))
+  })
+}
+
+// A lone report if its size is 0.
+data Arrival { size: ArrivalSize, delay_ms: u8 }
+
+type ArrivalSize = Int where 0 <= it <= 3
+
+test "however batches and lone reports crowd in, they all finish, and no batch is split" (
+  arrivals: [Arrival; 5],
+) {
+  with_small_server(places: 3, () => {
+    for version in 0..20 {
+      Exec.register_once("export", grades_script("#version {version}\n"))
+    }
+
+    var running = List<HostProcess>()
+    for n, arrival in arrivals {
+      scenarios.wait(1ms * (arrival.delay_ms % 8))
+      running.push(
+        if arrival.size == 0 {
+          start_report("-c id")
+        } else {
+          start_batch(List.filled_by(arrival.size, name => "{name},id,,"), folder: "batch{n}")
+        }
+      )
+    }
+
+    for n, arrival in arrivals {
+      ended = outcome(running[n])
+      expect ended.exit_code == 0
+      if arrival.size == 0 { continue }
+      expect Set.of(ended.stdout.lines()[1..].map(row => copy row[1..])).size == 1
+    }
+  })
+}
