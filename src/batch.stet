@@ -3,10 +3,12 @@ import children { Children }
 import clock
 import csv
 import error
+import exec
 import file_changes
 import tasks
 import ./batch_report { Outcome }
 import ./client { Client }
+import ./command
 import ./lobby { Admission, Batch }
 import ./plan { PlannedReport }
 import ./protocol { Call }
@@ -14,38 +16,60 @@ import ./protocol { Call }
 // How long a batch that the server has no files for waits, before it asks again.
 const retry_delay = 100ms
 
-// Returns the outcomes in the plan's order. It only fails before any report has begun.
+// A report's process needs long enough to stop its command. If it's stuck, as on a pipe that nobody
+// reads, it's killed in time for the batch to print its table.
+const stop_options = exec.StopOptions { grace: command.grace * 2, after_kill: 1s }
+
+// Each report's process is under its position in the plan.
+type Running { processes: Children<Int>, printed: List<List<u8>>, outcomes: List<Outcome> }
+
+// Returns the outcomes in the plan's order, even if the task is canceled. It only fails before any
+// report has begun.
 pub fn run(socket: Path, folder: Path, reports: [PlannedReport]) -> List<Outcome> {
-  _ = file_changes.create_unnamed(folder)
-  client.check_reachable(socket)
+  {
+    _ = file_changes.create_unnamed(folder)  // This shows that it can be written.
+    client.check_reachable(socket)
+  } catch e {
+    if not tasks.is_canceled() { fail e }
+  }
 
   seats = wait_for_seats(socket, reports) catch e {
-    return List.filled(reports.size, Outcome.failed(batch_report.reason_for("{e}")))
+    return List.filled(reports.size, batch_report.failure("{e}"))
   }
 
-  var processes = Children<Int>.new(max_queued_bytes: 0)
+  var running = Running {
+    processes: Children<Int>.new(max_queued_bytes: 0),
+    printed: List.filled(reports.size, List<u8>()),
+    outcomes: List.filled(reports.size, batch_report.interrupted),
+  }
+
   for position, seat in take seats {
+    if not tasks.yield_now() { break }
     planned = reports[position]
-    started =
-      batch_report.start(socket, planned, "{folder.display()}/{planned.name}", seat.connection)
-    if not processes.add(position, started) { panic("each report has its own position") }
+    out = "{folder.display()}/{planned.name}"
+    started = batch_report.start(socket, planned, out, seat.connection)
+    if not running.processes.add(position, started, stop: stop_options) { panic("it's a new key") }
   }
 
-  var printed = List.filled(reports.size, List<u8>())
-  var outcomes = List.filled(reports.size, Outcome.failed("interrupted"))
-  while not processes.is_empty() {
-    processes.wait()
-    while processes.next() is some(event) {
+  running.collect_outcomes()
+  for position in 0..reports.size { running.processes.stop(position) }
+  tasks.uncanceled(forever, () => running.collect_outcomes())
+  take running.outcomes
+}
+
+// Returns when every process has exited, or the task is canceled.
+fn Running.collect_outcomes(edit self) {
+  while not @processes.is_empty() and not tasks.is_canceled() {
+    @processes.wait()
+    while @processes.next() is some(event) {
       match event {
-        :output(position, output) => printed[position].extend(output)
+        :output(position, output) => @printed[position].extend(output)
         :exited(position, result) =>
-          outcomes[position] = batch_report.outcome_of(printed[position], result)
+          @outcomes[position] = batch_report.outcome_of(@printed[position], result)
         :error(_, _) | :writable(_) => panic("only a report's output is piped")
       }
     }
   }
-
-  outcomes
 }
 
 // Returns a connection for each report.

@@ -6,6 +6,7 @@ import error
 import exec { any_argument }
 import io
 import net
+import tasks
 import ./client { Client }
 import ./columns { ColumnList }
 import ./command { UserCommand }
@@ -17,6 +18,8 @@ import ./report
 pub type Outcome = saved(Tally) | failed(reason: Text)
 
 Outcome is Bytes
+
+pub const interrupted = Outcome.failed("interrupted")
 
 pub fn start(
   socket: Path,
@@ -40,15 +43,15 @@ pub fn start(
 fn zero_or_one(value: Str?) -> List<Text> { [copy (value else return [])] }
 
 pub fn run(names: ColumnList?, shell_command: Str?, out: Path) {
-  outcome = Outcome.saved(save_result(names, shell_command, out)) catch e {
-    Outcome.failed(reason_for("{e}"))
-  }
+  outcome = Outcome.saved(save_result(names, shell_command, out)) catch e { failure("{e}") }
 
-  io.write_stdout(protocol.encode(outcome))
+  as_cleanup(() => io.write_stdout(protocol.encode(outcome)))
 }
 
-// This is what a lone report would print after its name.
-pub fn reason_for(error: LogLine) -> Text { "{error}" }
+// The reason is what a lone report would print after its name, unless a signal caused the failure.
+pub fn failure(cause: LogLine) -> Outcome {
+  if tasks.is_canceled() { interrupted } else { :failed("{cause}") }
+}
 
 fn save_result(names: ColumnList?, shell_command: Str?, out: Path) -> Tally {
   :ok(connection) = Exec.inherited("3") else fail error.other("the report has no connection")
@@ -67,5 +70,7 @@ pub fn outcome_of(take printed: List<u8>, run: exec.RunResult) -> Outcome {
     return outcome
   }
 
+  // The batch stopped it, or SIGHUP, SIGINT or SIGTERM came before it was listening for them.
+  if run.status is :canceled | :killed(1 | 2 | 15) { return interrupted }
   :failed("the report {command.failure_of(run) else "didn't say how it ended"}")
 }

@@ -127,9 +127,22 @@ fn run_batch(socket: Path, options: Batch) -> u8 {
     return io.report(2, "sharescan: {e}")
   }
 
-  outcomes = batch.run(socket, options.out.path(), reports)
-  io.write_stdout(batch.table_of(reports, outcomes))
-  if outcomes.all(outcome => outcome is :saved(_)) { 0 } else { 1 }
+  folder = options.out.path()
+  (all_saved, received) = sockets.until_signal(stop_signals, time_to_stop, () => {
+    outcomes = batch.run(socket, folder, reports)
+    tasks.uncanceled(forever, () => io.write_stdout(batch.table_of(reports, outcomes)))
+    outcomes.all(outcome => outcome is :saved(_))
+  })
+
+  if received is some(signal) { Signals.exit_with_signal(signal) }
+  if all_saved { 0 } else { 1 }
+}
+
+fn run_batch_report(options: BatchReport) {
+  out = options.out.path()
+  _ = sockets.until_signal(stop_signals, time_to_stop, () => {
+    batch_report.run(options.columns, options.shell_command, out)
+  })
 }
 
 fn run(options: Options) -> u8 {
@@ -138,7 +151,7 @@ fn run(options: Options) -> u8 {
     :serve(serve_options) => serve(socket, serve_options)
     :report(report_options) => run_report(socket, report_options)
     :batch(batch_options) => return run_batch(socket, batch_options)
-    :batch_report(job) => batch_report.run(job.columns, job.shell_command, job.out.path())
+    :batch_report(report_options) => run_batch_report(report_options)
     :summary => io.write_stdout(client.ask_for_summary(socket).lines())
   }
 

@@ -33,6 +33,7 @@ fn report_program(name: Str) -> u8 {
   match name {
     "/proc/self/exe" => return main()
     "/bin/sh" => return report_program(Env.args()[1])
+    "hang" => _ = tasks.sleep(forever)
     "head" => for _ in 0..2 {
       _ = io.read_stdin_line(100) catch _ { return 9 }
     }
@@ -934,5 +935,52 @@ test "however batches and lone reports crowd in, they all finish, and no batch i
       if arrival.size == 0 { continue }
       expect Set.of(ended.stdout.lines()[1..].map(row => copy row[1..])).size == 1
     }
+  })
+}
+
+test "a signal stops a batch's unfinished reports, and keeps what was saved" {
+  signal = each(unix.SignalKind.int, :term, :hup)
+  with_grades_server(_ => {
+    write_plan([])
+    write_file("results/stuck", "old")
+    running = start_batch(["quick,id,,", "stuck,id,,hang", "typo,grde,,"])
+    expect becomes_true(1m, () => read_file("results/quick") == "id\n1\n2\n3\n")
+    running.signal(signal)
+    expect outcome(running) == CommandResult {
+      exit_code: signal.exit_code(),
+      stdout: table_with([
+        "quick,ok,3,7,",
+        "stuck,failed,,,interrupted",
+        "typo,failed,,,the export has no column named grde",
+      ]),
+    }
+
+    expect read_file("results/stuck") == "old"
+  })
+}
+
+test "a signal stops a batch that's waiting for room, or in the socket's queue" {
+  lone_reports = each(1, 2)
+  with_small_server(places: 2, () => {
+    for _ in 0..lone_reports { _ = start_report("") }
+    scenarios.wait(1s)
+    waiting = start_batch(["a,id,,", "b,id,,"])
+    scenarios.wait(1s)
+    waiting.signal(:term)
+    expect outcome(waiting) == CommandResult {
+      exit_code: 143,
+      stdout: table_with(["a,failed,,,interrupted", "b,failed,,,interrupted"]),
+    }
+  })
+}
+
+test "the export stops when its batch is killed or interrupted" {
+  with_grades_server(_ => {
+    running = start_batch(["a,id,,", "b,id,,cat"])
+    scenarios.wait(5s)
+    running.signal(each(unix.SignalKind.kill, :int))
+    scenarios.wait(1m)
+    expect summary_has("reports dropped: 2") and summary_has("rows exported: 1")
+    expect read_file("results/a") is none and read_file("results/b") is none
   })
 }
