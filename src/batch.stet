@@ -51,21 +51,23 @@ pub fn run(socket: Path, folder: Path, reports: [PlannedReport]) -> List<Outcome
     if not running.processes.add(position, started, stop: stop_options) { panic("it's a new key") }
   }
 
-  running.collect_outcomes()
+  running.collect_outcomes(folder, reports)
   for position in 0..reports.size { running.processes.stop(position) }
-  tasks.uncanceled(forever, () => running.collect_outcomes())
+  tasks.uncanceled(forever, () => running.collect_outcomes(folder, reports))
   take running.outcomes
 }
 
 // Returns when every process has exited, or the task is canceled.
-fn Running.collect_outcomes(edit self) {
+fn Running.collect_outcomes(edit self, folder: Path, reports: [PlannedReport]) {
   while not @processes.is_empty() and not tasks.is_canceled() {
     @processes.wait()
     while @processes.next() is some(event) {
       match event {
         :output(position, output) => @printed[position].extend(output)
-        :exited(position, result) =>
-          @outcomes[position] = batch_report.outcome_of(@printed[position], result)
+        :exited(position, result) => {
+          out: Path = "{folder}/{reports[position].name}"
+          @outcomes[position] = batch_report.outcome_of(@printed[position], result, out)
+        }
         :error(_, _) | :writable(_) => panic("only a report's output is piped")
       }
     }

@@ -1,9 +1,10 @@
 // One of a batch's reports. Like a lone report, it has a process to itself, so it can't hold up the
-// others or use up their files. The batch starts it with its connection as file 3, and reads its
-// Outcome from its output.
+// others or use up their files. The batch starts it with its connection as file 3, and reads
+// News from its output.
 import bytes { Bytes }
 import error
 import exec { any_argument }
+import file_details
 import io
 import net
 import tasks
@@ -17,7 +18,14 @@ import ./report
 
 pub type Outcome = saved(Tally) | failed(reason: Text)
 
-Outcome is Bytes
+// What the process tells the batch.
+type News = saving(Save) | ended(Outcome)
+
+News is Bytes
+
+// A whole result that's about to be saved.
+data Save { tally: Tally, size: Int, replaces: FileId? }
+data FileId { device: Int, inode: Int }
 
 pub const interrupted = Outcome.failed("interrupted")
 
@@ -43,9 +51,30 @@ pub fn start(
 fn zero_or_one(value: Str?) -> List<Text> { [copy (value else return [])] }
 
 pub fn run(names: ColumnList?, shell_command: Str?, out: Path) {
-  outcome = Outcome.saved(save_result(names, shell_command, out)) catch e { failure("{e}") }
+  var begun: Save? = none
+  outcome = {
+    var client = ask_for_rows(names)
+    filter = shell_command.map(line => UserCommand { program: "/bin/sh", arguments: ["-c", line] })
+    report.run_in_batch(edit client, filter, out, (tally, size) => {
+      save = Save { tally, size, replaces: file_at(out)?.id }
+      begun = save
+      io.write_stdout(protocol.encode(News.saving(save)))
+    })
 
-  as_cleanup(() => io.write_stdout(protocol.encode(outcome)))
+    Outcome.saved(begun?.tally else panic("a result has been saved"))
+  } catch e {
+    settle(failure("{e}"), begun, out)
+  }
+
+  as_cleanup(() => io.write_stdout(protocol.encode(News.ended(outcome))))
+}
+
+// The rest of the batch waits for this, so it comes before opening a file, which may be a pipe.
+fn ask_for_rows(names: ColumnList?) -> Client {
+  :ok(connection) = Exec.inherited("3") else fail error.other("the report has no connection")
+  client = Client.new(connection)
+  client.send(:ready(columns.wanted_by(names)))
+  client
 }
 
 // The reason is what a lone report would print after its name, unless a signal caused the failure.
@@ -53,24 +82,37 @@ pub fn failure(cause: LogLine) -> Outcome {
   if tasks.is_canceled() { interrupted } else { :failed("{cause}") }
 }
 
-fn save_result(names: ColumnList?, shell_command: Str?, out: Path) -> Tally {
-  :ok(connection) = Exec.inherited("3") else fail error.other("the report has no connection")
-  var client = Client.new(connection)
-
-  // The rest of the batch waits for this, so it comes before opening a file, which may be a pipe.
-  client.send(:ready(columns.wanted_by(names)))
-
-  filter = shell_command.map(line => UserCommand { program: "/bin/sh", arguments: ["-c", line] })
-  report.run_in_batch(edit client, filter, out)
-}
-
 // Works out how a report ended, from all that its process printed.
-pub fn outcome_of(take printed: List<u8>, run: exec.RunResult) -> Outcome {
-  if (protocol.take_message<Outcome>(edit printed) catch _ { none }) is some(outcome) {
-    return outcome
+pub fn outcome_of(take printed: List<u8>, run: exec.RunResult, out: Path) -> Outcome {
+  var begun: Save? = none
+  while (protocol.take_message<News>(edit printed) catch _ { none }) is some(news) {
+    match take news {
+      :saving(save) => begun = save
+      :ended(outcome) => return outcome
+    }
   }
 
   // The batch stopped it, or SIGHUP, SIGINT or SIGTERM came before it was listening for them.
-  if run.status is :canceled | :killed(1 | 2 | 15) { return interrupted }
-  :failed("the report {command.failure_of(run) else "didn't say how it ended"}")
+  if run.status is :canceled | :killed(1 | 2 | 15) { return settle(interrupted, begun, out) }
+  settle(:failed("the report {command.failure_of(run) else "didn't say how it ended"}"), begun, out)
+}
+
+// A save can fail or be killed after it has replaced the file. That report is ok after all.
+fn settle(take failed: Outcome, begun: Save?, out: Path) -> Outcome {
+  save = begun else return failed
+  found = (as_cleanup(() => file_at(out)) catch _ { return failed }) else return failed
+  if found.id == save.replaces or found.size != save.size { return failed }
+
+  as_cleanup(() => io.sync_parent(out)) catch e {
+    Log.line("sharescan: a result was saved, but may not survive a power cut: {e}")
+  }
+
+  :saved(save.tally)
+}
+
+data FoundFile { id: FileId, size: Int }
+
+fn file_at(path: Path) -> FoundFile? {
+  found = try file_details.metadata(path, follow: true)
+  FoundFile { id: FileId { device: found.device, inode: found.inode }, size: found.size }
 }

@@ -984,3 +984,25 @@ test "the export stops when its batch is killed or interrupted" {
     expect read_file("results/a") is none and read_file("results/b") is none
   })
 }
+
+test "whatever crashes or fails, a batch's table says just which results it saved" {
+  with_grades_server(_ => {
+    write_plan(["a,id,yes,", "b,id,yes,cat"])
+    for name in ["a", "b"] { write_file("results/{name}", "old") }
+    ended = simulate(() => run_command("batch -s scan.sock -o results results.csv"))
+    for name in ["a", "b"] {
+      saved = read_file("results/{name}")
+      expect saved == "old" or saved == "id\n1\n2\n3\n"
+
+      // If its folder can't be synced, even at a second try, the power cut that follows may undo
+      // it.
+      is_unsynced = ended.stderr.contains("may not survive a power cut: \"results/{name}\"")
+      if ended.stdout.contains("\n{name},ok,3,7,\n") { expect saved != "old" or is_unsynced }
+      if ended.stdout.contains("\n{name},failed,") { expect saved == "old" }
+    }
+
+    if ended.exit_code == 0 {
+      expect ended.stdout == table_with(["a,ok,3,7,", "b,ok,3,7,"])
+    }
+  })
+}

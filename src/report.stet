@@ -23,20 +23,23 @@ pub fn run(socket: Path, request: Request, filter: UserCommand?, out: Path?) {
   })
 }
 
-// The same, for a client that has already asked for its rows.
-pub fn run_in_batch(edit client: Client, filter: UserCommand?, out: Path) -> Tally {
+// The same, for a client that has already asked for its rows. `before_save` is given their tally,
+// and the size of the result.
+pub fn run_in_batch(
+  edit client: Client,
+  filter: UserCommand?,
+  out: Path,
+  before_save: fn(Tally, Int) fails io.Error,
+) {
   claim before io.File.read_with { Client.next<Delivery> returned :complete }
   claim if succeeds { Client.next<Delivery> returned :complete }
 
-  var tally: Tally? = none
   publish(out, () => {
     draft = produce_result(edit client, filter)
     Net.close(client.connection)  // Its place is free for others, however long the save takes.
-    tally = draft.tally
+    before_save(draft.tally else panic("a batch's report is sent its tally"), draft.file.size())
     take draft.file
   })
-
-  tally else panic("a batch's report is sent its tally")
 }
 
 fn publish<E>(out: Path?, produce: fn() -> io.File fails E) {
