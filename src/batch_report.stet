@@ -100,8 +100,14 @@ pub fn outcome_of(take printed: List<u8>, run: exec.RunResult, out: Path) -> Out
 // A save can fail or be killed after it has replaced the file. That report is ok after all.
 fn settle(take failed: Outcome, begun: Save?, out: Path) -> Outcome {
   save = begun else return failed
-  found = (as_cleanup(() => file_at(out)) catch _ { return failed }) else return failed
-  if found.id == save.replaces or found.size != save.size { return failed }
+  found = as_cleanup(() => file_at(out)) catch e {
+    Log.line("sharescan: couldn't check that a failed save left its file alone: {e}")
+    return failed
+  }
+
+  if not (found is some(file) and file.id != save.replaces and file.size == save.size) {
+    return failed
+  }
 
   as_cleanup(() => io.sync_parent(out)) catch e {
     Log.line("sharescan: a result was saved, but may not survive a power cut: {e}")

@@ -998,7 +998,10 @@ test "whatever crashes or fails, a batch's table says just which results it save
       // it.
       is_unsynced = ended.stderr.contains("may not survive a power cut: \"results/{name}\"")
       if ended.stdout.contains("\n{name},ok,3,7,\n") { expect saved != "old" or is_unsynced }
-      if ended.stdout.contains("\n{name},failed,") { expect saved == "old" }
+
+      // If the disk fails a save, and then won't say what's there, nobody can tell.
+      is_unchecked = ended.stderr.contains("left its file alone: \"results/{name}\"")
+      if ended.stdout.contains("\n{name},failed,") { expect saved == "old" or is_unchecked }
     }
 
     if ended.exit_code == 0 {
