@@ -54,3 +54,27 @@ grep -q 'too far behind' err
 share_pass 100
 test "$(cat narrow)" = 500001
 test "$(cat wide)" = 500001
+
+# share_batch MB: the same for a batch, whose slow report only reads once the fast one is saved.
+share_batch() {
+  rm -rf results
+  mkdir results
+  "$PROGRAM" serve -s scan.sock --backlog "$1" sh export.sh > /dev/null 2> log &
+  server=$!
+  wait_for summary_has 'passes run: 0'
+  write_plan 'slow,,,until [ -e results/fast ]; do sleep 0.1; done; wc -l' 'fast,id,,wc -l'
+  { batch results || echo "exit code $?"; } > table
+  test "$(cat results/fast)" = 500001
+  grep -qx fast,ok,500000,, table
+  kill -TERM $server
+  wait $server
+}
+
+share_batch 20
+grep -q '^slow,failed,,,.*too far behind' table
+grep -qx 'exit code 1' table
+test ! -e results/slow
+
+share_batch 100
+test "$(tail -n +2 table)" = $'slow,ok,500000,,\nfast,ok,500000,,'
+test "$(cat results/slow)" = 500001

@@ -12,3 +12,6 @@ wait_for() {
 
 report() { "$PROGRAM" report -s scan.sock "$@"; }
 summary_has() { "$PROGRAM" summary -s scan.sock 2> /dev/null | grep -qx "$1"; }
+
+write_plan() { printf '%s\n' name,columns,ordered,command "$@" > plan.csv; }
+batch() { "$PROGRAM" batch -s scan.sock -o "$1" plan.csv; }
