@@ -4,7 +4,7 @@
 // It may only keep the ones that it has while there are places for the rest, so that no batch ever
 // holds some and waits for more. Otherwise it's sent away, and tries again later.
 import bytes { Bytes }
-import ./scan { Member }
+import ./scan { Member, have_own_ids }
 
 // The client makes up the key, which its other connections then quote.
 pub data Batch { key: Int, size: BatchSize, is_ordered: Bool }
@@ -74,6 +74,13 @@ pub fn Lobby.set_ready(edit self, id: Int, take columns: List<Text>) { @ready[id
 
 // Removes a batch whose reports have all come, and are ready or have left.
 pub fn Lobby.take_ready_batch(edit self) -> (Batch, List<Member>)? {
+  claim every id, _ in @ready { (old @ready).has(id) }
+  claim if result is some((_, taken)) {
+    have_own_ids(taken) and every member in taken {
+      (old @ready).get(member.id) == member.columns and not @ready.has(member.id)
+    }
+  }
+
   position = try @parties.find_where(party => {
     party.missing == 0 and party.seated.all(id => @ready.has(id))
   })

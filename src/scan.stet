@@ -12,6 +12,12 @@ pub data Request { columns: List<Text> = [], is_ordered: Bool = false }
 // One of a batch's reports.
 pub data Member { id: Int, columns: List<Text> }
 
+pub spec fn have_own_ids(members: [Member]) -> Bool {
+  every i in 0..members.size {
+    every j in 0..members.size { i == j or members[i].id != members[j].id }
+  }
+}
+
 type Phase = idle | starting | streaming(Pass)
 
 pub type Scan {
@@ -71,7 +77,13 @@ pub fn Scan.add_report(edit self, id: Int, request: Request) {
 // Which rows a report takes only depends on when it came, and on whether it's ordered. So these
 // join together, and stay together until they fail.
 pub fn Scan.add_batch(edit self, members: [Member], is_ordered: Bool) {
-  for member in members {
+  proved require every member in members { not @ids.has(member.id) }
+  proved require have_own_ids(members)
+  claim @ids == old @ids + members.map(member => member.id)
+
+  for done, member in members {
+    invariant @ids == old @ids + members[..done].map(earlier => earlier.id)
+
     @add(Report.new(member.id, member.columns, is_ordered, batch: members[0].id))
   }
 
@@ -79,6 +91,8 @@ pub fn Scan.add_batch(edit self, members: [Member], is_ordered: Bool) {
 }
 
 fn Scan.add(edit self, take report: Report) {
+  proved require not @ids.has(report.id) and report.progress.stage is :waiting
+
   @ids = proof_only(@ids + [report.id])
   if @phase is :streaming(pass) { report.join_if_allowed(pass, edit @outbox) }
   @reports.push(report)

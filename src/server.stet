@@ -46,6 +46,9 @@ type Server {
   // No two reports ever have the same id.
   claim every id in @scan.ids { id < @next_id and not @partial_calls.has(id) }
   claim every id, _ in @partial_calls { id < @next_id }
+  claim every id, _ in @lobby.ready {
+    id < @next_id and not @partial_calls.has(id) and not @scan.ids.has(id)
+  }
   claim @exporter.agrees_with(@scan)
 
 // Serves until the task is canceled.
@@ -132,6 +135,8 @@ fn Server.read_call(edit self, id: Int, received: [u8]) {
 }
 
 fn Server.admit(edit self, id: Int, admission: Admission) {
+  proved require id < @next_id and not @scan.ids.has(id) and not @lobby.ready.has(id)
+
   @send(id, protocol.encode(admission))
   if admission is :seated { @partial_calls[id] = [] } else { @send_away(id) }
 }
