@@ -4,6 +4,7 @@ import ./export_format { Heading, Row }
 import ./outbox { Delivery, Outbox }
 import ./pass { Pass }
 import ./scan_report { Report }
+import ./standing { Standing }
 import ./summary { Summary }
 
 // An empty `columns` means all of them.
@@ -32,6 +33,10 @@ pub type Scan {
 }
   claim every report in @reports { is_in_step(report, @phase) }
   claim have_been_sent(@reports, @ids, @outbox)
+  claim are_batches_together(@reports)
+  claim every report in @reports {
+    if report.batch is some(batch) { @ids.has(batch) }
+  }
   claim every method except [add_report, add_batch, add] { @ids == old @ids }
 
 // No report is left partway through a pass that isn't running, or behind on the one that is.
@@ -49,6 +54,23 @@ spec fn have_been_sent(reports: [Report], ids: [Int], outbox: Outbox) -> Bool {
       every j in 0..reports.size { i == j or reports[i].id != reports[j].id }
     })
     and (every id: Int { ids.has(id) or outbox.csv_for(id).is_empty() })
+}
+
+// A batch's reports join, wrap around, start over and complete as one, apart from any that fail.
+spec fn are_batches_together(reports: [Report]) -> Bool {
+  every one in reports {
+    every other in reports {
+      if one.batch is not none and one.batch == other.batch {
+        one.has_failed() or other.has_failed() or one.standing() == other.standing()
+      }
+    }
+  }
+}
+
+// Where a report would stand, if it came now.
+spec fn standing_on_arrival(phase: Phase, is_ordered: Bool) -> Standing {
+  waiting = Standing { is_ordered }
+  if phase is :streaming(pass) { waiting.after_offer(pass) } else { waiting }
 }
 
 // Totals for the reports that are no longer in the scan.
@@ -80,9 +102,23 @@ pub fn Scan.add_batch(edit self, members: [Member], is_ordered: Bool) {
   proved require every member in members { not @ids.has(member.id) }
   proved require have_own_ids(members)
   claim @ids == old @ids + members.map(member => member.id)
+  claim every added in @reports {
+    every member in members {
+      if added.id == member.id {
+        added.batch == members[0].id
+          and added.wanted == member.columns
+          and added.progress.is_ordered == is_ordered
+      }
+    }
+  }
 
   for done, member in members {
     invariant @ids == old @ids + members[..done].map(earlier => earlier.id)
+    invariant every other in @reports {
+      if done > 0 and other.batch == members[0].id {
+        other.has_failed() or other.standing() == standing_on_arrival(@phase, is_ordered)
+      }
+    }
 
     @add(Report.new(member.id, member.columns, is_ordered, batch: members[0].id))
   }
@@ -92,6 +128,15 @@ pub fn Scan.add_batch(edit self, members: [Member], is_ordered: Bool) {
 
 fn Scan.add(edit self, take report: Report) {
   proved require not @ids.has(report.id) and report.progress.stage is :waiting
+  proved require not report.progress.has_started_over
+  proved require if report.batch is some(batch) {
+    (batch == report.id or @ids.has(batch)) and every other in @reports {
+      if other.batch == batch {
+        other.has_failed()
+          or other.standing() == standing_on_arrival(@phase, report.progress.is_ordered)
+      }
+    }
+  }
 
   @ids = proof_only(@ids + [report.id])
   if @phase is :streaming(pass) { report.join_if_allowed(pass, edit @outbox) }
@@ -165,6 +210,14 @@ pub fn Scan.add_heading(edit self, heading: Heading) {
       }
     }
 
+    invariant every at, other in @reports {
+      earlier = (old @reports)[at]
+      other.has_moved(
+        earlier,
+        if at < done { earlier.standing().after_heading(pass) } else { earlier.standing() },
+      )
+    }
+
     report.begin_pass(pass, edit @outbox)
   }
 
@@ -196,6 +249,14 @@ pub fn Scan.add_rows(edit self, rows: [Row]) {
         }
       }
 
+      invariant every at, other in @reports {
+        earlier = (old @reports)[at]
+        other.has_moved(
+          earlier,
+          if at < done { earlier.standing().after_rows(pass, rows) } else { earlier.standing() },
+        )
+      }
+
       report.take_rows(pass, rows, edit @outbox)
     }
 
@@ -213,7 +274,18 @@ pub fn Scan.end_pass(edit self) {
   require @phase is :streaming(_)
   claim @phase is :idle
 
-  for edit report in @reports { report.end_pass(edit @outbox) }
+  for done, edit report in @reports {
+    invariant every at, other in @reports {
+      earlier = (old @reports)[at]
+      other.has_moved(
+        earlier,
+        if at < done { earlier.standing().after_end() } else { earlier.standing() },
+      )
+    }
+
+    report.end_pass(edit @outbox)
+  }
+
   @phase = :idle
   @remove_finished()
 }

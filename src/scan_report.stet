@@ -6,6 +6,7 @@ import ./outbox { Outbox, Tally }
 import ./pass { Pass }
 import ./progress { Place, Progress }
 import ./row_hash { covers }
+import ./standing { Standing }
 
 pub type Report {
   pub readonly id: Int,
@@ -66,6 +67,23 @@ pub spec fn Report.is_level_with(self, heading: Heading, rows: [Row]) -> Bool {
     and rows == if @progress.stage is :reading { @joined_rows } else { @caught_up_rows }
 }
 
+pub spec fn Report.standing(self) -> Standing {
+  Standing {
+    stage: @progress.stage,
+    is_ordered: @progress.is_ordered,
+    has_started_over: @progress.has_started_over,
+    seam: @progress.seam,
+    joined_rows: if @progress.seam is none { [] } else { @joined_rows },
+  }
+}
+
+pub spec fn Report.has_failed(self) -> Bool { @progress.stage is :failed }
+
+// Unless it has failed, it stands there. Once it has failed, it stays failed.
+pub spec fn Report.has_moved(self, earlier: Report, to: Standing) -> Bool {
+  @batch == earlier.batch and (@has_failed() or (not earlier.has_failed() and @standing() == to))
+}
+
 // A step has sent this report just what it took, and has left the others' CSV alone.
 spec fn Report.is_served(self, outbox: Outbox, earlier: Outbox) -> Bool {
   @has_been_sent(outbox.csv_for(@id)) and outbox.is_same_for_others(earlier, @id)
@@ -80,6 +98,7 @@ pub fn Report.is_finished(self) -> Bool { @progress.stage is :complete | :failed
 pub fn Report.join_if_allowed(edit self, pass: Pass, edit outbox: Outbox) {
   proved require @has_been_sent(outbox.csv_for(@id))
   claim @is_served(outbox, old outbox)
+  claim @has_moved(old self, (old self).standing().after_offer(pass))
 
   // It joins if its columns are there, unless it needs a first row that has gone by.
   claim if old @progress.stage is :waiting {
@@ -111,6 +130,7 @@ pub fn Report.begin_pass(edit self, pass: Pass, edit outbox: Outbox) {
   proved require @has_been_sent(outbox.csv_for(@id))
   proved require pass.rows == 0 and not @progress.is_on_pass()
   claim @is_served(outbox, old outbox)
+  claim @has_moved(old self, (old self).standing().after_heading(pass))
   claim @is_finished() or (@progress.is_on_pass() and @is_level_with(pass.heading, pass.hash.rows))
   claim if old @progress.stage is :wrapping and old @progress.seam is some(seam) {
     @progress.has_started_over == (seam.heading != pass.heading)
@@ -130,6 +150,7 @@ pub fn Report.take_rows(edit self, pass: Pass, rows: [Row], edit outbox: Outbox)
   proved require if @progress.is_on_pass() { @is_level_with(pass.heading, pass.hash.rows) }
   claim @is_served(outbox, old outbox)
   claim if @progress.is_on_pass() { @is_level_with(pass.heading, pass.hash.rows + rows) }
+  claim @has_moved(old self, (old self).standing().after_rows(pass, rows))
 
   spec earlier = self
   spec held = outbox.csv_for(@id)
@@ -167,6 +188,7 @@ pub fn Report.take_rows(edit self, pass: Pass, rows: [Row], edit outbox: Outbox)
 pub fn Report.end_pass(edit self, edit outbox: Outbox) {
   proved require @has_been_sent(outbox.csv_for(@id))
   claim @is_served(outbox, old outbox)
+  claim @has_moved(old self, (old self).standing().after_end())
 
   if not @progress.is_on_pass() { return }
 
@@ -194,6 +216,8 @@ pub fn Report.announce_if_complete(self, edit outbox: Outbox) {
 
 fn Report.tally(self) -> Tally {
   require @progress.stage is :complete
+  claim result.rows == @rows_taken().size
+  claim @progress.seam is some(joined) and result.version == joined.heading.version
 
   seam = @progress.seam else panic("a complete report has a seam")
   Tally { rows: @progress.total_rows, version: seam.heading.version }
@@ -245,4 +269,21 @@ pub proof fn a_complete_report_has_all_of_one_pass(report: Report, seam: Place, 
 
   // So it has the two parts of the pass that it joined, the second one first.
   prove report.joined_rows == report.caught_up_rows + report.joined_rows[seam.row..]
+}
+
+// So two of a batch's results never disagree, whatever the export's versions say.
+pub proof fn reports_that_stand_together_have_the_same_rows(
+  one: Report,
+  other: Report,
+  seam: Place,
+) {
+  require one.progress.stage is :complete, one.progress.seam == seam
+  require one.standing() == other.standing()
+  require not row_hash.collide(one.joined_rows[..seam.row], one.caught_up_rows)
+  require not row_hash.collide(other.joined_rows[..seam.row], other.caught_up_rows)
+  claim other.progress.stage is :complete and one.rows_taken() == other.rows_taken()
+
+  missed = one.joined_rows[..seam.row]
+  row_hash.a_fingerprint_identifies_its_rows(seam.fingerprint, missed, one.caught_up_rows)
+  row_hash.a_fingerprint_identifies_its_rows(seam.fingerprint, missed, other.caught_up_rows)
 }
