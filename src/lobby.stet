@@ -41,6 +41,11 @@ pub fn Lobby.remove_client(edit self, id: Int) {
 
 pub fn Lobby.is_seated(self, id: Int) -> Bool { @parties.any(party => party.seated.has(id)) }
 
+// Its batch has all its places, and only waits for its reports to be ready.
+pub fn Lobby.is_taken_on(self, id: Int) -> Bool {
+  @parties.any(party => party.missing == 0 and party.seated.has(id))
+}
+
 // How many places are taken, or promised to a batch.
 fn Lobby.places_needed(self) -> Int { @clients.size + @parties.sum(party => party.missing) }
 

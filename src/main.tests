@@ -706,6 +706,21 @@ test "a batch's reports get no rows until they're all ready" {
   }))
 }
 
+test "a report that leaves before its batch is ready counts as dropped, once it's been taken on" {
+  size = each(1, 2)
+  with_server(_ => {
+    main_host().run_function(() => {
+      var seated =
+        client.Client.call("scan.sock", :open_batch(Batch { key: 1, size, is_ordered: false }))
+      expect seated.next<Admission>() is :seated
+    })
+
+    scenarios.wait(1s)
+    expect summary_has(if size == 1 { "reports dropped: 1" } else { "reports dropped: 0" })
+    expect Exec.calls.is_empty()
+  })
+}
+
 test "a seated client that makes another call is dropped" {
   batch = Batch { key: 1, size: 2, is_ordered: false }
   call = each(Call.summary, :report(Request {}), :open_batch(batch), :join_batch(batch.key))
@@ -782,6 +797,7 @@ test "a batch's report fails alone, with the error that a lone report would give
     expect outcome(start_report("-o results/folder")) == failure(`"results/folder": it's a folder`)
     expect read_file("results/typo") == "old" and read_file("results/broken") == "old"
     expect read_file("results/good") == "id\n1\n2\n3\n"
+    expect summary_has("reports supplied: 2") and summary_has("reports dropped: 2")
   })
 }
 

@@ -149,6 +149,9 @@ pub fn Scan.remove_report(edit self, id: Int) {
   @finished.add(@reports.remove(position), @passes_run)
 }
 
+// One of a batch's reports has gone away before the batch was added.
+pub fn Scan.count_early_drop(edit self) { @finished.dropped += 1 }
+
 pub fn Scan.take_deliveries(edit self) -> List<(Int, Delivery)> {
   claim result == old @outbox.queued
 

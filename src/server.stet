@@ -187,6 +187,7 @@ fn Server.disconnect(edit self, id: Int) {
 }
 
 fn Server.free_place(edit self, id: Int) {
+  if @lobby.is_taken_on(id) { @scan.count_early_drop() }
   @lobby.remove_client(id)
   @forget(id)
 }
