@@ -79,10 +79,14 @@
   report ends, and keeps the permissions that the file has then.
 - A link inside /tmp or `$TMPDIR` that leads out of it is refused, as `--out` or as `$TMPDIR`.
 - SIGKILL during the save leaves a hidden temporary file beside the `--out` file.
-- A batch's reports join at the same row of the same pass, and start over together. If any in its
-  plan is ordered, they all wait as that does, even if it fails.
-- Otherwise each is a report like any other, and one that fails does so alone, and stays failed.
-- A batch waits until the server has two files for each of its reports, and holds none meanwhile.
+- If any report in a plan is ordered, they all wait as that does, even if it fails.
+- A batch waits until the server has two files for each of its reports. It asks every 100 ms, and
+  holds none in between.
+- Each of a batch's reports counts in the summary once the batch is taken on, even if its file is
+  refused. It runs as `/proc/self/exe batch-report`, and fails alone if that's killed.
+- A batch's report is `ok` if its save replaced the file, even if that then failed or was killed. If
+  the folder can't be synced, or the file can't be looked at to tell, standard error says so.
+- On a signal, a batch kills any of its reports that hasn't stopped within 4 s.
 - A batch checks its plan, then its folder, and then that it can reach the server. Whatever goes
   wrong after that is in its table.
 - In a plan, only an empty line is blank, and no cell is trimmed. Names that differ in case differ.

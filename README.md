@@ -19,6 +19,9 @@ sleep 2
 sharescan report -s /tmp/courses.sock -c course,student   # joins midway, and wraps around
 
 sharescan summary -s /tmp/courses.sock                    # ends with "passes saved: 1"
+
+mkdir -p /tmp/results
+sharescan batch -s /tmp/courses.sock -o /tmp/results examples/plan.csv
 kill $server
 ```
 
@@ -42,6 +45,28 @@ supported: it usually fails, but may succeed if one read took all that was left.
 first rows, use `sed -n 1,10p`, which reads to the end. To start over, a command is stopped and run
 again, so it should be safe to repeat. After wrapping around, it gets the rows that it missed all
 together, once they have been checked, so no run of it gets a row twice.
+
+**A batch** runs named reports that agree with each other: they join at the same row of the same
+pass, and start over together, so they all get the very same rows. If any is ordered, they all wait
+for a fresh pass. Its plan is a CSV file in UTF-8, with the header `name,columns,ordered,command`:
+- `name` is 1 to 64 ASCII letters, digits, `-`, `_` or `.`, and begins with a letter or digit. No
+  two are the same. The result is saved under it in the `-o` folder, as `--out` would save it.
+- `columns` is as for `--columns`, or empty for all.
+- `ordered` is `yes`, `no`, or empty for no.
+- `command` is run by `/bin/sh -c` as the report's command, or is empty for none.
+
+Otherwise each is a report like any other, so it fails alone, and its result is saved as soon as it
+succeeds. When all have ended, the batch prints a table, and exits with 0 if all are `ok`, or else 1:
+
+```
+name,status,rows,version,reason
+grades.csv,ok,3,7,
+typo,failed,,,the export has no column named grde
+```
+
+On SIGINT, SIGTERM or SIGHUP it stops the unfinished reports, prints the table with `interrupted`
+for those, and ends by that signal. There's no table if the plan is bad, which exits with 2, or if
+the folder can't be written or the server can't be reached, which exit with 1.
 
 **The server** waits 250 ms before each pass, or `--gather TIME`, so that reports that are launched
 together share it. It logs each pass, and prints the summary when it gets SIGINT, SIGTERM or SIGHUP.
@@ -70,6 +95,12 @@ The rest wait until others have left, even if that takes more passes. Until then
 count them, and `summary` waits its turn too. If `ulimit -n` is too low for one report, which needs
 about 18, the server refuses to start.
 
+A batch waits until the server has files for all its reports, and others that fit go ahead of it.
+**It can have up to (L - 16) / 2 reports,** where L is the server's hard `ulimit -n`, less any files
+that it inherits besides its standard streams. That's 12 under 40, and 504 under 1024, and never
+more than 10,000. A larger batch fails whole, with "too many" and the exact limit as each reason.
+The batch itself runs a process for each report, and takes up to two files for each.
+
 NOTES.md has the finer rules.
 
 ## How far it's checked
@@ -89,6 +120,9 @@ messages that the server is given to send.
   the next pass has others, and isn't complete unless the rows that it caught up on hash like those
   that it missed. Those hashes cover every cell of just those rows. It never starts over twice.
 - When a pass prints its header, no report is left waiting for a later one.
+- The reports that are added as one batch join at the same row of the same pass, and wrap around,
+  start over and complete together, apart from any that fail. Those that complete have taken the
+  same rows in the same order, on the same assumptions about SHA-256.
 
 **Proved, of running the export** (src/exporter.stet). This ends at the calls that start it, tell it
 to stop and report its exit.
@@ -128,7 +162,10 @@ Nothing is proved not to panic.
 - that every report finishes, starts over if its missed rows have changed, and only fails for a
   cause
 - that a slow or broken report holds up no other that has been taken on
+- reading a plan, and that the scan is handed all of its reports as one batch, ordered if any is
+- that a batch waits for files without being split or stuck, and that its reports stop with it
+- a batch's table, including that a report is `ok` just when its result was saved
 
 The tests include random arrivals, changes and crashes, broken clients, simulated disk errors and
-power cuts, and real processes and signals, with 24 reports on a million rows, and 50 under
-`ulimit -n 40`.
+power cuts, and real processes and signals, with 24 reports on a million rows, 50 under
+`ulimit -n 40`, a batch of 100, and 20 batches that each need every file that the server has.

@@ -52,6 +52,8 @@ pub fn run(socket: Path, folder: Path, reports: [PlannedReport]) -> List<Outcome
   }
 
   running.collect_outcomes(folder, reports)
+
+  // After a signal some are still running, and each has yet to say whether it saved its result.
   for position in 0..reports.size { running.processes.stop(position) }
   tasks.uncanceled(forever, () => running.collect_outcomes(folder, reports))
   take running.outcomes
