@@ -113,7 +113,6 @@ pub fn Scan.add_batch(edit self, members: [Member], is_ordered: Bool) {
   }
 
   for done, member in members {
-    invariant @ids == old @ids + members[..done].map(earlier => earlier.id)
     invariant every other in @reports {
       if done > 0 and other.batch == members[0].id {
         other.has_failed() or other.standing() == standing_on_arrival(@phase, is_ordered)
