@@ -65,8 +65,10 @@
 - If the server can't keep a slow report's rows, as on a full disk, that report fails.
 - The server sets aside two files for each client, until that disconnects, and takes on at most
   10,000. It goes by its hard limit on open files as it starts, and exits with 1 if that's too low.
-- While the server has no files to spare, `summary` waits its turn behind the reports. So does a
-  batch, even to be told that it has too many.
+- While the server has no files to spare, `summary` waits its turn behind the reports.
+- A batch that's too large for the server's limit on files, as /proc shows it, gives the server
+  500 ms to answer, and then fails with "too many". It waits its turn to be refused if it can't see
+  that process, the socket's queue is full, or only the server's inherited files make it too large.
 - A report only finds out that it has failed after the rows that were on their way. So it may not
   end until its command reads on, even if it's too far behind.
 - A report counts as supplied once the server has queued its last row. It counts toward passes
@@ -82,6 +84,7 @@
 - If any report in a plan is ordered, they all wait as that does, even if it fails.
 - A batch waits until the server has two files for each of its reports. It asks every 100 ms, and
   holds none in between.
+- A batch fails whole if its own `ulimit -n` doesn't allow a connection for each report.
 - Each of a batch's reports counts in the summary once the batch is taken on, even if its file is
   refused. It runs as `/proc/self/exe batch-report`, and fails alone if that's killed.
 - A batch's report is `ok` if its save replaced the file, even if that then failed or was killed. If

@@ -98,7 +98,8 @@ about 18, the server refuses to start.
 A batch waits until the server has files for all its reports, and others that fit go ahead of it.
 **It can have up to (L - 16) / 2 reports,** where L is the server's hard `ulimit -n`, less any files
 that it inherits besides its standard streams. That's 12 under 40, and 504 under 1024, and never
-more than 10,000. A larger batch fails whole, with "too many" and the exact limit as each reason.
+more than 10,000. A larger batch fails whole, with "too many" and the limit as each reason. If the
+server is too full to answer, the batch reads L from /proc, and can't allow for inherited files.
 The batch itself runs a process for each report, and takes up to two files for each.
 
 NOTES.md has the finer rules.
@@ -164,6 +165,7 @@ Nothing is proved not to panic.
 - that a slow or broken report holds up no other that has been taken on
 - reading a plan, and that the scan is handed all of its reports as one batch, ordered if any is
 - that a batch waits for files without being split or stuck, and that its reports stop with it
+- that a batch which could never fit is refused, even while the server is full
 - a batch's table, including that a report is `ok` just when its result was saved
 
 The tests include random arrivals, changes and crashes, broken clients, simulated disk errors and

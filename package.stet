@@ -4,8 +4,8 @@ stet 55 sha384:26ddffcae810c9e652173bd82c143449b901fbec22662ef3d37be99e9c436ea6b
 limits src/main.stet
   may connect to $--socket
   may listen on $--socket
-  // The server counts the files that it was started with.
-  may read /proc/self/fd
+  // The server counts the files that it was started with, and a batch reads the server's limit.
+  may read /proc
   // This is the plan of a batch.
   may read $1
   may edit $--out, $TMPDIR, /tmp

@@ -10,11 +10,15 @@ import ./batch_report { Outcome }
 import ./client { Client }
 import ./command
 import ./lobby { Admission, Batch }
+import ./open_files
 import ./plan { PlannedReport }
 import ./protocol { Call }
 
 // How long a batch that the server has no files for waits, before it asks again.
 const retry_delay = 100ms
+
+// How long a batch that's plainly too large waits to be told the server's exact limit.
+const refusal_delay = 500ms
 
 // A report's process needs long enough to stop its command. If it's stuck, as on a pipe that nobody
 // reads, it's killed in time for the batch to print its table.
@@ -96,7 +100,13 @@ fn ask_for_seats(socket: Path, reports: [PlannedReport]) -> List<Client>? {
   while seats.size < batch.size {
     call: Call = if seats.is_empty() { :open_batch(batch) } else { :join_batch(batch.key) }
     var seat = Client.call(socket, call)
-    match seat.next<Admission>() {
+    admission = if seats.is_empty() {
+      first_admission(edit seat, batch)
+    } else {
+      seat.next<Admission>()
+    }
+
+    match admission {
       :seated => seats.push(seat)
       :no_room => return none
       :too_many(limit) =>
@@ -105,6 +115,13 @@ fn ask_for_seats(socket: Path, reports: [PlannedReport]) -> List<Client>? {
   }
 
   seats
+}
+
+// A full server answers nobody, perhaps for hours. A batch that could never fit doesn't wait.
+fn first_admission(edit seat: Client, batch: Batch) -> Admission {
+  ceiling = open_files.ceiling_for(seat.server_process())
+  if batch.size <= ceiling { return seat.next<Admission>() }
+  tasks.limit_waits(refusal_delay, () => seat.next<Admission>()) catch _ { :too_many(ceiling) }
 }
 
 pub fn table_of(reports: [PlannedReport], outcomes: [Outcome]) -> Text {

@@ -2,6 +2,7 @@
 import bytes { Anywhere, Bytes }
 import error
 import net
+import sockets
 import ./protocol { Call }
 import ./summary { Summary }
 
@@ -29,6 +30,13 @@ fn connect(socket: Path) -> net.Conn {
 }
 
 pub fn check_reachable(socket: Path) { _ = connect(socket) }
+
+// This is known even before the server has accepted the connection, unless it's in another PID
+// namespace.
+pub fn Client.server_process(self) -> Int? {
+  :known(peer) = Sockets.peer_credentials(@connection) else return none
+  if peer.process == 0 { none } else { peer.process }
+}
 
 // Waits for the server's next message.
 pub fn Client.next<T: Bytes<Anywhere> + Owned>(edit self) -> T {

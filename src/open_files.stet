@@ -11,6 +11,12 @@ const files_per_client = 2
 // Two are spare. test/crowd.sh checks that this is enough.
 const files_for_server = 8
 
+// Its three standard streams, and five of the runtime's.
+const files_at_start = 8
+
+// The server takes on no more than this, however many files it has.
+pub const client_cap = 10_000
+
 // Call this before the server listens. It fails if the answer would be 0.
 pub fn max_clients() -> Size {
   :ok(limit, _) =
@@ -32,6 +38,23 @@ pub fn max_clients() -> Size {
   }
 
   (limit - reserved) / files_per_client
+}
+
+// The most that the server in that process could take on. It takes fewer if it has inherited files.
+pub fn ceiling_for(process: Int?) -> Size {
+  limit = limit_of(process else return client_cap) else return client_cap
+  ((limit - files_at_start - files_for_server) / files_per_client).clamp(0, client_cap)
+}
+
+// Returns none if the system won't say, as it may not for another user's process.
+fn limit_of(process: Int) -> Int? {
+  limits = io.read_text("/proc/{process}/limits") catch _ { return none }
+  for line in limits.lines() {
+    values = line.strip_prefix("Max open files") else continue
+    return (try values.words().first()).to_int()
+  }
+
+  none
 }
 
 // The limit is on a file's number, so an inherited file with a higher one doesn't count.

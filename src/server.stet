@@ -8,6 +8,7 @@ import ./backlogs { Backlogs }
 import ./command { UserCommand }
 import ./exporter { Exporter }
 import ./lobby { Admission, Lobby }
+import ./open_files
 import ./outbox { Delivery }
 import ./protocol { Call }
 import ./scan { Scan }
@@ -19,7 +20,7 @@ const max_call_bytes = 1 << 20
 // A report may wait for hours, so there are no timeouts.
 const limits = conns.Limits {
   max_unsent_bytes: 1 << 18,  // Any more goes in the client's backlog.
-  max_connections: 10_000,
+  max_connections: open_files.client_cap,
   idle_timeout: forever,
   write_timeout: forever,
 }

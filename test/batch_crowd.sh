@@ -8,6 +8,7 @@ trap 'echo "failed at line $LINENO"; cat log' ERR
 cat > export.sh <<'END'
 printf '#version %s\nid\n1\n' $$
 sleep 0.2
+while test -e hold; do sleep 0.05; done
 printf '2\n%s\n' $$
 END
 
@@ -52,3 +53,21 @@ all_agree() {
 all_agree 3 8 yes 0
 all_agree 20 "$limit" yes 0
 all_agree 10 5 no 4
+
+# While the server is full, a batch that could never fit still fails, and one that just fits waits.
+mkdir full next
+touch hold
+write_plan $(seq -f 'r%.0f,id,,' 13)
+mv plan.csv large.csv
+write_plan 'r1,id,,touch seated; cat' $(seq -f 'r%.0f,id,,' 2 "$limit")
+batch full > /dev/null &
+full=$!
+wait_for test -e seated
+batch next > /dev/null &
+next=$!
+if timeout 20 "$PROGRAM" batch -s scan.sock -o refused large.csv > table; then exit 1; fi
+test "$(grep -c ',failed,,,.*too many.* 12 at most' table)" = 13
+sleep 1
+rm hold
+wait $full
+wait $next
