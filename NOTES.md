@@ -89,6 +89,7 @@
   refused. It runs as `/proc/self/exe batch-report`, and fails alone if that's killed.
 - A batch's report is `ok` if its save replaced the file, even if that then failed or was killed. If
   the folder can't be synced, or the file can't be looked at to tell, standard error says so.
+- A plan's columns and commands become arguments, so one with a NUL or over 128 KiB fails its report.
 - On a signal, a batch kills any of its reports that hasn't stopped within 4 s.
 - A batch checks its plan, then its folder, and then that it can reach the server. Whatever goes
   wrong after that is in its table.
