@@ -71,6 +71,7 @@ pub fn to_csv(rows: [Row], positions: [Size]) -> Text {
   var writer = csv.Writer.for_programs(',', line_ending: :lf)
   proof csv_spec.no_text_spells_no_rows()
   for rows_done, row in rows {
+    // Each row leaves the writer as it found it, apart from its text.
     invariant writer.is_between_rows()
       and writer.separator_byte() == ','
       and not writer.escapes_formulas()
@@ -80,6 +81,8 @@ pub fn to_csv(rows: [Row], positions: [Size]) -> Text {
     spec cells = cells_at(row, positions)
     for cells_done, position in positions {
       invariant writer.separator_byte() == ',' and not writer.escapes_formulas()
+
+      // The unfinished row has just the cells so far.
       invariant writer.has_started_row(text, cells, cells_done)
 
       spec earlier = writer

@@ -34,6 +34,7 @@ pub fn RowHash.after(self, rows: [Row]) -> RowHash {
 pub fn RowHash.fingerprint(self) -> Fingerprint {
   claim covers(result, @rows)
 
+  // Hashing the rows a piece at a time gives the SHA-256 of them all.
   prove if encoding(@rows).size < max_hashed_bytes {
     @hash.digest_spec() == sha256.sha256_of(encoding(@rows))
   } by {
