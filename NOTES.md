@@ -1,9 +1,7 @@
 # Notes
 
 ## Open questions
-- Should a waiting batch hold back those who come after it? For now whoever fits goes first, since
-  rule 7 says that a slow report only holds up one that the server has no files for. So a steady
-  stream of reports can keep a large batch waiting.
+None.
 
 ## Rules that must always hold
 1. A report that succeeds got every row of the export exactly once.
@@ -26,6 +24,9 @@
     file is as it was.
 13. A crowd never splits a batch, and waiting batches never leave each other stuck.
 14. A batch that's killed leaves no report running.
+15. A result comes from one try alone, which got every row exactly once. Nothing from a failed try
+    is printed as a result or saved.
+16. No report is tried more than `--retries` + 1 times, or again once it has succeeded.
 
 ## Other rules
 - The export prints CSV with a header, after an optional first line `#version TEXT`.
@@ -36,11 +37,18 @@
 - A late report's command gets the rows that it missed only once they have all come and been
   checked.
 - A report starts over at most once, since it then waits for a first row as an ordered one does.
+  Each try of a lone report is new in this, but a batch's report goes on waiting so in later tries.
 - A pass is stopped once nobody is reading it, even if ordered reports are waiting. They get a new
   one. Two passes never run at once.
 - A pass fails if the export fails, or prints a row that's invalid or has the wrong number of cells.
-  That fails its readers, or everyone if it hadn't printed its header. Other reports go on waiting.
-- A failed export isn't tried again for the reports that it failed.
+  That fails its readers, or all who were waiting if it hadn't printed its header. Other reports go
+  on waiting.
+- A report that has a retry left waits 1 s and tries again, if its pass or its command failed in any
+  way. Every other failure is final, even between tries. Starting over doesn't use up a retry.
+- A lone report gives up its place at the server between tries, and a batch's report keeps it.
+- A batch's reports whose pass failed join another together, 1 s later, however slow any of them is.
+- Because of rule 11, a batch's report whose command failed is given the same rows again, and no new
+  pass. It reads on while it waits, and if that pass fails meanwhile, it uses up no second retry.
 - A pass also fails if the export goes for `--stall` without printing to standard output or exiting.
   It has only exited once all that it started has. What it prints after it's stopped is ignored.
 - Nothing else has a time limit, including a report.
@@ -84,6 +92,7 @@
 - If any report in a plan is ordered, they all wait as that does, even if it fails.
 - A batch waits until the server has two files for each of its reports. It asks every 100 ms, and
   holds none in between.
+- Whoever fits goes ahead of a waiting batch, so a steady stream of reports can keep it waiting.
 - A batch fails whole if its own `ulimit -n` doesn't allow a connection for each report.
 - Each of a batch's reports counts in the summary once the batch is taken on, even if its file is
   refused. It runs as `/proc/self/exe batch-report`, and fails alone if that's killed.
