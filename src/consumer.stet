@@ -9,6 +9,7 @@ import system
 import tasks
 import ./command { UserCommand }
 import ./pipe_keeper { PipeKeeper }
+import ./retry { FailedTry }
 
 // Whether the command was given all of its rows, or has to start over.
 pub type Ending = complete | start_over
@@ -49,12 +50,12 @@ pub fn run<E>(
   ) catch e {
     running.process.stop_all()
     if running.outcome is :running { fail e }
-    fail running.outcome.error()
+    running.outcome.explain()
   }
 
   running.process.stop_all()
   if ending is :start_over { return :start_over }
-  if not running.outcome.is_success() or not is_drained(read_end) { fail running.outcome.error() }
+  if not running.outcome.is_success() or not is_drained(read_end) { running.outcome.explain() }
   :complete
 }
 
@@ -90,14 +91,14 @@ fn Outcome.is_success(self) -> Bool {
   self is :exited(result) and command.failure_of(result) is none
 }
 
-// Explains why the report has no result.
-fn Outcome.error(self) -> error.Error {
+// Fails with the reason that this run has no result.
+fn Outcome.explain(self) -> never {
   match self {
-    :running => error.other("the report was interrupted")
-    :lost_output(cause) => error.other("the result couldn't be kept: {cause}")
+    :running => fail error.other("the report was interrupted")
+    :lost_output(cause) => fail error.other("the result couldn't be kept: {cause}")
     :exited(result) => {
       reason = command.failure_of(result) else "exited before it had read every row"
-      error.other("the report's command {system.unquoted_line(reason)}")
+      fail FailedTry { cause: error.other("the report's command {system.unquoted_line(reason)}") }
     }
   }
 }

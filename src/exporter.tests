@@ -42,13 +42,13 @@ test "an unfinished last line is a row only if the export succeeded" {
 
 test "an export that dies fails its reports" {
   expect deliveries_from(Script { steps: [:stdout("id\n1")], code: 3 })
-    == [:csv("id\n"), :failed("the export exited with code 3")]
+    == [:csv("id\n"), :pass_failed("the export exited with code 3")]
 }
 
 test "an export that can't start, or prints nothing, fails its reports" {
   is_runnable = each(false, true)
   expect deliveries_from(Script { runnable: is_runnable }) == [
-    :failed(
+    :pass_failed(
       if is_runnable { "the export printed no header" } else { "the export isn't a program" }
     ),
   ]
@@ -56,7 +56,8 @@ test "an export that can't start, or prints nothing, fails its reports" {
 
 test "an export that prints a bad row is stopped, even if it ignores SIGTERM" {
   script = Script { steps: [:stdout("a,b\n1\n"), :sleep(24h)], ignores_signals: true }
-  expect deliveries_from(script) is [:failed(reason)] and reason.starts_with("line 2 of the export")
+  expect deliveries_from(script) is [:pass_failed(reason)]
+    and reason.starts_with("line 2 of the export")
   expect Exec.signals.has(:term) and Exec.signals.has(:kill)
 }
 

@@ -16,6 +16,7 @@ import ./pipe_keeper
 import ./plan
 import ./progress
 import ./report
+import ./retry { Retries }
 import ./scan { Request }
 import ./scan_report
 import ./server
@@ -53,6 +54,7 @@ data Report {
   columns: ColumnList?,  // the columns that it wants, as in id,grade (default: all)
   ordered: Bool,         // wait for a fresh pass, to get the rows in order
   out: cli.File?,        // where to save the result (default: print it)
+  retries: Retries = 0,  // how often to try again if its pass or its command fails
   program: List<Text>,   // after --, a command that reads the CSV and prints the result
 }
 
@@ -78,7 +80,10 @@ Serve is cli.Cli {
 }
 
 Report is cli.Cli {
-  columns as "-c --columns NAMES", out as "-o --out FILE", program as "PROGRAM"
+  columns as "-c --columns NAMES",
+  out as "-o --out FILE",
+  retries as "--retries N",
+  program as "PROGRAM"
 }
 
 Batch is cli.Cli { out as "-o --out FOLDER", plan as "PLAN" }
@@ -114,7 +119,7 @@ fn run_report(socket: Path, options: Report) {
   out = options.out?.path()
   (_, received) = sockets.until_signal(stop_signals, time_to_stop, () => {
     // A signal makes the report's waits fail, which isn't worth a message.
-    report.run(socket, request, filter, out) catch e {
+    report.run(socket, request, filter, out, options.retries) catch e {
       if not tasks.is_canceled() { fail e }
     }
   })

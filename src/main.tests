@@ -34,6 +34,7 @@ fn report_program(name: Str) -> u8 {
     "/proc/self/exe" => return main()
     "/bin/sh" => return report_program(Env.args()[1])
     "hang" => _ = tasks.sleep(forever)
+    "quit" => return 0
     "head" => for _ in 0..2 {
       _ = io.read_stdin_line(100) catch _ { return 9 }
     }
@@ -52,12 +53,25 @@ fn report_program(name: Str) -> u8 {
     }
     else => {
       Console.print("{name} began")
+      if name == "hasty" and is_first_try(name) {
+        for _ in 0..2 {
+          _ = io.read_stdin_line(100) catch _ { return 9 }
+        }
+
+        return 4
+      }
+
       rows = io.read_stdin() catch _ { return 9 }
       Console.print(rows.utf8_lossy().lines().join(" "))
     }
   }
 
-  if name == "broken" { 4 } else { 0 }
+  if name == "broken" or (name == "shaky" and is_first_try(name)) { 4 } else { 0 }
+}
+
+fn is_first_try(name: Str) -> Bool {
+  io.save_new("./{name}.tried", "") catch _ { return false }
+  true
 }
 
 fn start_server(options: Str = "") -> HostProcess {
@@ -1023,5 +1037,150 @@ test "whatever crashes or fails, a batch's table says just which results it save
     if ended.exit_code == 0 {
       expect ended.stdout == table_with(["a,ok,3,7,", "b,ok,3,7,"])
     }
+  })
+}
+
+const small_rows = "id,grade\n1,A\n2,B\n3,A\n"
+const after_row_one = "#version 7\nid,grade\n1,A\n"
+
+// The export's first runs exit with 1 after a row, and the rest print `small_rows`.
+fn with_flaky_server(failures: Size, options: Str = "", scene: fn(HostProcess)) {
+  with_server(options, process => {
+    Exec.register("export", Script { steps: [:stdout("#version 7\n{small_rows}")] })
+    for _ in 0..failures {
+      Exec.register_once("export", Script { steps: [:stdout(after_row_one)], code: 1 })
+    }
+
+    scene(process)
+  })
+}
+
+fn trying_again(message: Str, times: Size = 1) -> Text {
+  "sharescan: {message}; trying again\n".repeat(times)
+}
+
+fn runs_of(program: Str) -> Int { Exec.calls.count(call => call.has(program)) }
+
+const export_failed = "the export exited with code 1"
+const command_failed = "the report's command exited with code 4"
+
+test "a report tries again when its pass fails, and prints just the last try's rows" {
+  with_flaky_server(failures: 2, _ => {
+    expect outcome(start_report("--retries {each(2, 100)} {each("", "cat")}"))
+      == CommandResult { stdout: small_rows, stderr: trying_again(export_failed, times: 2) }
+    expect ["passes run: 3", "reports supplied: 1", "reports dropped: 2", "passes saved: 0"].all(
+      summary_has
+    )
+  })
+}
+
+test "a report that runs out of retries fails with its last error, and saves nothing" {
+  (option, retries) = each(("", 0), ("--retries 0", 0), ("--retries 1", 1))
+  with_flaky_server(failures: 2, _ => {
+    write_file("kept", "old")
+    expect outcome(start_report("{option} -o kept")) == CommandResult {
+      exit_code: 1,
+      stderr: "{trying_again(export_failed, retries)}sharescan: {export_failed}\n",
+    }
+
+    expect read_file("kept") == "old" and summary_has("passes run: {retries + 1}")
+  })
+}
+
+test "a report tries again however its pass fails" {
+  (script, cause) = each(
+    (Script { steps: [:stdout(after_row_one), :sleep(24h)] }, "stalled"),
+    (Script { steps: [:sleep(24h)] }, "stalled"),
+    (Script { steps: [:stdout("{after_row_one}2\n")] }, "line 4"),
+    (Script {}, "no header"),
+    (Script { runnable: false }, "isn't a program"),
+  )
+  with_flaky_server(failures: 0, "--stall 1s", _ => {
+    Exec.register_once("export", script)
+    ended = outcome(start_report("--ordered --retries 1 -c id"))
+    expect ended.exit_code == 0 and ended.stdout == "id\n1\n2\n3\n"
+    expect ended.stderr.lines() is [line] and line.contains(cause) and line.contains("trying again")
+  })
+}
+
+test "a report's command is run anew, and only its last run's output is printed" {
+  with_flaky_server(failures: 0, _ => {
+    expect outcome(start_report("--retries 5 -c id shaky"))
+      == CommandResult { stdout: "shaky began\nid 1 2 3\n", stderr: trying_again(command_failed) }
+
+    expect runs_of("shaky") == 2
+  })
+}
+
+test "a command that always fails is run once more than the retries, a second apart" {
+  (program, message) = each(
+    ("broken", command_failed),
+    ("quit", "the report's command exited before it had read every row"),
+  )
+  with_flaky_server(failures: 0, "--gather 0s", _ => {
+    running = start_report("--retries 2 {program}")
+    expect running.wait_for_exit(1999ms) is none and running.wait_for_exit(500ms) == 1
+    expect running.stderr() == "{trying_again(message, times: 2)}sharescan: {message}\n"
+    expect running.stdout() == "" and runs_of(program) == 3
+  })
+}
+
+test "an ordered report's next try waits for a fresh pass" {
+  with_server(_ => {
+    Exec.register("export", script_of([1, 2, 3]))
+    _ = start_report("")
+    expect outcome(start_report("--ordered --retries 1 hasty")).stdout == "hasty began\nid 1 2 3\n"
+    expect runs_of("export") == 2
+  })
+}
+
+test "starting over doesn't use up a retry" {
+  with_server(_ => {
+    _ = start_report("")
+    scenarios.wait(15s)
+    Exec.register("export", export_script("2"))
+    expect outcome(start_report("--retries 1 -c id shaky")) == CommandResult {
+      stdout: "shaky began\nid 1 2 3\n",
+      stderr: "sharescan: the export has changed, so this report is starting over\n"
+        + trying_again(command_failed),
+    }
+  })
+}
+
+test "a wrong column, a full disk or a lost server is final" {
+  program = each("", "cat")
+  with_server(process => {
+    expect outcome(start_report("--retries 2 -c grde {program}"))
+      == failure("the export has no column named grde")
+    expect summary_has("passes run: 1")
+
+    unlucky = start_report("--retries 2 {program}")
+    scenarios.wait(5s)
+    scenarios.set_disk_fault(:full)
+    expect outcome(unlucky).exit_code == 1 and not unlucky.stderr().contains("trying again")
+    scenarios.set_disk_fault(:ok)
+
+    abandoned = start_report("--retries 2 {program}")
+    scenarios.wait(15s)
+    process.signal(:kill)
+    expect outcome(abandoned) == failure(cut_off)
+  })
+}
+
+test "a signal stops a report at once between tries" {
+  with_flaky_server(failures: 1, _ => {
+    running = start_report("--retries 1")
+    expect becomes_true(1s, () => running.stderr().contains("trying again"))
+    running.signal(:term)
+    expect running.wait_for_exit(10ms) == 143
+    expect running.stdout() == "" and running.stderr() == trying_again(export_failed)
+  })
+}
+
+test "retries are a whole number from 0 to 100, given once" {
+  value = each("-1", "101", "two", "1.5", "1 --retries 1")
+  with_server(_ => {
+    refused = outcome(start_report("--retries {value}"))
+    expect refused.exit_code == 2 and refused.stderr.contains("--retries") and Exec.calls.is_empty()
   })
 }

@@ -4,14 +4,15 @@ import bytes { Bytes }
 // How many rows a report was given, and their version.
 pub data Tally { rows: Size, version: Text? }
 
-// What a report is sent. `complete` or `failed` comes last.
+// What a report is sent. `complete`, `failed` or `pass_failed` comes last.
 pub type Delivery =
   | csv(Text)            // the header, or some whole rows
   | unchecked_csv(Text)  // rows from the next pass, which may not be the ones that it missed
   | start_over           // Forget all that came before.
   | complete
   | failed(reason: Text)
-  | tally(Tally)  // A batch's report gets this just before `complete`.
+  | tally(Tally)               // A batch's report gets this just before `complete`.
+  | pass_failed(reason: Text)  // Unlike `failed`, this is worth another try.
 
 pub Delivery is Bytes
 
@@ -72,6 +73,6 @@ spec fn csv_after(held: [u8], delivery: Delivery) -> [u8] {
   match delivery {
     :csv(text) | :unchecked_csv(text) => held + text.bytes
     :tally(_) | :complete => held
-    :start_over | :failed(_) => []
+    :start_over | :failed(_) | :pass_failed(_) => []
   }
 }

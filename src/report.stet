@@ -8,19 +8,33 @@ import ./client { Client }
 import ./command { UserCommand }
 import ./consumer { Ending }
 import ./outbox { Delivery, Tally }
+import ./retry { FailedTry, Retries }
 import ./scan { Request }
 
 // The result is what `filter` prints when it's given the rows, or without one, the rows themselves.
 // It's saved in `out`, or printed if that's none.
-pub fn run(socket: Path, request: Request, filter: UserCommand?, out: Path?) {
+pub fn run(socket: Path, request: Request, filter: UserCommand?, out: Path?, retries: Retries) {
   // It neither copies a draft out nor succeeds, until the server has said that it's complete.
   claim before io.File.read_with { Client.next<Delivery> returned :complete }
   claim if succeeds { Client.next<Delivery> returned :complete }
 
   publish(out, () => {
-    var client = Client.call(socket, :report(request))
-    produce_result(edit client, filter).file
+    var retries_left: Int = retries
+    loop {
+      return try_alone(socket, request, filter).file catch FailedTry(failed) {
+        retry.announce(failed, retries_left)
+        retries_left -= 1
+        retry.wait()
+        continue
+      }
+    }
   })
+}
+
+// To the server, each try of a lone report is a new report.
+fn try_alone(socket: Path, request: Request, filter: UserCommand?) -> Draft {
+  var client = Client.call(socket, :report(request))
+  produce_result(edit client, filter)
 }
 
 // The same, for a client that has already asked for its rows. `before_save` is given their tally,
@@ -35,7 +49,7 @@ pub fn run_in_batch(
   claim if succeeds { Client.next<Delivery> returned :complete }
 
   publish(out, () => {
-    draft = produce_result(edit client, filter)
+    draft = produce_result(edit client, filter) catch FailedTry(failed) { fail failed.cause }
     Net.close(client.connection)  // Its place is free for others, however long the save takes.
     before_save(draft.tally else panic("a batch's report is sent its tally"), draft.file.size())
     take draft.file
@@ -109,6 +123,7 @@ fn relay<E>(edit client: Client, edit tally: Tally?, add: fn([u8]) fails E) -> E
         return :complete
       }
       :failed(reason) => fail error.other(system.unquoted_line(reason))
+      :pass_failed(reason) => fail FailedTry { cause: error.other(system.unquoted_line(reason)) }
     }
   }
 }

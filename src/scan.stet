@@ -298,7 +298,9 @@ pub fn Scan.fail_pass(edit self, reason: Str) {
   claim @phase is :idle
 
   for edit report in @reports {
-    if @phase is :starting or report.progress.is_on_pass() { report.reject(reason, edit @outbox) }
+    if @phase is :starting or report.progress.is_on_pass() {
+      report.fail_pass(reason, edit @outbox)
+    }
   }
 
   @phase = :idle

@@ -19,6 +19,7 @@ fn Scan.sent_to(self, id: Int) -> Text {
     :tally(tally) => "{tally.rows} OF {tally.version else "NONE"}"
     :complete => "COMPLETE"
     :failed(reason) => "FAILED: {reason}"
+    :pass_failed(reason) => "PASS FAILED: {reason}"
   })
 
   parts.join(" ")
@@ -123,12 +124,12 @@ test "a failed pass fails its readers, and not those who are waiting for the nex
   scan.export("a")
   scan.add_report(3, ordered_ids)
   scan.fail_pass("it broke")
-  expect scan.sent_to(2) == "id c d a FAILED: it broke" and scan.sent_to(3) == ""
+  expect scan.sent_to(2) == "id c d a PASS FAILED: it broke" and scan.sent_to(3) == ""
 
   // A pass that fails before its heading was for everyone.
   scan.start_pass()
   scan.fail_pass("it broke again")
-  expect scan.sent_to(3) == "FAILED: it broke again" and not scan.needs_new_pass()
+  expect scan.sent_to(3) == "PASS FAILED: it broke again" and not scan.needs_new_pass()
 }
 
 test "a pass is unneeded once its last reader has left" {

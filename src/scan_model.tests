@@ -123,10 +123,11 @@ fn World.deliver(edit self, has_crashed: Bool) {
       :start_over => (client.output, client.start_overs) = ("", client.start_overs + 1)
       :tally(tally) => client.tally = tally
       :complete => expect @whole.any(edition => client.has_all_of(edition))
-      :failed(_) => expect has_crashed
+      :pass_failed(_) => expect has_crashed
+      :failed(reason) => panic("every column is there, but {reason}")
     }
 
-    client.is_done = delivery is :complete | :failed(_)
+    client.is_done = delivery is :complete | :pass_failed(_)
     expect client.start_overs <= 1 and @scan.passes_run <= client.passes_before + 3
   }
 }

@@ -223,7 +223,14 @@ fn Report.tally(self) -> Tally {
   Tally { rows: @progress.total_rows, version: seam.heading.version }
 }
 
-pub fn Report.reject(edit self, reason: Str, edit outbox: Outbox) {
+pub fn Report.fail_pass(edit self, reason: Str, edit outbox: Outbox) {
+  claim @is_served(outbox, old outbox)
+
+  @progress.give_up()
+  outbox.send(@id, :pass_failed(reason))
+}
+
+fn Report.reject(edit self, reason: Str, edit outbox: Outbox) {
   claim @is_served(outbox, old outbox)
 
   @progress.give_up()
