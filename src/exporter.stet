@@ -203,5 +203,5 @@ fn add_batch(edit scan: Scan, batch: Batch) {
 
 fn fail_pass(edit scan: Scan, reason: Str) {
   Log.line("pass {scan.passes_run} failed: {system.unquoted_line(reason)}")
-  scan.fail_pass(reason)
+  scan.fail_pass(reason, Clock.monotonic())
 }

@@ -4,7 +4,8 @@ import bytes { Bytes }
 // How many rows a report was given, and their version.
 pub data Tally { rows: Size, version: Text? }
 
-// What a report is sent. `complete`, `failed` or `pass_failed` comes last.
+// What a report is sent. `complete` or `failed` comes last. So does `pass_failed`, unless the
+// report's batch has a retry left, and then another pass follows.
 pub type Delivery =
   | csv(Text)            // the header, or some whole rows
   | unchecked_csv(Text)  // rows from the next pass, which may not be the ones that it missed

@@ -15,6 +15,7 @@ pub type Stage =
   | catching_up  // It takes the rows before its seam.
   | complete
   | failed
+  | resting(until: MonotonicTime)  // Its pass failed, and it will wait for another from then.
 
 pub type Progress {
   pub readonly is_ordered: Bool,
@@ -27,11 +28,11 @@ pub type Progress {
   // The numbers of the rows that it has taken since it last started, in that order.
   pub readonly received: ProofOnly<List<Int>> = proof_only([]),
 }
-  claim (@stage is :waiting | :failed) == (@seam is none)
-  claim if @stage is :waiting | :failed { @received.is_empty() }
+  claim (@stage is :waiting | :failed | :resting(_)) == (@seam is none)
+  claim if @stage is :waiting | :failed | :resting(_) { @received.is_empty() }
   claim if @seam is some(seam) {
     match @stage {
-      :waiting | :failed => false
+      :waiting | :failed | :resting(_) => false
       :reading => seam.row <= @next_row and @received == range_list(seam.row, @next_row)
       :wrapping => 0 < seam.row <= @total_rows and @received == range_list(seam.row, @total_rows)
       :catching_up => @next_row <= seam.row <= @total_rows
@@ -45,11 +46,11 @@ pub type Progress {
   claim every method { @is_ordered == old @is_ordered }
   // A report that's reading only gets further when its pass ends.
   claim every method except [end_pass] {
-    if old @stage is :reading { @stage is :reading | :waiting | :failed }
+    if old @stage is :reading { @stage is :reading | :waiting | :failed | :resting(_) }
   }
   // Starting over is always recorded, and never forgotten.
   claim every method {
-    if old @has_started_over or (@stage is :waiting and old @stage is not :waiting) {
+    if old @has_started_over or (@stage is :waiting and old @stage is not :waiting | :resting(_)) {
       @has_started_over
     }
   }
@@ -58,6 +59,8 @@ pub fn Progress.new(is_ordered: Bool) -> Progress { Progress { is_ordered } }
 
 // Whether it wants rows from the pass that's running.
 pub fn Progress.is_on_pass(self) -> Bool { @stage is :reading | :catching_up }
+
+pub fn Progress.is_resting(self) -> Bool { @stage is :resting(_) }
 
 // A report that has started over waits for a first row too. Otherwise an export that differs on
 // every pass could keep it going around forever.
@@ -100,7 +103,7 @@ pub fn Progress.end_pass(edit self) {
     }
     // This pass had fewer rows than came before the seam in the last one.
     :catching_up => @start_over()
-    :waiting | :wrapping | :complete | :failed => {}
+    :waiting | :wrapping | :complete | :failed | :resting(_) => {}
   }
 }
 
@@ -138,6 +141,21 @@ pub fn Progress.close_seam(edit self, fingerprint: Fingerprint) {
 
 pub fn Progress.give_up(edit self) {
   self = Progress { is_ordered: @is_ordered, has_started_over: @has_started_over, stage: :failed }
+}
+
+// It forgets its rows, and wants no others until it's resumed.
+pub fn Progress.rest(edit self, until: MonotonicTime) {
+  self = Progress {
+    is_ordered: @is_ordered,
+    has_started_over: @has_started_over,
+    stage: :resting(until),
+  }
+}
+
+pub fn Progress.resume(edit self) {
+  require @is_resting()
+
+  @stage = :waiting
 }
 
 fn Progress.start_over(edit self) {

@@ -3,6 +3,7 @@
 import ./export_format { Heading, Row }
 import ./outbox { Delivery, Outbox }
 import ./pass { Pass }
+import ./retry
 import ./scan_report { Report }
 import ./standing { Standing }
 import ./summary { Summary }
@@ -92,13 +93,14 @@ pub fn Scan.add_report(edit self, id: Int, request: Request) {
     }
   }
 
-  @add(Report.new(id, request.columns, request.is_ordered, batch: none))
+  @add(Report.new(id, request.columns, request.is_ordered, batch: none, retries: 0))
   @remove_finished()
 }
 
 // Which rows a report takes only depends on when it came, and on whether it's ordered. So these
-// join together, and stay together until they fail.
-pub fn Scan.add_batch(edit self, members: [Member], is_ordered: Bool) {
+// join together, and stay together until they fail. The first `retries` passes that fail only make
+// them rest, so that the quick ones can try again without waiting for the slow ones to find out.
+pub fn Scan.add_batch(edit self, members: [Member], is_ordered: Bool, retries: Size = 0) {
   proved require every member in members { not @ids.has(member.id) }
   proved require have_own_ids(members)
   claim @ids == old @ids + members.map(member => member.id)
@@ -119,7 +121,7 @@ pub fn Scan.add_batch(edit self, members: [Member], is_ordered: Bool) {
       }
     }
 
-    @add(Report.new(member.id, member.columns, is_ordered, batch: members[0].id))
+    @add(Report.new(member.id, member.columns, is_ordered, batch: members[0].id, retries))
   }
 
   @remove_finished()
@@ -159,23 +161,29 @@ pub fn Scan.take_deliveries(edit self) -> List<(Int, Delivery)> {
 
 pub spec fn Scan.has_pass(self) -> Bool { @phase is not :idle }
 
-pub spec fn Scan.has_reports(self) -> Bool { @reports.size > 0 }
+// Those that are resting don't count.
+pub spec fn Scan.has_reports(self) -> Bool {
+  any report in @reports { not report.progress.is_resting() }
+}
 
 // Some report is taking rows from the running pass, or will once that has printed its heading.
 pub spec fn Scan.is_pass_wanted(self) -> Bool {
   any report in @reports {
-    @phase is :starting or report.progress.stage is :reading | :catching_up
+    (@phase is :starting and not report.progress.is_resting())
+      or report.progress.stage is :reading | :catching_up
   }
 }
 
-pub fn Scan.needs_new_pass(self) -> Bool { @phase is :idle and not @reports.is_empty() }
+pub fn Scan.needs_new_pass(self) -> Bool { @phase is :idle and not @are_all_resting() }
+
+fn Scan.are_all_resting(self) -> Bool { @reports.all(report => report.progress.is_resting()) }
 
 // Whether the running pass has nothing left to give anyone. Reports that are waiting for a fresh
 // start get it sooner if this one is stopped.
 pub fn Scan.is_pass_unneeded(self) -> Bool {
   match @phase {
     :idle => false
-    :starting => @reports.is_empty()
+    :starting => @are_all_resting()
     :streaming(_) => not @reports.any(report => report.progress.is_on_pass())
   }
 }
@@ -198,7 +206,9 @@ pub fn Scan.add_heading(edit self, heading: Heading) {
   claim @phase is :streaming(begun) and begun.heading == heading and begun.rows == 0
 
   // Nobody who was waiting is left for a later pass.
-  claim every report in @reports { report.progress.stage is :reading | :catching_up }
+  claim every report in @reports {
+    report.progress.stage is :reading | :catching_up | :resting(_)
+  }
 
   pass = Pass.new(@passes_run, heading)
   for done, edit report in @reports {
@@ -206,6 +216,7 @@ pub fn Scan.add_heading(edit self, heading: Heading) {
     invariant every at, other in @reports {
       if at < done {
         other.is_finished()
+          or other.progress.is_resting()
           or (other.progress.is_on_pass() and other.is_level_with(heading, pass.hash.rows))
       } else {
         not other.progress.is_on_pass()
@@ -293,17 +304,34 @@ pub fn Scan.end_pass(edit self) {
 }
 
 // Fails the reports that were relying on this pass. Those that were waiting for the next still are.
-pub fn Scan.fail_pass(edit self, reason: Str) {
+pub fn Scan.fail_pass(edit self, reason: Str, now: MonotonicTime) {
   require @phase is not :idle
   claim @phase is :idle
 
   for edit report in @reports {
-    if @phase is :starting or report.progress.is_on_pass() {
-      report.fail_pass(reason, edit @outbox)
+    if (@phase is :starting and not report.progress.is_resting()) or report.progress.is_on_pass() {
+      report.fail_pass(reason, now + retry.delay, edit @outbox)
     }
   }
 
   @phase = :idle
+  @remove_finished()
+}
+
+// When `resume_rested` will next have something to do.
+pub fn Scan.next_resume(self) -> MonotonicTime? {
+  @reports.filter_map(report => report.resumes_at()).min()
+}
+
+// Those whose rest is over join a pass, as if they had just come.
+pub fn Scan.resume_rested(edit self, now: MonotonicTime) {
+  for edit report in @reports {
+    if report.resumes_at() is some(time) and time <= now {
+      report.resume()
+      if @phase is :streaming(pass) { report.join_if_allowed(pass, edit @outbox) }
+    }
+  }
+
   @remove_finished()
 }
 

@@ -123,12 +123,12 @@ test "a failed pass fails its readers, and not those who are waiting for the nex
   scan.begin("1")
   scan.export("a")
   scan.add_report(3, ordered_ids)
-  scan.fail_pass("it broke")
+  scan.fail_pass("it broke", Clock.monotonic())
   expect scan.sent_to(2) == "id c d a PASS FAILED: it broke" and scan.sent_to(3) == ""
 
   // A pass that fails before its heading was for everyone.
   scan.start_pass()
-  scan.fail_pass("it broke again")
+  scan.fail_pass("it broke again", Clock.monotonic())
   expect scan.sent_to(3) == "PASS FAILED: it broke again" and not scan.needs_new_pass()
 }
 
@@ -169,7 +169,7 @@ test "a failed pass neither saves nor costs one" {
   var scan = Scan.new()
   for id in 1..=3 { scan.add_report(id, ids) }
   scan.begin("1")
-  scan.fail_pass("it broke")
+  scan.fail_pass("it broke", Clock.monotonic())
   expect scan.summary().passes_run == 1 and scan.summary().passes_saved() == 0
 }
 
@@ -198,4 +198,52 @@ test "a batch wraps around, waits or starts over as one, and a wrong column fail
   expect scan.sent_to(2) == expected and scan.sent_to(4) == expected
   expect scan.sent_to(3) == "FAILED: the export has no column named typo"
   expect scan.summary().reports_supplied == 3 and scan.summary().reports_dropped == 1
+}
+
+test "a batch rests for a second when its pass fails, until it has no retries left" {
+  start = Clock.monotonic()
+  var scan = Scan.new()
+  scan.add_batch(batch, is_ordered: false, retries: 1)
+  scan.begin("1")
+  scan.export("a")
+  scan.fail_pass("it broke", start)
+  expect scan.next_resume() == start + 1s and scan.summary().reports_waiting == 2
+
+  scan.resume_rested(start + 999ms)
+  expect not scan.needs_new_pass()
+  scan.resume_rested(start + 1s)
+  expect scan.needs_new_pass() and scan.next_resume() is none
+
+  scan.begin("1")
+  scan.fail_pass("it broke again", start + 1s)
+  expected = "id a PASS FAILED: it broke id PASS FAILED: it broke again"
+  expect scan.sent_to(2) == expected and scan.sent_to(4) == expected
+  expect scan.next_resume() is none and scan.summary().reports_dropped == 3
+}
+
+test "a resting batch has nothing to do with others' passes, and then joins as a new one would" {
+  (is_ordered, rows) = each((false, "b a"), (true, "a b"))
+  start = Clock.monotonic()
+  var scan = Scan.new()
+  scan.add_batch(batch, is_ordered, retries: 1)
+  scan.begin("1")
+  scan.fail_pass("it broke", start)
+
+  scan.add_report(5, ids)
+  scan.start_pass()
+  scan.remove_report(5)
+  expect scan.is_pass_unneeded()
+  scan.fail_pass("it broke again", start)
+
+  scan.add_report(6, ids)
+  scan.begin("2")
+  scan.export("a")
+  scan.resume_rested(start + 1s)
+  scan.export("b")
+  scan.end_pass()
+  scan.begin("2")
+  scan.export("ab")
+  scan.end_pass()
+  expect [2, 4].all(id => scan.sent_to(id) == "id PASS FAILED: it broke id {rows} 2 OF 2 COMPLETE")
+  expect scan.summary().passes_run == 4 and scan.summary().passes_saved() == 1
 }

@@ -16,13 +16,15 @@ table Edition | version: Str | keys: Str {
 
 type Step =
   | arrive(is_ordered: Bool, wants_version: Bool)
-  | arrive_as_batch(is_ordered: Bool, wants_version: [Bool; 3])
+  | arrive_as_batch(is_ordered: Bool, wants_version: [Bool; 3], retries: FewRetries)
   | leave(id: u8)
   | advance(rows: RowsAtOnce)
   | advance_one
   | change(Edition)
   | crash
+  | wait_half_a_second
 
+type FewRetries = Int where 0 <= it <= 2
 type RowsAtOnce = Int where 0 <= it <= 3
 
 type Client {
@@ -30,13 +32,16 @@ type Client {
   output: Text = "",
   start_overs: Size = 0,
   is_done: Bool = false,
-  passes_before: Size,
+  passes_before: Size,  // how many had run when its latest try began
+  retries_left: Int = 0,
+  rests_until: MonotonicTime? = none,
   batch: Int? = none,
   tally: Tally? = none,
 }
 
 type World {
   scan: Scan,
+  now: MonotonicTime,
   clients: List<Client> = [],
   edition: Edition = :first,
   running: Edition? = none,
@@ -53,16 +58,21 @@ fn World.apply(edit self, step: Step) {
       @scan.add_report(@clients.size, request)
       @clients.push(Client { request, passes_before: @scan.passes_run })
     }
-    :arrive_as_batch(is_ordered, wants_version) => {
+    :arrive_as_batch(is_ordered, wants_version, retries) => {
       var members = List<Member>()
       batch = @clients.size
       for wants in wants_version {
         request = Request { columns: if wants { [] } else { ["key"] }, is_ordered }
         members.push(Member { id: @clients.size, columns: request.columns })
-        @clients.push(Client { request, passes_before: @scan.passes_run, batch })
+        @clients.push(Client {
+          request,
+          passes_before: @scan.passes_run,
+          batch,
+          retries_left: retries,
+        })
       }
 
-      @scan.add_batch(members, is_ordered)
+      @scan.add_batch(members, is_ordered, retries)
     }
     :leave(id) => if not @clients.is_empty() {
       @scan.remove_report(Int(id) % @clients.size)
@@ -71,7 +81,16 @@ fn World.apply(edit self, step: Step) {
     :advance(rows) => @advance(rows)
     :advance_one => @advance(1)
     :change(edition) => @edition = edition
-    :crash => if @running.take() is not none { @scan.fail_pass("crashed") }
+    :crash => if @running.take() is not none { @scan.fail_pass("crashed", @now) }
+    :wait_half_a_second => {
+      @now += 500ms
+      @scan.resume_rested(@now)
+      for edit client in @clients {
+        if client.rests_until == @now {
+          (client.rests_until, client.passes_before) = (none, @scan.passes_run)
+        }
+      }
+    }
   }
 
   @deliver(has_crashed: step is :crash)
@@ -94,7 +113,8 @@ fn World.apply(edit self, step: Step) {
   }
 
   // The export is running exactly when somebody needs it.
-  expect (@running is not none) == @clients.any(client => not client.is_done)
+  expect (@running is not none)
+    == @clients.any(client => not client.is_done and client.rests_until is none)
 }
 
 fn World.advance(edit self, count: Size) {
@@ -117,17 +137,21 @@ fn World.advance(edit self, count: Size) {
 fn World.deliver(edit self, has_crashed: Bool) {
   for (id, delivery) in @scan.take_deliveries() {
     edit client = @clients[id]
-    expect not client.is_done
+    expect not client.is_done and client.rests_until is none
     match delivery {
       :csv(text) | :unchecked_csv(text) => client.output.add(text)
       :start_over => (client.output, client.start_overs) = ("", client.start_overs + 1)
       :tally(tally) => client.tally = tally
       :complete => expect @whole.any(edition => client.has_all_of(edition))
-      :pass_failed(_) => expect has_crashed
+      :pass_failed(_) => {
+        expect has_crashed
+        (client.output, client.rests_until) = ("", @now + 1s)
+        client.retries_left -= 1
+      }
       :failed(reason) => panic("every column is there, but {reason}")
     }
 
-    client.is_done = delivery is :complete | :pass_failed(_)
+    client.is_done = delivery is :complete or client.retries_left < 0
     expect client.start_overs <= 1 and @scan.passes_run <= client.passes_before + 3
   }
 }
@@ -152,9 +176,10 @@ fn Client.has_all_of(self, edition: Edition) -> Bool {
 }
 
 test "every report that isn't failed by a crash gets one whole edition" (steps: List<Step>) {
-  var world = World { scan: Scan.new() }
+  var world = World { scan: Scan.new(), now: Clock.monotonic() }
   world.apply(:arrive(is_ordered: true, wants_version: true))
   for step in steps { world.apply(step) }
+  for _ in 0..2 { world.apply(:wait_half_a_second) }
   for _ in 0..30 { world.apply(:advance_one) }
   expect world.clients.all(client => client.is_done)
 
@@ -164,13 +189,13 @@ test "every report that isn't failed by a crash gets one whole edition" (steps: 
 
 // Random steps seldom reach a seam with a change behind it, so this tries them all.
 test "a late report gets one whole edition, wherever it joins and whatever changes" {
-  var world = World { scan: Scan.new(), edition: each(Edition.all) }
+  var world = World { scan: Scan.new(), now: Clock.monotonic(), edition: each(Edition.all) }
   world.apply(:arrive(is_ordered: true, wants_version: true))
   world.apply(:change(each(Edition.all)))
   for _ in 0..each(0..8) { world.apply(:advance_one) }
   is_ordered = each(false, true)
   world.apply(
-    each(Step.arrive(is_ordered, true), :arrive_as_batch(is_ordered, [true, false, true]))
+    each(Step.arrive(is_ordered, true), :arrive_as_batch(is_ordered, [true, false, true], 0))
   )
 
   rows_at_once = each(1..=3)

@@ -13,8 +13,9 @@ pub type Report {
   pub readonly wanted: List<Text>,
   pub readonly batch: Int?,  // the id of its batch's first report, if it's in one
   pub readonly progress: Progress,
+  pub readonly retries_left: Size,  // how many more passes may fail, before it does
   positions: List<Size> = [],  // where the wanted columns are, in the pass that it joined
-  pub readonly first_pass: Size? = none,  // the number of the first pass that it joined
+  pub readonly first_pass: Size? = none,  // the first pass that it joined, since any that failed
   // All the rows so far of the pass that it joined, including those that it missed.
   joined_rows: ProofOnly<List<Row>> = proof_only([]),
   // The rows that it has taken from the pass after that.
@@ -89,8 +90,8 @@ spec fn Report.is_served(self, outbox: Outbox, earlier: Outbox) -> Bool {
   @has_been_sent(outbox.csv_for(@id)) and outbox.is_same_for_others(earlier, @id)
 }
 
-pub fn Report.new(id: Int, wanted: [Text], is_ordered: Bool, batch: Int?) -> Report {
-  Report { id, wanted, batch, progress: Progress.new(is_ordered) }
+pub fn Report.new(id: Int, wanted: [Text], is_ordered: Bool, batch: Int?, retries: Size) -> Report {
+  Report { id, wanted, batch, progress: Progress.new(is_ordered), retries_left: retries }
 }
 
 pub fn Report.is_finished(self) -> Bool { @progress.stage is :complete | :failed }
@@ -131,7 +132,9 @@ pub fn Report.begin_pass(edit self, pass: Pass, edit outbox: Outbox) {
   proved require pass.rows == 0 and not @progress.is_on_pass()
   claim @is_served(outbox, old outbox)
   claim @has_moved(old self, (old self).standing().after_heading(pass))
-  claim @is_finished() or (@progress.is_on_pass() and @is_level_with(pass.heading, pass.hash.rows))
+  claim @is_finished()
+    or (old @progress.stage is :resting(_) and @progress.is_resting())
+    or (@progress.is_on_pass() and @is_level_with(pass.heading, pass.hash.rows))
   claim if old @progress.stage is :wrapping and old @progress.seam is some(seam) {
     @progress.has_started_over == (seam.heading != pass.heading)
   }
@@ -223,12 +226,25 @@ fn Report.tally(self) -> Tally {
   Tally { rows: @progress.total_rows, version: seam.heading.version }
 }
 
-pub fn Report.fail_pass(edit self, reason: Str, edit outbox: Outbox) {
+pub fn Report.fail_pass(edit self, reason: Str, retry_at: MonotonicTime, edit outbox: Outbox) {
   claim @is_served(outbox, old outbox)
 
-  @progress.give_up()
+  if @retries_left == 0 {
+    @progress.give_up()
+  } else {
+    @retries_left -= 1
+    @first_pass = none
+    @progress.rest(retry_at)
+  }
+
   outbox.send(@id, :pass_failed(reason))
 }
+
+pub fn Report.resumes_at(self) -> MonotonicTime? {
+  if @progress.stage is :resting(until) { until } else { none }
+}
+
+pub fn Report.resume(edit self) { @progress.resume() }
 
 fn Report.reject(edit self, reason: Str, edit outbox: Outbox) {
   claim @is_served(outbox, old outbox)

@@ -50,6 +50,6 @@ pub spec fn Standing.after_end(self) -> Standing {
   match @stage {
     :reading => Standing { ..self, stage: if seam.row == 0 { :complete } else { :wrapping } }
     :catching_up => @started_over()
-    :waiting | :wrapping | :complete | :failed => self
+    :waiting | :wrapping | :complete | :failed | :resting(_) => self
   }
 }
