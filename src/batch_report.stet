@@ -53,9 +53,9 @@ fn zero_or_one(value: Str?) -> List<Text> { [copy (value else return [])] }
 pub fn run(names: ColumnList?, shell_command: Str?, out: Path) {
   var begun: Save? = none
   outcome = {
-    var client = ask_for_rows(names)
+    client = ask_for_rows(names)
     filter = shell_command.map(line => UserCommand { program: "/bin/sh", arguments: ["-c", line] })
-    report.run_in_batch(edit client, filter, out, (tally, size) => {
+    report.run_in_batch(client, filter, out, (tally, size) => {
       save = Save { tally, size, replaces: file_at(out)?.id }
       begun = save
       io.write_stdout(protocol.encode(News.saving(save)))

@@ -1,0 +1,80 @@
+// One report's rows, on their way from its connection to its command or its draft.
+import error
+import file_changes
+import io
+import net
+import system
+import tasks
+import ./client { Client }
+import ./consumer { Ending }
+import ./outbox { Delivery, Tally }
+import ./retry { FailedTry }
+
+// A command that exits interrupts its feed at any point. So what the server has said is recorded
+// here first, and the next try doesn't miss it.
+type State = open | complete | changed | pass_failed(error.Error) | failed(error.Error)
+
+pub type Feed {
+  client: Client,
+  unchecked: io.File,
+  pub readonly tally: Tally? = none,
+  state: State = :open,
+}
+
+pub fn Feed.new(take client: Client) -> Feed { Feed { client, unchecked: new_file() } }
+
+fn new_file() -> io.File { file_changes.create_unnamed(io.temp_folder()) }
+
+pub fn Feed.close(self) { Net.close(@client.connection) }
+
+// Call this before each `relay`. It drops the rows of a pass that has changed or failed.
+pub fn Feed.drop_spoiled_rows(edit self) {
+  if @state is not :changed | :pass_failed(_) { return }
+  @unchecked = new_file()
+  @state = :open
+}
+
+// Passes one attempt's CSV to `add`. Rows from the pass that it joined go as they arrive. Those
+// from the next wait until the server has checked them, since a changed export could repeat a row.
+pub fn Feed.relay<E>(edit self, add: fn([u8]) fails E) -> Ending {
+  // An attempt is only complete if the server says so, and never goes on past a start-over.
+  claim if succeeds and result is :complete {
+    (old @state is :complete or last Client.next<Delivery> returned :complete)
+      and every Client.next<Delivery>(_) returned delivery {
+        delivery is :csv(_) | :unchecked_csv(_) | :tally(_) | :complete
+      }
+  }
+
+  loop {
+    match @state {
+      :open => if @receive() is some(text) { add(text) }
+      :complete => {
+        @unchecked.read_with(add)
+        return :complete
+      }
+      :changed => return :start_over
+      :pass_failed(cause) => fail FailedTry { cause }
+      :failed(cause) => fail cause
+    }
+  }
+}
+
+// Takes one message from the server, and returns any CSV that may be passed on now.
+fn Feed.receive(edit self) -> Text? {
+  match @client.next<Delivery>() {
+    :csv(text) => return text
+    :unchecked_csv(text) => keep(@unchecked, text, edit @state)
+    :tally(sent) => @tally = sent
+    :start_over => @state = :changed
+    :complete => @state = :complete
+    :failed(reason) => @state = :failed(error.other(system.unquoted_line(reason)))
+    :pass_failed(reason) => @state = :pass_failed(error.other(system.unquoted_line(reason)))
+  }
+
+  none
+}
+
+// The server won't send these rows again, so the feed fails for good if they aren't written.
+fn keep(file: io.File, text: Str, edit state: State) {
+  tasks.uncanceled(forever, () => file.add(text)) catch e { state = :failed(error.other("{e}")) }
+}
