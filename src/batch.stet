@@ -13,6 +13,7 @@ import ./lobby { Admission, Batch }
 import ./open_files
 import ./plan { PlannedReport }
 import ./protocol { Call }
+import ./retry { Retries }
 
 // How long a batch that the server has no files for waits, before it asks again.
 const retry_delay = 100ms
@@ -29,7 +30,12 @@ type Running { processes: Children<Int>, printed: List<List<u8>>, outcomes: List
 
 // Returns the outcomes in the plan's order, even if the task is canceled. It only fails before any
 // report has begun.
-pub fn run(socket: Path, folder: Path, reports: [PlannedReport]) -> List<Outcome> {
+pub fn run(
+  socket: Path,
+  folder: Path,
+  reports: [PlannedReport],
+  retries: Retries,
+) -> List<Outcome> {
   {
     _ = file_changes.create_unnamed(folder)  // This shows that it can be written.
     client.check_reachable(socket)
@@ -37,7 +43,7 @@ pub fn run(socket: Path, folder: Path, reports: [PlannedReport]) -> List<Outcome
     if not tasks.is_canceled() { fail e }
   }
 
-  seats = wait_for_seats(socket, reports) catch e {
+  seats = wait_for_seats(socket, reports, retries) catch e {
     return List.filled(reports.size, batch_report.failure("{e}"))
   }
 
@@ -51,7 +57,7 @@ pub fn run(socket: Path, folder: Path, reports: [PlannedReport]) -> List<Outcome
     if not tasks.yield_now() { break }
     planned = reports[position]
     out = "{folder.display()}/{planned.name}"
-    started = batch_report.start(socket, planned, out, seat.connection)
+    started = batch_report.start(socket, planned, out, retries, seat.connection)
     if not running.processes.add(position, started, stop: stop_options) { panic("it's a new key") }
   }
 
@@ -81,19 +87,20 @@ fn Running.collect_outcomes(edit self, folder: Path, reports: [PlannedReport]) {
 }
 
 // Returns a connection for each report.
-fn wait_for_seats(socket: Path, reports: [PlannedReport]) -> List<Client> {
+fn wait_for_seats(socket: Path, reports: [PlannedReport], retries: Retries) -> List<Client> {
   loop {
-    if ask_for_seats(socket, reports) is some(seats) { return seats }
+    if ask_for_seats(socket, reports, retries) is some(seats) { return seats }
     if tasks.sleep(retry_delay) is not :woke { fail error.other("interrupted") }
   }
 }
 
 // If the server has no room for them all, this closes those that it had, and returns none.
-fn ask_for_seats(socket: Path, reports: [PlannedReport]) -> List<Client>? {
+fn ask_for_seats(socket: Path, reports: [PlannedReport], retries: Retries) -> List<Client>? {
   batch = Batch {
     key: clock.random_id(Int.max_value()),
     size: reports.size,
     is_ordered: reports.any(report => report.is_ordered),
+    retries,
   }
 
   var seats = List<Client>()

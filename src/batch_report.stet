@@ -15,6 +15,7 @@ import ./outbox { Tally }
 import ./plan { PlannedReport }
 import ./protocol
 import ./report
+import ./retry { Retries }
 
 pub type Outcome = saved(Tally) | failed(reason: Text)
 
@@ -33,12 +34,13 @@ pub fn start(
   socket: Path,
   planned: PlannedReport,
   out: Str,
+  retries: Retries,
   connection: net.Conn,
 ) -> exec.StartResult {
   names = any_argument(zero_or_one(planned.columns))
   shell_command = any_argument(zero_or_one(planned.shell_command))
   exec.start(
-    "/proc/self/exe batch-report --socket={any_argument(socket)} --out={any_argument(out)} --columns={names} --shell-command={shell_command}",
+    "/proc/self/exe batch-report --socket={any_argument(socket)} --out={any_argument(out)} --name={any_argument(planned.name)} --retries={retries} --columns={names} --shell-command={shell_command}",
     exec.Start {
       extra_fds: [connection.id()],
       input_permit: exec.any_input(),
@@ -50,12 +52,12 @@ pub fn start(
 
 fn zero_or_one(value: Str?) -> List<Text> { [copy (value else return [])] }
 
-pub fn run(names: ColumnList?, shell_command: Str?, out: Path) {
+pub fn run(name: Str, names: ColumnList?, shell_command: Str?, out: Path, retries: Retries) {
   var begun: Save? = none
   outcome = {
     client = ask_for_rows(names)
     filter = shell_command.map(line => UserCommand { program: "/bin/sh", arguments: ["-c", line] })
-    report.run_in_batch(client, filter, out, (tally, size) => {
+    report.run_in_batch(client, filter, out, name, retries, (tally, size) => {
       save = Save { tally, size, replaces: file_at(out)?.id }
       begun = save
       io.write_stdout(protocol.encode(News.saving(save)))

@@ -16,12 +16,15 @@ type State = open | complete | changed | pass_failed(error.Error) | failed(error
 
 pub type Feed {
   client: Client,
+  passed_on: io.File?,  // a copy of the rows that have left, if another try may need them
   unchecked: io.File,
   pub readonly tally: Tally? = none,
   state: State = :open,
 }
 
-pub fn Feed.new(take client: Client) -> Feed { Feed { client, unchecked: new_file() } }
+pub fn Feed.new(take client: Client, keeps_rows: Bool) -> Feed {
+  Feed { client, passed_on: if keeps_rows { new_file() } else { none }, unchecked: new_file() }
+}
 
 fn new_file() -> io.File { file_changes.create_unnamed(io.temp_folder()) }
 
@@ -30,6 +33,7 @@ pub fn Feed.close(self) { Net.close(@client.connection) }
 // Call this before each `relay`. It drops the rows of a pass that has changed or failed.
 pub fn Feed.drop_spoiled_rows(edit self) {
   if @state is not :changed | :pass_failed(_) { return }
+  if @passed_on is not none { @passed_on = new_file() }
   @unchecked = new_file()
   @state = :open
 }
@@ -43,6 +47,11 @@ pub fn Feed.relay<E>(edit self, add: fn([u8]) fails E) -> Ending {
       and every Client.next<Delivery>(_) returned delivery {
         delivery is :csv(_) | :unchecked_csv(_) | :tally(_) | :complete
       }
+  }
+
+  if @passed_on is some(file) {
+    var earlier_rows = file.reader()
+    while earlier_rows.next() is some(piece) { add(piece) }
   }
 
   loop {
@@ -59,10 +68,34 @@ pub fn Feed.relay<E>(edit self, add: fn([u8]) fails E) -> Ending {
   }
 }
 
+// Waits between two tries. If the first left its pass unfinished, this reads on, so that the report
+// doesn't fall behind. It stops if that pass fails, since the next one is the next try's.
+pub fn Feed.wait_to_retry(edit self) {
+  tasks.cancel_when(
+    () => {
+      // Nothing follows `complete`, but that's how a lost server is noticed.
+      while @state is :open | :complete and not tasks.is_canceled() {
+        _ = @receive() catch e {
+          if not tasks.is_canceled() { fail e }
+        }
+      }
+
+      if @state is :failed(cause) { fail cause }
+      _ = tasks.sleep(forever)
+    },
+    () => _ = tasks.sleep(retry.delay),
+  )
+
+  retry.stop_if_interrupted()
+}
+
 // Takes one message from the server, and returns any CSV that may be passed on now.
 fn Feed.receive(edit self) -> Text? {
   match @client.next<Delivery>() {
-    :csv(text) => return text
+    :csv(text) => {
+      if @passed_on is some(file) { keep(file, text, edit @state) }
+      return text
+    }
     :unchecked_csv(text) => keep(@unchecked, text, edit @state)
     :tally(sent) => @tally = sent
     :start_over => @state = :changed

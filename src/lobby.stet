@@ -4,10 +4,11 @@
 // It may only keep the ones that it has while there are places for the rest, so that no batch ever
 // holds some and waits for more. Otherwise it's sent away, and tries again later.
 import bytes { Bytes }
+import ./retry { Retries }
 import ./scan { Member, have_own_ids }
 
 // The client makes up the key, which its other connections then quote.
-pub data Batch { key: Int, size: BatchSize, is_ordered: Bool }
+pub data Batch { key: Int, size: BatchSize, is_ordered: Bool, retries: Retries = 0 }
 
 pub type BatchSize = Int where it >= 1
 

@@ -59,11 +59,18 @@ data Report {
 }
 
 data Batch {
-  out: cli.File,   // where to save each result, under its report's name
-  plan: cli.File,  // a CSV file with the header name,columns,ordered,command
+  out: cli.File,         // where to save each result, under its report's name
+  retries: Retries = 0,  // how often each report may try again, if its pass or its command fails
+  plan: cli.File,        // a CSV file with the header name,columns,ordered,command
 }
 
-data BatchReport { columns: ColumnList?, out: cli.File, shell_command: Text? }
+data BatchReport {
+  name: Text,
+  columns: ColumnList?,
+  out: cli.File,
+  retries: Retries,
+  shell_command: Text?,
+}
 
 type Gather = Duration where it >= 0s, "can't be negative"
 type Stall = Duration where it > 0s, "has to be above zero"
@@ -86,7 +93,9 @@ Report is cli.Cli {
   program as "PROGRAM"
 }
 
-Batch is cli.Cli { out as "-o --out FOLDER", plan as "PLAN" }
+Batch is cli.Cli {
+  out as "-o --out FOLDER", retries as "--retries N", plan as "PLAN"
+}
 
 const stop_signals: [unix.SignalKind] = [:int, :term, :hup]
 
@@ -134,7 +143,7 @@ fn run_batch(socket: Path, options: Batch) -> u8 {
 
   folder = options.out.path()
   (all_saved, received) = sockets.until_signal(stop_signals, time_to_stop, () => {
-    outcomes = batch.run(socket, folder, reports)
+    outcomes = batch.run(socket, folder, reports, options.retries)
     tasks.uncanceled(forever, () => io.write_stdout(batch.table_of(reports, outcomes)))
     outcomes.all(outcome => outcome is :saved(_))
   })
@@ -146,7 +155,7 @@ fn run_batch(socket: Path, options: Batch) -> u8 {
 fn run_batch_report(options: BatchReport) {
   out = options.out.path()
   _ = sockets.until_signal(stop_signals, time_to_stop, () => {
-    batch_report.run(options.columns, options.shell_command, out)
+    batch_report.run(options.name, options.columns, options.shell_command, out, options.retries)
   })
 }
 

@@ -770,9 +770,10 @@ fn write_plan(rows: [Text], folder: Str = "results") {
   write_file("{folder}.csv", "name,columns,ordered,command\n{rows.join("\n")}\n")
 }
 
-fn start_batch(rows: [Text], folder: Str = "results") -> HostProcess {
+fn start_batch(rows: [Text], folder: Str = "results", retries: Int? = none) -> HostProcess {
   write_plan(rows, folder)
-  start_command("batch -s scan.sock -o {folder} {folder}.csv")
+  option = retries.map(count => "--retries {count}") else ""
+  start_command("batch -s scan.sock {option} -o {folder} {folder}.csv")
 }
 
 fn table_with(rows: [Text]) -> Text { "name,status,rows,version,reason\n{rows.join("\n")}\n" }
@@ -1180,7 +1181,67 @@ test "a signal stops a report at once between tries" {
 test "retries are a whole number from 0 to 100, given once" {
   value = each("-1", "101", "two", "1.5", "1 --retries 1")
   with_server(_ => {
-    refused = outcome(start_report("--retries {value}"))
+    write_plan(["a,id,,"])
+    action = each("report", "batch -o results results.csv")
+    refused = outcome(start_command("{action} -s scan.sock --retries {value}"))
     expect refused.exit_code == 2 and refused.stderr.contains("--retries") and Exec.calls.is_empty()
+  })
+}
+
+test "a batch's reports try again together when their pass fails" {
+  with_flaky_server(failures: 2, each("", "--gather 0s"), _ => {
+    running = start_batch(["x,id,,", "y,grade,,join"], retries: 2)
+    expect running.wait_for_exit(1999ms) is none
+    ended = outcome(running)
+    expect ended.exit_code == 0 and ended.stdout == table_with(["x,ok,3,7,", "y,ok,3,7,"])
+    expect ended.stderr.lines().sorted()
+      == (trying_again("x: {export_failed}", 2) + trying_again("y: {export_failed}", 2)).lines()
+    expect read_file("results/x") == "id\n1\n2\n3\n"
+    expect read_file("results/y") == "join began\ngrade A B A\n"
+    expect ["passes run: 3", "reports supplied: 2", "reports dropped: 0", "passes saved: 1"].all(
+      summary_has
+    )
+  })
+}
+
+test "a batch that runs out of retries fails, and no other pass runs" {
+  retries = each(0, 1)
+  with_flaky_server(failures: 2, _ => {
+    expect outcome(start_batch(["x,id,,", "y,id,,cat"], retries: retries)).stdout
+      == table_with(["x,failed,,,{export_failed}", "y,failed,,,{export_failed}"])
+    scenarios.wait(1m)
+    expect summary_has("passes run: {retries + 1}") and summary_has("reports dropped: 2")
+    expect read_file("results/x") is none and read_file("results/y") is none
+  })
+}
+
+test "each of a batch's reports has its own retries, and one that has succeeded isn't run again" {
+  with_flaky_server(failures: 0, _ => {
+    rows: List<Text> = ["steady,id,,join", "shaky,grade,,shaky", "typo,grde,,", "broken,id,,broken"]
+    ended = outcome(start_batch(rows, retries: 1))
+    expect ended.exit_code == 1
+      and ended.stdout == table_with([
+        "steady,ok,3,7,",
+        "shaky,ok,3,7,",
+        "typo,failed,,,the export has no column named grde",
+        "broken,failed,,,{command_failed}",
+      ])
+    expect ended.stderr.lines().sorted()
+      == (
+        trying_again("broken: {command_failed}") + trying_again("shaky: {command_failed}")
+      ).lines()
+    expect read_file("results/steady") == "join began\nid 1 2 3\n"
+    expect read_file("results/shaky") == "shaky began\ngrade A B A\n"
+    expect ["join", "shaky", "broken"].map(runs_of) == [1, 2, 2]
+  })
+}
+
+test "a signal stops a batch at once between tries" {
+  with_flaky_server(failures: 0, _ => {
+    running = start_batch(["quick,id,,", "broken,id,,broken"], retries: 100)
+    scenarios.wait(3s)
+    running.signal(:term)
+    expect running.wait_for_exit(100ms) == 143 and read_file("results/broken") is none
+    expect running.stdout() == table_with(["quick,ok,3,7,", "broken,failed,,,interrupted"])
   })
 }

@@ -20,7 +20,7 @@ pub fn run(socket: Path, request: Request, filter: UserCommand?, out: Path?, ret
     var retries_left: Int = retries
     loop {
       return try_alone(socket, request, filter) catch FailedTry(failed) {
-        retry.announce(failed, retries_left)
+        retry.announce(failed, retries_left, name: none)
         retries_left -= 1
         retry.wait()
         continue
@@ -31,7 +31,7 @@ pub fn run(socket: Path, request: Request, filter: UserCommand?, out: Path?, ret
 
 // To the server, each try of a lone report is a new report.
 fn try_alone(socket: Path, request: Request, filter: UserCommand?) -> io.File {
-  var rows = Feed.new(Client.call(socket, :report(request)))
+  var rows = Feed.new(Client.call(socket, :report(request)), keeps_rows: false)
   produce_result(edit rows, filter)
 }
 
@@ -41,6 +41,8 @@ pub fn run_in_batch(
   take client: Client,
   filter: UserCommand?,
   out: Path,
+  name: Str,
+  retries: Retries,
   before_save: fn(Tally, Int) fails io.Error,
 ) {
   claim before io.File.read_with { Client.next<Delivery> returned :complete }
@@ -48,12 +50,27 @@ pub fn run_in_batch(
 
   var unused: Client? = client
   publish(out, () => {
-    var rows = Feed.new(unused.take() else panic("a result is only produced once"))
-    draft = produce_result(edit rows, filter) catch FailedTry(failed) { fail failed.cause }
+    seat = unused.take() else panic("a result is only produced once")
+    var rows = Feed.new(seat, keeps_rows: retries > 0 and filter is not none)
+    draft = try_in_batch(edit rows, filter, name, retries)
     rows.close()  // Its place is free for others, however long the save takes.
     before_save(rows.tally else panic("a batch's report is sent its tally"), draft.size())
     draft
   })
+}
+
+// Every try uses the same feed, since a new pass could have other rows than the rest of the batch
+// got. If the pass fails, it fails for them all, and the server gives them the next one together.
+fn try_in_batch(edit rows: Feed, filter: UserCommand?, name: Str, retries: Retries) -> io.File {
+  var retries_left: Int = retries
+  loop {
+    return produce_result(edit rows, filter) catch FailedTry(failed) {
+      retry.announce(failed, retries_left, name)
+      retries_left -= 1
+      rows.wait_to_retry()
+      continue
+    }
+  }
 }
 
 fn publish<E>(out: Path?, produce: fn() -> io.File fails E) {

@@ -1,5 +1,6 @@
 // Which failures a report tries again after, and how often.
 import error
+import system
 import tasks
 
 pub type Retries = Int where 0 <= it <= 100, "has to be from 0 to 100"
@@ -10,14 +11,21 @@ pub const delay = 1s
 // A report's pass or its command has failed. Any other failure is final.
 pub data FailedTry { cause: error.Error }
 
-// Says that the report will try again, or fails for good if it won't.
-pub fn announce(failed: FailedTry, retries_left: Int) {
+// Says that the report will try again, or fails for good if it won't. A batch's report has a name.
+pub fn announce(failed: FailedTry, retries_left: Int, name: Str?) {
   claim if succeeds { retries_left > 0 }
 
   if retries_left <= 0 or tasks.is_canceled() { fail failed.cause }
-  Log.line("sharescan: {failed.cause}; trying again")
+  prefix =
+    system.unquoted_line(if name is some(known) { "sharescan: {known}" } else { "sharescan" })
+  Log.line("{prefix}: {failed.cause}; trying again")
 }
 
 pub fn wait() {
-  if tasks.sleep(delay) is not :woke { fail error.other("the report was interrupted") }
+  _ = tasks.sleep(delay)
+  stop_if_interrupted()
+}
+
+pub fn stop_if_interrupted() {
+  if tasks.is_canceled() { fail error.other("the report was interrupted") }
 }

@@ -75,9 +75,10 @@ fn Server.run_round(edit self, listener: net.Conn) {
   // Clients come first, so that one who arrives along with the first rows still gets them.
   while @connections.next() is some(event) { @handle(event) }
   while @lobby.take_ready_batch() is some((batch, members)) {
-    @scan.add_batch(members, batch.is_ordered)
+    @scan.add_batch(members, batch.is_ordered, batch.retries)
   }
 
+  @scan.resume_rested(Clock.monotonic())
   @exporter.feed(edit @scan)
   for (id, delivery) in @scan.take_deliveries() { @send(id, protocol.encode(delivery)) }
   @store_backlogs()
@@ -87,9 +88,10 @@ fn Server.wait(edit self, listener: net.Conn) {
   // This may take hours, so the export has to be stopped or scheduled first.
   proved require @exporter.is_doing_what_is_needed(@scan)
 
+  time_limit = @scan.next_resume().map(time => time - Clock.monotonic()) else forever
   tasks.cancel_when_with(
     edit @exporter,
-    () => @connections.wait_and_accept([listener.id()]),
+    () => tasks.limit_waits(time_limit, () => @connections.wait_and_accept([listener.id()])),
     (edit exporter) => exporter.wait(),
   )
 }
