@@ -34,6 +34,10 @@ fn report_program(name: Str) -> u8 {
     "/proc/self/exe" => return main()
     "/bin/sh" => return report_program(Env.args()[1])
     "hang" => _ = tasks.sleep(forever)
+    "sleepy" => {
+      _ = tasks.sleep(1m)
+      return report_program("cat")
+    }
     "quit" => return 0
     "head" => for _ in 0..2 {
       _ = io.read_stdin_line(100) catch _ { return 9 }
@@ -1243,5 +1247,149 @@ test "a signal stops a batch at once between tries" {
     running.signal(:term)
     expect running.wait_for_exit(100ms) == 143 and read_file("results/broken") is none
     expect running.stdout() == table_with(["quick,ok,3,7,", "broken,failed,,,interrupted"])
+  })
+}
+
+test "a batch's report is given the same rows again, even if it had wrapped around" {
+  program = each("shaky", "hasty")
+  with_server(_ => {
+    Exec.register_once("export", script_of([1, 2, 3]))
+    Exec.register_once("export", script_of([1, 2, 3]))
+    Exec.register("export", script_of([7, 8]))
+    _ = start_report("")
+    scenarios.wait(15s)
+    expect outcome(start_batch(["x,id,,", "y,id,,{program}"], retries: 1)) == CommandResult {
+      stdout: table_with(["x,ok,3,,", "y,ok,3,,"]),
+      stderr: trying_again("y: {command_failed}"),
+    }
+
+    expect read_file("results/x") == "id\n2\n3\n1\n"
+    expect read_file("results/y") == "{program} began\nid 2 3 1\n"
+  })
+}
+
+test "a pass that fails while a batch's report is between tries doesn't use up another retry" {
+  with_flaky_server(failures: 0, _ => {
+    Exec.register_once("export", Script { steps: [:stdout(after_row_one), :sleep(500ms)], code: 1 })
+    expect outcome(start_batch(["y,id,,hasty"], retries: 1)) == CommandResult {
+      stdout: table_with(["y,ok,3,7,"]),
+      stderr: trying_again("y: {command_failed}"),
+    }
+
+    expect read_file("results/y") == "hasty began\nid 1 2 3\n"
+  })
+}
+
+// One run of an export that has no version, and whose rows are never the same twice.
+data Run { fails_after: RowCount?, pause: Tenths }
+
+type RowCount = Int where 0 <= it <= 3
+type Tenths = Int where 0 <= it <= 12
+
+fn Run.script(self, number: Int) -> Script {
+  var script = Script { steps: [:stdout("id\n")], code: if @fails_after is none { 0 } else { 1 } }
+  for row in 0..(@fails_after else 3) {
+    script.steps += [:stdout("{number}{row}\n"), :sleep(100ms * @pause)]
+  }
+
+  script
+}
+
+test "however tries fail, a batch's results agree, and no report is tried too often" (
+  runs: [Run; 4],
+  retries: RowCount,
+  lone_report_lead: Tenths?,
+) {
+  with_server("--gather 0s", _ => {
+    for number, planned in runs { Exec.register_once("export", planned.script(number)) }
+    for number in 4..10 {
+      Exec.register_once("export", Run { fails_after: none, pause: 0 }.script(number))
+    }
+
+    if lone_report_lead is some(lead) {
+      _ = start_report("")
+      scenarios.wait(100ms * lead)
+    }
+
+    programs: List<Text> = ["join", "shaky", "hasty", "broken"]
+    ended = outcome(start_batch(programs.map(name => "{name},id,,{name}"), retries: retries))
+    var results = Set<Text>()
+    for name in programs {
+      retried = ended.stderr.count("sharescan: {name}: ")
+      saved = read_file("results/{name}")
+      expect (saved is not none) == ended.stdout.contains("\n{name},ok,3,,\n")
+      expect retried == retries or (retried < retries and saved is not none)
+      if saved is some(text) { results.add(text.trim_prefix("{name} began\nid ")) }
+    }
+
+    expect results.size <= 1 and read_file("results/broken") is none
+    for result in results {
+      expect result.words().map(word => copy word).sorted()
+        == [0, 1, 2].map(row => "{result[..1]}{row}")
+    }
+  })
+}
+
+test "a slow report doesn't hold up the next try of the rest of its batch" {
+  with_server(_ => {
+    Exec.register_once("export", Script { steps: [:stdout("text\n{burst("a")}")], code: 1 })
+    Exec.register("export", Script { steps: [:stdout("text\nb\n")] })
+    _ = start_batch(["slow,,,hang", "quick,,,"], retries: 1)
+    expect becomes_true(3s, () => read_file("results/quick") == "text\nb\n")
+  })
+}
+
+test "being too far behind is final" {
+  with_server("--backlog 1", _ => {
+    Exec.register("export", steady_script(50))
+    ended = outcome(
+      if each(false, true) {
+        start_batch(["slow,,,sleepy"], retries: 1)
+      } else {
+        start_report("--retries 1 sleepy")
+      }
+    )
+
+    expect ended.exit_code == 1 and (ended.stdout + ended.stderr).contains("too far behind")
+    expect not ended.stderr.contains("trying again")
+  })
+}
+
+test "a server that's lost between tries is final" {
+  with_flaky_server(failures: each(0, 1), process => {
+    running = [start_batch(["y,id,,broken"], retries: 9), start_report("--retries 9 broken")]
+    scenarios.wait(500ms)
+    process.signal(:kill)
+    for one in running {
+      ended = outcome(one)
+      expect ended.exit_code == 1 and (ended.stdout + ended.stderr).contains("the server")
+      expect ended.stderr.count("trying again") == 1
+    }
+  })
+}
+
+test "a crowd doesn't split a batch that's between tries" {
+  with_small_server(places: 2, () => {
+    Exec.register_once("export", Script { code: 1 })
+    running = start_batch(["a,id,,", "b,id,,"], retries: 1)
+    scenarios.wait(500ms)
+    lone = start_report("")
+    expect outcome(running).stdout == table_with(["a,ok,3,7,", "b,ok,3,7,"])
+    expect outcome(lone).exit_code == 0
+  })
+}
+
+test "whatever crashes or fails between tries, a result is the earlier one or a whole new one" {
+  arguments =
+    each("report --retries 2 -o results/y -c id shaky", "batch --retries 2 -o results results.csv")
+  with_flaky_server(failures: 1, _ => {
+    write_plan(["y,id,,shaky"])
+    write_file("results/y", "old")
+    ended = simulate(() => run_command("-s scan.sock {arguments}"))
+    saved = read_file("results/y")
+
+    // A batch says so if it can't sync its folder, and then the power cut may undo the save.
+    may_be_old = ended.exit_code != 0 or ended.stderr.contains("may not survive a power cut")
+    expect saved == "shaky began\nid 1 2 3\n" or (saved == "old" and may_be_old)
   })
 }
