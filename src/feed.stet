@@ -28,6 +28,8 @@ pub fn Feed.new(take client: Client, keeps_rows: Bool) -> Feed {
 
 fn new_file() -> io.File { file_changes.create_unnamed(io.temp_folder()) }
 
+pub spec fn Feed.is_complete(self) -> Bool { @state is :complete }
+
 pub fn Feed.close(self) { Net.close(@client.connection) }
 
 // Call this before each `relay`. It drops the rows of a pass that has changed or failed.
@@ -49,12 +51,26 @@ pub fn Feed.relay<E>(edit self, add: fn([u8]) fails E) -> Ending {
       }
   }
 
+  claim before io.File.read_with {
+    (old self).is_complete() or Client.next<Delivery> returned :complete
+  }
+
   if @passed_on is some(file) {
     var earlier_rows = file.reader()
     while earlier_rows.next() is some(piece) { add(piece) }
   }
 
   loop {
+    invariant if @state is :complete {
+      old @state is :complete or last Client.next<Delivery> returned :complete
+    }
+
+    invariant if @state is :open | :complete {
+      every Client.next<Delivery>(_) returned delivery {
+        delivery is :csv(_) | :unchecked_csv(_) | :tally(_) | :complete
+      }
+    }
+
     match @state {
       :open => if @receive() is some(text) { add(text) }
       :complete => {
@@ -71,6 +87,10 @@ pub fn Feed.relay<E>(edit self, add: fn([u8]) fails E) -> Ending {
 // Waits between two tries. If the first left its pass unfinished, this reads on, so that the report
 // doesn't fall behind. It stops if that pass fails, since the next one is the next try's.
 pub fn Feed.wait_to_retry(edit self) {
+  claim if @is_complete() {
+    (old self).is_complete() or Client.next<Delivery> returned :complete
+  }
+
   tasks.cancel_when(
     () => {
       // Nothing follows `complete`, but that's how a lost server is noticed.

@@ -16,23 +16,27 @@ pub fn run(socket: Path, request: Request, filter: UserCommand?, out: Path?, ret
   claim before io.File.read_with { Client.next<Delivery> returned :complete }
   claim if succeeds { Client.next<Delivery> returned :complete }
 
-  publish(out, () => {
-    var retries_left: Int = retries
-    loop {
-      return try_alone(socket, request, filter) catch FailedTry(failed) {
-        retry.announce(failed, retries_left, name: none)
-        retries_left -= 1
-        retry.wait()
-        continue
-      }
-    }
-  })
+  publish(out, () => try_alone(socket, request, filter, retries))
 }
 
 // To the server, each try of a lone report is a new report.
-fn try_alone(socket: Path, request: Request, filter: UserCommand?) -> io.File {
-  var rows = Feed.new(Client.call(socket, :report(request)), keeps_rows: false)
-  produce_result(edit rows, filter)
+fn try_alone(socket: Path, request: Request, filter: UserCommand?, retries: Retries) -> io.File {
+  claim produce_result.calls.size <= retries + 1
+  claim before produce_result { produce_result never returned _ }
+  claim if succeeds { last produce_result returned _ }
+
+  var retries_left: Int = retries
+  loop {
+    {
+      var rows = Feed.new(Client.call(socket, :report(copy request)), keeps_rows: false)
+      return produce_result(edit rows, filter)
+    } catch FailedTry(failed) {
+      retry.announce(failed, retries_left, name: none)
+    }
+
+    retries_left -= 1
+    retry.wait()
+  }
 }
 
 // The same, for a client that has already asked for its rows. `before_save` is given their tally,
@@ -62,8 +66,17 @@ pub fn run_in_batch(
 // Every try uses the same feed, since a new pass could have other rows than the rest of the batch
 // got. If the pass fails, it fails for them all, and the server gives them the next one together.
 fn try_in_batch(edit rows: Feed, filter: UserCommand?, name: Str, retries: Retries) -> io.File {
+  proved require not rows.is_complete()
+  claim before io.File.read_with { Client.next<Delivery> returned :complete }
+  claim if succeeds { Client.next<Delivery> returned :complete }
+  claim produce_result.calls.size <= retries + 1
+  claim before produce_result { produce_result never returned _ }
+  claim if succeeds { last produce_result returned _ }
+
   var retries_left: Int = retries
   loop {
+    invariant if rows.is_complete() { Client.next<Delivery> returned :complete }
+
     return produce_result(edit rows, filter) catch FailedTry(failed) {
       retry.announce(failed, retries_left, name)
       retries_left -= 1
@@ -95,10 +108,22 @@ fn check_writable(out: Path?) {
 // Each attempt writes a draft of its own. That file has no name, so nobody can mistake it for a
 // result, and it's gone however this process ends.
 fn produce_result(edit rows: Feed, filter: UserCommand?) -> io.File {
-  claim if succeeds { Client.next<Delivery> returned :complete }
+  claim if succeeds { rows.is_complete() }
+  claim if rows.is_complete() {
+    (old rows).is_complete() or Client.next<Delivery> returned :complete
+  }
+
+  claim before io.File.read_with {
+    (old rows).is_complete() or Client.next<Delivery> returned :complete
+  }
+
   claim if succeeds and filter is not none { consumer.has_seen_clean_exit() }
 
   loop {
+    invariant if rows.is_complete() {
+      (old rows).is_complete() or Client.next<Delivery> returned :complete
+    }
+
     rows.drop_spoiled_rows()
     draft = file_changes.create_unnamed(io.temp_folder())
     ending = match filter {

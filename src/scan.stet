@@ -68,6 +68,10 @@ spec fn are_batches_together(reports: [Report]) -> Bool {
   }
 }
 
+spec fn streaming_pass(phase: Phase) -> Pass? {
+  if phase is :streaming(pass) { pass } else { none }
+}
+
 // Where a report would stand, if it came now.
 spec fn standing_on_arrival(phase: Phase, is_ordered: Bool) -> Standing {
   waiting = Standing { is_ordered }
@@ -308,9 +312,23 @@ pub fn Scan.fail_pass(edit self, reason: Str, now: MonotonicTime) {
   require @phase is not :idle
   claim @phase is :idle
 
-  for edit report in @reports {
-    if (@phase is :starting and not report.progress.is_resting()) or report.progress.is_on_pass() {
-      report.fail_pass(reason, now + retry.delay, edit @outbox)
+  retry_at = now + retry.delay
+  for done, edit report in @reports {
+    invariant every at, other in @reports {
+      earlier = (old @reports)[at]
+      other.has_moved(
+        earlier,
+        if at < done {
+          earlier.standing().after_failure(@phase is :streaming(_), retry_at)
+        } else {
+          earlier.standing()
+        },
+      )
+    }
+
+    awaits_heading = @phase is :starting and report.progress.stage is :waiting | :wrapping
+    if awaits_heading or report.progress.is_on_pass() {
+      report.fail_pass(reason, retry_at, edit @outbox)
     }
   }
 
@@ -325,7 +343,28 @@ pub fn Scan.next_resume(self) -> MonotonicTime? {
 
 // Those whose rest is over join a pass, as if they had just come.
 pub fn Scan.resume_rested(edit self, now: MonotonicTime) {
-  for edit report in @reports {
+  // None is left resting for longer, and none is resumed early.
+  claim every report in @reports {
+    if report.resumes_at() is some(time) { time > now }
+  }
+
+  claim before Report.resume(report) { report.resumes_at() is some(time) and time <= now }
+
+  for done, edit report in @reports {
+    invariant have_been_sent(@reports, @ids, @outbox)
+    invariant every other in @reports { is_in_step(other, @phase) }
+    invariant every at, other in @reports {
+      earlier = (old @reports)[at]
+      other.has_moved(
+        earlier,
+        if at < done {
+          earlier.standing().after_resume(now, streaming_pass(@phase))
+        } else {
+          earlier.standing()
+        },
+      )
+    }
+
     if report.resumes_at() is some(time) and time <= now {
       report.resume()
       if @phase is :streaming(pass) { report.join_if_allowed(pass, edit @outbox) }

@@ -47,6 +47,7 @@ pub type Report {
   claim every method {
     @id == old @id and @wanted == old @wanted and @batch == old @batch
   }
+  claim every method except [fail_pass] { @retries_left == old @retries_left }
 
 // The CSV that it holds is the wanted columns of the header, and of the rows that it has taken.
 pub spec fn Report.has_been_sent(self, text: [u8]) -> Bool {
@@ -228,6 +229,11 @@ fn Report.tally(self) -> Tally {
 
 pub fn Report.fail_pass(edit self, reason: Str, retry_at: MonotonicTime, edit outbox: Outbox) {
   claim @is_served(outbox, old outbox)
+  claim if old @retries_left == 0 {
+    @has_failed()
+  } else {
+    @resumes_at() == retry_at and @retries_left == old @retries_left - 1
+  }
 
   if @retries_left == 0 {
     @progress.give_up()

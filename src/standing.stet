@@ -53,3 +53,20 @@ pub spec fn Standing.after_end(self) -> Standing {
     :waiting | :wrapping | :complete | :failed | :resting(_) => self
   }
 }
+
+pub spec fn Standing.after_failure(self, had_heading: Bool, retry_at: MonotonicTime) -> Standing {
+  awaits_heading = not had_heading and @stage is :waiting | :wrapping
+  if not awaits_heading and @stage is not :reading | :catching_up { return self }
+  Standing {
+    stage: :resting(retry_at),
+    is_ordered: @is_ordered,
+    has_started_over: @has_started_over,
+  }
+}
+
+// `pass` is the one that's running, if that has printed its heading.
+pub spec fn Standing.after_resume(self, now: MonotonicTime, pass: Pass?) -> Standing {
+  if not (@stage is :resting(until) and until <= now) { return self }
+  waiting = Standing { is_ordered: @is_ordered, has_started_over: @has_started_over }
+  if pass is some(running) { waiting.after_offer(running) } else { waiting }
+}
