@@ -1355,6 +1355,18 @@ test "being too far behind is final" {
   })
 }
 
+test "a batch's report fails for good if it can't keep its rows for the next try" {
+  with_server(_ => {
+    running = start_batch(["y,id,,shaky"], retries: 2)
+    scenarios.wait(15s)
+    scenarios.set_disk_fault(:full)
+    scenarios.wait(10s)
+    scenarios.set_disk_fault(:ok)
+    expect outcome(running).exit_code == 1 and running.stderr() == ""
+    expect read_file("results/y") is none
+  })
+}
+
 test "a server that's lost between tries is final" {
   with_flaky_server(failures: each(0, 1), process => {
     running = [start_batch(["y,id,,broken"], retries: 9), start_report("--retries 9 broken")]
