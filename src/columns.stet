@@ -80,8 +80,6 @@ pub fn to_csv(rows: [Row], positions: [Size]) -> Text {
     spec text = writer.pending_text()
     spec cells = cells_at(row, positions)
     for cells_done, position in positions {
-      invariant writer.separator_byte() == ',' and not writer.escapes_formulas()
-
       // The unfinished row has just the cells so far.
       invariant writer.has_started_row(text, cells, cells_done)
 

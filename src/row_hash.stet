@@ -37,8 +37,6 @@ pub fn RowHash.fingerprint(self) -> Fingerprint {
   // Hashing the rows a piece at a time gives the SHA-256 of them all.
   prove if encoding(@rows).size < max_hashed_bytes {
     @hash.digest_spec() == sha256.sha256_of(encoding(@rows))
-  } by {
-    @hash.digest_matches_spec(encoding(@rows))
   }
 
   @hash.digest()
