@@ -146,7 +146,7 @@ pub fn Exporter.follow(edit self, edit scan: Scan) {
 pub fn Exporter.shut_down(edit self) { @process.stop_all() }
 
 fn Exporter.start(edit self, edit scan: Scan) {
-  scan.start_pass()
+  scan.start_pass()  // allow(slow-guard): it looks at the reports once for each pass
   Log.line("pass {scan.passes_run} started")
   @process = @command.start(exec.Start { output: :pipe, error: :inherit })
   @state = :running(Parser.new())
