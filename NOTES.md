@@ -49,6 +49,7 @@ None.
 - A batch's reports whose pass failed join another together, 1 s later, however slow any of them is.
 - Because of rule 11, a batch's report whose command failed is given the same rows again, and no new
   pass. It reads on while it waits, and if that pass fails meanwhile, it uses up no second retry.
+  It's a slow report while its command catches up, and fails for good if its rows can't be kept.
 - A pass also fails if the export goes for `--stall` without printing to standard output or exiting.
   It has only exited once all that it started has. What it prints after it's stopped is ignored.
 - Nothing else has a time limit, including a report.

@@ -29,8 +29,7 @@ kill $server
 line may be `#version TEXT`. If the version or the header changes between passes, a report that
 straddles them starts over. So does one whose missed rows come back changed or in another order,
 which is checked by SHA-256, so an export without a version is safe too. One run of the export is
-one version: if its data changes in the middle of a run, reports get a mix, and succeed. A failed
-export isn't tried again for the reports that it failed, so run those again yourself. A pass fails,
+one version: if its data changes in the middle of a run, reports get a mix, and succeed. A pass fails,
 with "version" in the error, if its header's first name begins with `#version`, or if its version
 line has a CR that isn't just before its LF.
 
@@ -68,6 +67,26 @@ On SIGINT, SIGTERM or SIGHUP it stops the unfinished reports, prints the table w
 for those, and ends by that signal. There's no table if the plan is bad, which exits with 2, or if
 the folder can't be written or the server can't be reached, which exit with 1.
 
+**Retries** are off unless you give `report` or `batch` `--retries N`, from 0 to 100. In a batch,
+each report has N. A report that has one left waits 1 s and tries again if its pass or its command
+fails, in any way, and says so on standard error:
+
+```
+sharescan: grades.csv: the export exited with code 1; trying again
+```
+
+A new try runs the command anew, on the header and every row. Starting over doesn't use up a retry.
+Any other failure is final: a wrong column, being too far behind, a result that can't be saved, a
+lost server or "too many". The exit code and the table go by each report's last try.
+- **A lone report** asks the server again, and may get newer rows. In the summary, each try counts
+  as a report of its own: supplied if it was sent every row, and otherwise dropped.
+- **A batch's reports** still all get the very same rows. If their pass fails, they join another
+  together. If a command fails, it's given the same rows again, with no new pass. So with retries,
+  each one that has a command keeps a copy of its rows in `$TMPDIR`. In the summary, each counts
+  just once, and as waiting after a failed pass.
+
+A failed pass counts in passes run and rows exported, but neither saves nor costs one.
+
 **The server** waits 250 ms before each pass, or `--gather TIME`, so that reports that are launched
 together share it. It logs each pass, and prints the summary when it gets SIGINT, SIGTERM or SIGHUP.
 A report that was supplied counts toward passes saved, even if its command then fails. The server's
@@ -82,8 +101,8 @@ as it likes, and so may a report.
 all of them together, or `--backlog MB`. When more wouldn't fit, the report that takes the most room
 fails with "too far behind", or in a tie, the later arrival. Its room is freed at once, but it only
 finds out when it has read the rows that were already on their way. The limit doesn't cover:
-- what each report keeps in its own `$TMPDIR`: its unfinished result, and the rows that it missed,
-  until they're checked
+- what each report keeps in its own `$TMPDIR`: its unfinished result, the rows that it missed,
+  until they're checked, and in a batch with retries, its command's rows
 - what the export and the reports' commands write themselves, or the file system's own records
 - memory: the server holds 256 KiB of rows for each report, or more if they're huge, and its socket
   holds about as much
@@ -110,9 +129,9 @@ NOTES.md has the finer rules.
 **Proved, of what's queued for each report** (src/scan.stet, src/scan_report.stet and the modules
 that they use). This starts at the rows and requests that the scan is handed, and ends at the
 messages that the server is given to send.
-- A report is only told that it's complete once its CSV, since it last started over, reads back as a
-  header and each row of the pass that it joined, exactly once. For a report that wrapped around,
-  that assumes no SHA-256 collision, and less than an exabyte of rows.
+- A report is only told that it's complete once its CSV, since it last started over or its pass
+  failed, reads back as a header and each row of the pass that it joined, exactly once. For a report
+  that wrapped around, that assumes no SHA-256 collision, and less than an exabyte of rows.
 - An ordered report's rows are in order, from the first.
 - That CSV has just the columns that the report named, in that order, with their cells unchanged.
   Its names are refused only if one is missing or repeated in the header. Nothing that's queued for
@@ -120,16 +139,18 @@ messages that the server is given to send.
 - A report only takes rows under the version and the header that it joined with. It starts over if
   the next pass has others, and isn't complete unless the rows that it caught up on hash like those
   that it missed. Those hashes cover every cell of just those rows. It never starts over twice.
-- When a pass prints its header, no report is left waiting for a later one.
+- When a pass prints its header, no report is left waiting for a later one, unless it's resting for
+  the second after a failed pass.
 - The reports that are added as one batch join at the same row of the same pass, and wrap around,
-  start over and complete together, apart from any that fail. Those that complete have taken the
-  same rows in the same order, on the same assumptions about SHA-256.
+  start over, rest after a failed pass and complete together, apart from any that fail for good.
+  Those that complete have taken the same rows in the same order, on the same assumptions about
+  SHA-256.
 
 **Proved, of running the export** (src/exporter.stet). This ends at the calls that start it, tell it
 to stop and report its exit.
 - Whenever the server waits for something to happen, an export that nobody is reading or about to
-  read has been told to stop. If a report is waiting, a pass is running or due, or the last one is
-  still being stopped.
+  read has been told to stop. If a report is waiting, and not resting, a pass is running or due, or
+  the last one is still being stopped.
 - A pass isn't stopped as unneeded while somebody is reading it. None is started for nobody, or
   before the last one has exited.
 - A pass only counts as whole if the export exited with 0 and left no process running. It never does
@@ -142,9 +163,10 @@ calls that write their files.
 - A report is only picked as too far behind if the rows wouldn't fit. It's the one that would take
   the most room, or of several, the one that the server numbered last.
 
-**Proved, of a report** (src/report.stet and src/consumer.stet): it only has a result to publish
-once the server has said that it's complete, and its command, if it has one, has exited with 0 and
-left no process running.
+**Proved, of a report** (src/report.stet, src/feed.stet and src/consumer.stet).
+- It only has a result to publish once the server has said that it's complete, and its command, if
+  it has one, has exited with 0 in its last try and left no process running.
+- It's tried at most once more than the retries that it's given, and never after a try succeeds.
 
 **Checked as it runs:** that each row has a cell for each column, and that the scan is given a
 header before any rows. The parser is tested to see to both, and the server would stop if it didn't.
@@ -166,6 +188,9 @@ Nothing is proved not to panic.
 - reading a plan, and that the scan is handed all of its reports as one batch, ordered if any is
 - that a batch waits for files without being split or stuck, and that its reports stop with it
 - that a batch which could never fit is refused, even while the server is full
+- which failures are tried again, and that the next try and its pass come after 1 s
+- that a result has nothing from a failed try, and that a batch's command is given the same rows in
+  its next one
 - a batch's table, including that a report is `ok` just when its result was saved
 
 The tests include random arrivals, changes and crashes, broken clients, simulated disk errors and
