@@ -29,9 +29,9 @@ kill $server
 line may be `#version TEXT`. If the version or the header changes between passes, a report that
 straddles them starts over. So does one whose missed rows come back changed or in another order,
 which is checked by SHA-256, so an export without a version is safe too. One run of the export is
-one version: if its data changes in the middle of a run, reports get a mix, and succeed. A pass fails,
-with "version" in the error, if its header's first name begins with `#version`, or if its version
-line has a CR that isn't just before its LF.
+one version: if its data changes in the middle of a run, reports get a mix, and succeed. A pass
+fails, with "version" in the error, if its header's first name begins with `#version`, or if its
+version line has a CR that isn't just before its LF.
 
 **A report** gets a header and its rows as CSV. That's its result, unless there's a command after
 `--`, which then reads them as they arrive, and prints the result. The result is printed, or saved
@@ -85,7 +85,8 @@ lost server or "too many". The exit code and the table go by each report's last 
   each one that has a command keeps a copy of its rows in `$TMPDIR`. In the summary, each counts
   just once, and as waiting after a failed pass.
 
-A failed pass counts in passes run and rows exported, but neither saves nor costs one.
+A failed pass counts in passes run and rows exported, but the tries that it fails count for nothing
+in passes saved.
 
 **The server** waits 250 ms before each pass, or `--gather TIME`, so that reports that are launched
 together share it. It logs each pass, and prints the summary when it gets SIGINT, SIGTERM or SIGHUP.
@@ -139,8 +140,8 @@ messages that the server is given to send.
 - A report only takes rows under the version and the header that it joined with. It starts over if
   the next pass has others, and isn't complete unless the rows that it caught up on hash like those
   that it missed. Those hashes cover every cell of just those rows. It never starts over twice.
-- When a pass prints its header, no report is left waiting for a later one, unless it's resting for
-  the second after a failed pass.
+- When a pass prints its header, no report is left waiting for a later one, unless it's resting, as a
+  batch's reports do between a failed pass and their next try.
 - The reports that are added as one batch join at the same row of the same pass, and wrap around,
   start over, rest after a failed pass and complete together, apart from any that fail for good.
   Those that complete have taken the same rows in the same order, on the same assumptions about
