@@ -127,25 +127,27 @@ NOTES.md has the finer rules.
 ## How far it's checked
 `stet prove --list-claims` lists the claims. They rely on those of Stet's CSV and SHA-256 libraries.
 
-**Proved, of what's queued for each report** (src/scan.stet, src/scan_report.stet and the modules
-that they use). This starts at the rows and requests that the scan is handed, and ends at the
-messages that the server is given to send.
-- A report is only told that it's complete once its CSV, since it last started over or its pass
-  failed, reads back as a header and each row of the pass that it joined, exactly once. For a report
-  that wrapped around, that assumes no SHA-256 collision, and less than an exabyte of rows.
+Below, the *scan* is the part of the server that decides who gets which rows. To the server, each
+try of a lone report is a new report. A batch's reports stay, and *rest* between a failed pass and
+their next try.
+
+**Proved, of the rows that are queued for each report** (src/scan.stet, src/scan_report.stet and the
+modules that they use). This starts at the rows and requests that the scan is handed, and ends at
+the messages that it queues. For a report that wraps around, it assumes no SHA-256 collision, and
+less than an exabyte of rows.
+- A report is only told that it's complete once its CSV is a header and each row of the pass that it
+  joined, exactly once. That's the CSV since it last started over or its pass failed.
 - An ordered report's rows are in order, from the first.
 - That CSV has just the columns that the report named, in that order, with their cells unchanged.
   Its names are refused only if one is missing or repeated in the header. Nothing that's queued for
   one report is in another's CSV.
-- A report only takes rows under the version and the header that it joined with. It starts over if
-  the next pass has others, and isn't complete unless the rows that it caught up on hash like those
-  that it missed. Those hashes cover every cell of just those rows. It never starts over twice.
-- When a pass prints its header, no report is left waiting for a later one, unless it's resting, as a
-  batch's reports do between a failed pass and their next try.
-- The reports that are added as one batch join at the same row of the same pass, and wrap around,
-  start over, rest after a failed pass and complete together, apart from any that fail for good.
-  Those that complete have taken the same rows in the same order, on the same assumptions about
-  SHA-256.
+- A report that wraps around starts over if the version or the header has changed. It's only
+  complete if the rows that it caught up on are the very ones that it missed.
+- A report starts over at most once in each try.
+- When a pass prints its header, no report is left waiting for a later one, unless it's resting.
+- A batch's reports join at the same row of the same pass, and wrap around, start over, rest and
+  complete together, apart from any that fail for good. Those that complete have the same rows in
+  the same order.
 
 **Proved, of running the export** (src/exporter.stet). This ends at the calls that start it, tell it
 to stop and report its exit.
@@ -158,16 +160,17 @@ to stop and report its exit.
   once the export has been told to stop, as it is when it stalls.
 
 **Proved, of the room for slow reports** (src/backlogs.stet and src/backlog.stet). This ends at the
-calls that write their files.
+calls that write their files. Counting how much room a report's unread rows need is only tested.
 - The rooms that they're given never add up to more than the limit, and no report's rows are written
   outside its room.
-- A report is only picked as too far behind if the rows wouldn't fit. It's the one that would take
-  the most room, or of several, the one that the server numbered last.
+- A report is only picked as too far behind if, by that count, the rows wouldn't fit. It's the one
+  that would take the most room, or in a tie, the one that the server numbered last.
 
 **Proved, of a report** (src/report.stet, src/feed.stet and src/consumer.stet).
 - It only has a result to publish once the server has said that it's complete, and its command, if
   it has one, has exited with 0 in its last try and left no process running.
-- It's tried at most once more than the retries that it's given, and never after a try succeeds.
+- Given N retries, it's tried at most N + 1 times, and never after a try succeeds. That limits
+  tries, and not runs of its command, since starting over runs the command again within a try.
 
 **Checked as it runs:** that each row has a cell for each column, and that the scan is given a
 header before any rows. The parser is tested to see to both, and the server would stop if it didn't.
@@ -189,6 +192,7 @@ Nothing is proved not to panic.
 - reading a plan, and that the scan is handed all of its reports as one batch, ordered if any is
 - that a batch waits for files without being split or stuck, and that its reports stop with it
 - that a batch which could never fit is refused, even while the server is full
+- that each report's N is `--retries`, and that a try only reruns its command if the export changed
 - which failures are tried again, and that the next try and its pass come after 1 s
 - that a result has nothing from a failed try, and that a batch's command is given the same rows in
   its next one
