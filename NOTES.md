@@ -52,7 +52,7 @@ None.
   It's a slow report while its command catches up, and fails for good if its rows can't be kept.
 - A pass also fails if the export goes for `--stall` without printing to standard output or exiting.
   It has only exited once all that it started has. What it prints after it's stopped is ignored.
-- Nothing else has a time limit, including a report.
+- Nothing else has a time limit, including a report. A busy machine only slows it.
 - An export or a report's command is stopped by SIGTERM, and SIGKILL 2 s later, along with all that
   it started. It fails if it leaves a process running 2 s after it exits, or reads the terminal.
 - A report with a command runs a helper, `/proc/self/exe --keep-pipe`. If the report is killed, its

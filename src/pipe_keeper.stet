@@ -27,9 +27,10 @@ pub fn PipeKeeper.start(write_end: net.Conn) -> PipeKeeper {
   }
 }
 
+// The pipe ends once the keeper has died, however long that takes on a busy machine.
 pub fn PipeKeeper.let_go(self) {
-  if exec.stop(@process, :kill, 0s) is :timed_out {
-    fail error.other("couldn't stop the helper for the report's command")
+  if Exec.signal(@process, :kill, group: true) is :failed(cause) {
+    fail error.other("couldn't stop the helper for the report's command: {cause}")
   }
 }
 
