@@ -20,8 +20,8 @@ None.
 10. A report that the server has taken on never fails because the server is short of files.
 11. All the results that one batch saves come from the very same rows of the export, even if it
     changes between passes and has no version line.
-12. A report is `ok` in a batch's table just when its new result was saved. Otherwise its earlier
-    file is as it was.
+12. A report is `ok` in a batch's table just when its own new result was saved, and never if it
+    shared its file as the batch started. Otherwise its earlier file is as it was.
 13. A crowd never splits a batch, and waiting batches never leave each other stuck.
 14. A batch that's killed leaves no report running.
 15. A result comes from one try alone, which got every row exactly once. Nothing from a failed try
@@ -103,4 +103,8 @@ None.
 - On a signal, a batch kills any of its reports that hasn't stopped within 4 s.
 - A batch checks its plan, then its folder, and then that it can reach the server. Whatever goes
   wrong after that is in its table.
+- A batch finds where its names lead just once, before it waits for the server's files. It follows
+  each link by running `/proc/self/exe batch-link`, and a report fails for good if that does.
+- A report that shares its file still counts toward its batch's size, and in the summary as dropped.
+  If the whole batch fails before it's taken on, it has that reason and not "same file".
 - In a plan, only an empty line is blank, and no cell is trimmed. Names that differ in case differ.

@@ -63,6 +63,10 @@ grades.csv,ok,3,7,
 typo,failed,,,the export has no column named grde
 ```
 
+If two or more names lead to one file as the batch starts, even one that doesn't exist yet, each of
+those reports fails for good, with "same file". Their commands don't run, and the file stays as it
+was. Hard links are separate files. Links that are changed later aren't checked.
+
 On SIGINT, SIGTERM or SIGHUP it stops the unfinished reports, prints the table with `interrupted`
 for those, and ends by that signal. There's no table if the plan is bad, which exits with 2, or if
 the folder can't be written or the server can't be reached, which exit with 1.
@@ -196,7 +200,8 @@ Nothing is proved not to panic.
 - which failures are tried again, and that the next try and its pass come after 1 s
 - that a result has nothing from a failed try, and that a batch's command is given the same rows in
   its next one
-- a batch's table, including that a report is `ok` just when its result was saved
+- a batch's table, including that a report is `ok` just when its own result was saved
+- finding the names that lead to one file, and failing those reports
 
 The tests include random arrivals, changes and crashes, broken clients, simulated disk errors and
 power cuts, and real processes and signals, with 24 reports on a million rows, 50 under

@@ -9,6 +9,7 @@ import tasks
 import ./batch_report { Outcome }
 import ./client { Client }
 import ./command
+import ./destination
 import ./lobby { Admission, Batch }
 import ./open_files
 import ./plan { PlannedReport }
@@ -43,6 +44,7 @@ pub fn run(
     if not tasks.is_canceled() { fail e }
   }
 
+  refusals = destination.refusals(socket, folder, reports.map(report => copy report.name))
   seats = wait_for_seats(socket, reports, retries) catch e {
     return List.filled(reports.size, batch_report.failure("{e}"))
   }
@@ -56,6 +58,12 @@ pub fn run(
   for position, seat in take seats {
     if not tasks.yield_now() { break }
     planned = reports[position]
+    if refusals.get(planned.name) is some(cause) {
+      // Its seat is closed, so the server counts it as dropped, and the rest don't wait for it.
+      running.outcomes[position] = batch_report.failure("{cause}")
+      continue
+    }
+
     out = "{folder.display()}/{planned.name}"
     started = batch_report.start(socket, planned, out, retries, seat.connection)
     if not running.processes.add(position, started, stop: stop_options) { panic("it's a new key") }

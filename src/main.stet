@@ -10,6 +10,7 @@ import ./batch_report
 import ./client
 import ./columns { ColumnList }
 import ./command { UserCommand }
+import ./destination
 import ./exporter
 import ./outbox
 import ./pipe_keeper
@@ -40,6 +41,7 @@ type Action =
   | batch(Batch)               // run a plan of reports, all on the same rows
   | summary                    // show how many passes have been saved
   | batch_report(BatchReport)  // (only for batch, which runs this for each of its reports)
+  | batch_link(BatchLink)      // (only for batch, which runs this to see where a link leads)
 
 data Serve {
   gather: Gather = 250ms,  // how long to wait for more reports before each pass
@@ -71,6 +73,8 @@ data BatchReport {
   retries: Retries,
   shell_command: Text?,
 }
+
+data BatchLink { out: cli.File }
 
 type Gather = Duration where it >= 0s, "can't be negative"
 type Stall = Duration where it > 0s, "has to be above zero"
@@ -166,6 +170,7 @@ fn run(options: Options) -> u8 {
     :report(report_options) => run_report(socket, report_options)
     :batch(batch_options) => return run_batch(socket, batch_options)
     :batch_report(report_options) => run_batch_report(report_options)
+    :batch_link(link) => destination.print_for_link(link.out.path())
     :summary => io.write_stdout(client.ask_for_summary(socket).lines())
   }
 

@@ -1099,7 +1099,8 @@ test "however names are linked, a batch's report is ok just when it has a file t
       }
     }
 
-    expect ended.stderr == ""
+    dropped = ended.stdout.count(",failed,")
+    expect ended.stderr == "" and summary_has("reports dropped: {dropped}")
   })
 }
 
