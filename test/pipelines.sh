@@ -1,0 +1,60 @@
+#!/bin/bash
+# However a report is cut short, no stage of its command may take part of the rows for all of them.
+set -Eeu
+trap 'echo "failed at line $LINENO"; cat wrong' ERR
+ulimit -c 0
+
+. "$(dirname "$0")/helpers.sh"
+
+top=$PWD
+cat > export.sh <<'END'
+printf 'id\n1\n'
+until test -e crash; do sleep 0.1; done
+exit 1
+END
+
+is_unused() { ! readlink /proc/[0-9]*/cwd | grep -qxF "$1"; }
+
+# cut_short ACTION ENDING COMMAND: ends a report or a batch, once its command has made `seen`.
+cut_short() {
+  mkdir work
+  "$PROGRAM" serve -s scan.sock --gather 0s sh "$top/export.sh" > /dev/null &
+  local server=$! code=0
+  wait_for summary_has 'passes run: 0'
+  write_plan "r,,,\"${3//\"/\"\"}\""
+  cd work
+  case $1 in
+    report) "$PROGRAM" report -s ../scan.sock -- sh -c "$3" & ;;
+    batch) "$PROGRAM" batch -s ../scan.sock -o . ../plan.csv & ;;
+  esac
+  local running=$!
+  wait_for test -e seen
+  sleep 0.5
+  eval "$2"
+  wait $running || code=$?
+  kill $server || true
+  cd ..
+  wait_for is_unused "$(pwd -P)/work" && test $code != 0
+}
+
+# try CHECK ENDING COMMAND: runs both a report and a batch in the background, and then the check.
+try() {
+  for action in report batch; do
+    (
+      cd "$(mktemp -d "$top/case.XXXXXX")"
+      cut_short $action "$2" "$3" > log 2>&1 && eval "$1" || echo "$action: $3: $2" >> "$top/wrong"
+    ) &
+  done
+}
+
+: > wrong
+nothing_seen='test -e work/seen -a ! -s work/seen'
+cleaned="$nothing_seen -a -e work/cleaned"
+fail_pass='touch ../crash'
+
+try "$nothing_seen" 'kill -KILL $running' 'cat | timeout 60 wc -l > seen'
+try "$nothing_seen" "$fail_pass" 'cat | (trap "" TERM; wc -l > seen)'
+try "$cleaned" "$fail_pass" 'trap "touch cleaned; exit 1" TERM; cat | wc -l > seen'
+wait
+
+diff /dev/null wrong
