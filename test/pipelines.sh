@@ -9,8 +9,8 @@ ulimit -c 0
 top=$PWD
 cat > export.sh <<'END'
 printf 'id\n1\n'
-until test -e crash; do sleep 0.1; done
-exit 1
+until test -e crash -o -e end; do sleep 0.1; done
+test -e end
 END
 
 is_unused() { ! readlink /proc/[0-9]*/cwd | grep -qxF "$1"; }
@@ -55,6 +55,37 @@ fail_pass='touch ../crash'
 try "$nothing_seen" 'kill -KILL $running' 'cat | timeout 60 wc -l > seen'
 try "$nothing_seen" "$fail_pass" 'cat | (trap "" TERM; wc -l > seen)'
 try "$cleaned" "$fail_pass" 'trap "touch cleaned; exit 1" TERM; cat | wc -l > seen'
+wait
+
+# The last stage of each of these outlives SIGTERM, and only then makes `seen`.
+export deaf=$top/deaf
+printf '#!/bin/sh\ntrap "" TERM; wc -l "$@" > seen\n' > deaf
+chmod +x deaf
+for ending in 'kill -'{KILL,TERM,USR1}' $running' 'kill $running; sleep 1; kill -KILL $running' \
+  'kill -KILL $server' "$fail_pass"; do
+  try "$nothing_seen" "$ending" 'cat | cat | timeout 60 $deaf'
+  try "$nothing_seen" "$ending" 'cat | setsid -w $deaf'
+  try "$nothing_seen" "$ending" 'setsid -w cat | $deaf'
+  try "$nothing_seen" "$ending" 'mkfifo pipe; $deaf pipe & cat > pipe'
+  try "$nothing_seen" "$ending" 'bash -c "tee >($deaf)"'
+  try "$nothing_seen" "$ending" 'bash -c "timeout 60 $deaf <(cat)"'
+  try "$nothing_seen" "$ending" 'trap "" TERM; : > seen; sleep 1; cat | timeout 60 $deaf'
+  wait
+done
+
+# That lasts until the command has ended, even if it has been given every row.
+for signal in KILL TERM; do
+  try "$nothing_seen" "touch ../end; wait_for test -e read; kill -$signal \$running" \
+    '{ cat; touch read; sleep 60; } | timeout 60 $deaf'
+done
+
+# None of this may cost a command its cleanup, which here takes a pipeline and half a second.
+clean='trap "sleep 0.5 | cat; touch cleaned; exit 1" TERM'
+for ending in 'kill $running' "$fail_pass"; do
+  try "$cleaned" "$ending" "cat | ($clean; wc -l > seen)"
+  try "$cleaned" "$ending" "$clean; : > seen; rows=\$(cat | wc -l); echo \$rows > seen"
+  try "$cleaned" "$ending" "$clean; cat | \$deaf"
+done
 wait
 
 diff /dev/null wrong
