@@ -10,7 +10,12 @@ None.
    Even a run of its command that's then stopped is only given rows of one pass, once each.
 4. A report gets only the columns that it asked for.
 5. A report that fails publishes nothing, and leaves its earlier result alone. Its command only sees
-   its input end after the last row, even if the report is killed.
+   its input end after the last row, and no stage of it sees its input end early because the report
+   was stopped or killed. The limits are just these, which README.md explains:
+   - on SIGTERM, a stage that catches it and is collecting its own child's output, as with `$(...)`
+   - on SIGTERM, a stage whose input isn't a pipe
+   - a stage that's fed by one which runs as another user or hides its files
+   - a helper that's killed too, or can't use /proc or start /bin/sh
 6. The export runs once for all the waiting reports that the server has files for, and stops when
    nobody needs it.
 7. A report that is slow, broken or killed doesn't spoil another, and only holds up one that the
@@ -55,8 +60,10 @@ None.
 - Nothing else has a time limit, including a report. A busy machine only slows it.
 - An export or a report's command is stopped by SIGTERM, and SIGKILL 2 s later, along with all that
   it started. It fails if it leaves a process running 2 s after it exits, or reads the terminal.
-- A report with a command runs a helper, `/proc/self/exe --keep-pipe`. If the report is killed, its
-  command gets SIGKILL at once, and the helper holds that command's input open for 2 s more.
+- A report's command is run by a helper, `/proc/self/exe --keep-command`. If the report is killed,
+  its command gets SIGKILL at once, even while it's cleaning up. If the helper is, the command fails.
+- Before a command gets SIGTERM or SIGKILL, its processes are suspended for a moment, and a /bin/sh
+  holds each of their pipes open until they have gone. So SIGTERM comes with SIGCONT.
 - The export's errors go to the server's standard error, and a command's go to its report's. A
   command runs as the report's user, in its folder and with its variables.
 - A command has to read all of its input, so `head` isn't supported. It fails its report if it exits

@@ -45,6 +45,20 @@ first rows, use `sed -n 1,10p`, which reads to the end. To start over, a command
 again, so it should be safe to repeat. After wrapping around, it gets the rows that it missed all
 together, once they have been checked, so no run of it gets a row twice.
 
+**A command that's stopped** gets SIGTERM, with all that it started, and SIGKILL 2 s later. If its
+report is killed, it gets SIGKILL at once. Either way, the pipes between its stages are held open
+until they have all gone, so none takes part of the rows for all of them. A stage that outlives
+SIGTERM waits for more input until it's killed. If a shell that traps SIGTERM was waiting for that
+stage, the shell then gets its own 2 s. A stage can still see its input end early if:
+- it catches SIGTERM, and is reading the output of a process that it started, other than as its
+  standard input. A shell with a trap does that in `rows=$(cat)`, and couldn't clean up if that pipe
+  were held. So have the trap exit. This doesn't happen when the report is killed.
+- it outlives SIGTERM, and its input isn't a pipe or a named pipe, but a socket, as in ksh93's
+  pipelines, or a file. Nor does this happen when the report is killed.
+- the stage that feeds it runs as another user, or hides its files in /proc as a set-id program does
+- the helper that runs the command is killed too, can't start /bin/sh, or lacks the /proc of Linux
+  5.14 or later, with its `children` files
+
 **A batch** runs named reports that agree with each other: they join at the same row of the same
 pass, and start over together, so they all get the very same rows. If any is ordered, they all wait
 for a fresh pass. Its plan is a CSV file in UTF-8, with the header `name,columns,ordered,command`:
@@ -185,7 +199,7 @@ Nothing is proved not to panic.
 - that the scan is handed every parsed row, and each request as it was made
 - the rows' way from the queue through sockets, pipes and files, and dropping them on a start-over
 - that a command has emptied its pipe, and that a failure leaves an earlier result alone
-- that a command gets no unchecked rows, and that its input doesn't end early
+- that a command gets no unchecked rows, that no stage's input ends early, and that it can clean up
 - that a stall is noticed on time, and that a process which is told to stop does so
 - that the limit on room is `--backlog`, and that a report which is too far behind is told so, and
   has its file freed

@@ -4,11 +4,13 @@ stet 55 sha384:26ddffcae810c9e652173bd82c143449b901fbec22662ef3d37be99e9c436ea6b
 limits src/main.stet
   may connect to $--socket
   may listen on $--socket
-  // The server counts the files that it was started with, and a batch reads the server's limit.
+  // The server counts the files that it was started with, a batch reads the server's limit, and a
+  // command's keeper finds its processes and their pipes.
   may read /proc
   // This is the plan of a batch.
   may read $1
   may edit $--out, $TMPDIR, /tmp
-  // The user chooses the export, and each report's command.
+  // The user chooses the export, and each report's command. A keeper also runs /bin/sh, to open its
+  // command's pipes through /proc.
   may run anything
   only src/command may use exec.any_program

@@ -1,4 +1,5 @@
 // A program that the user named, to run as the export or as a report.
+import bytes { Bytes }
 import children { Children }
 import exec
 
@@ -14,6 +15,8 @@ pub const key = 0
 
 pub data UserCommand { program: Text, arguments: List<Text> }
 
+pub UserCommand is Bytes
+
 // Returns a set with just this program in it. A failure to start shows up as its exit.
 pub fn UserCommand.start(self, options: exec.Start) -> Children<Int> {
   started = exec.start(exec.any_program(@program, @arguments), exec.Start { ..options, group })
@@ -24,6 +27,12 @@ pub fn UserCommand.start(self, options: exec.Start) -> Children<Int> {
 
 // It exited with 0 by itself, and left no process behind that may have had more to print.
 pub spec fn ended_cleanly(run: exec.RunResult) -> Bool { run.status is :exited(0) and run.complete }
+
+pub spec fn has_seen_clean_exit() -> Bool {
+  any Children<Int>.next(_) returned event {
+    event is some(:exited(_, exit)) and ended_cleanly(exit)
+  }
+}
 
 // Returns why a program's output can't be trusted, or none if it succeeded.
 pub fn failure_of(run: exec.RunResult) -> Text? {

@@ -8,7 +8,7 @@ import net
 import system
 import tasks
 import ./command { UserCommand }
-import ./pipe_keeper { PipeKeeper }
+import ./keeper { Keeper }
 import ./retry { FailedTry }
 
 // Whether the command was given all of its rows, or has to start over.
@@ -24,13 +24,12 @@ pub fn run<E>(
   draft: io.File,
   supply: fn(net.Conn) -> Ending fails E,
 ) -> Ending {
-  claim if succeeds and result is :complete { has_seen_clean_exit() }
+  claim if succeeds and result is :complete { command.has_seen_clean_exit() }
 
   // The read end stays open here too, to see afterward whether the command left any rows unread.
   :ok(read_end, write_end) = Exec.pipe() else fail error.other("couldn't make a pipe")
-  keeper = PipeKeeper.start(write_end)
-  options = exec.Start { input: :conn(read_end.id()), output: :pipe, error: :inherit }
-  var running = Run { process: report.start(options) }
+  var (keeping, process) = keeper.start(report, read_end, write_end)
+  var running = Run { process }
 
   // The input is only closed after the last row. A command that's being stopped mustn't see it
   // end, or it would take the rows so far for all of them.
@@ -39,7 +38,7 @@ pub fn run<E>(
     () => {
       supplied = supply(write_end)
       if supplied is :complete {
-        keeper.let_go()
+        keeping.end_input()
         Net.close(write_end)
         _ = tasks.sleep(forever)  // The command's exit cancels this.
       }
@@ -48,21 +47,18 @@ pub fn run<E>(
     },
     (edit watched) => watched.copy_output(draft),
   ) catch e {
-    running.process.stop_all()
+    keeping.stop(edit running.process)
     if running.outcome is :running { fail e }
-    running.outcome.explain()
+    running.outcome.explain(edit keeping)
   }
 
-  running.process.stop_all()
+  keeping.stop(edit running.process)
   if ending is :start_over { return :start_over }
-  if not running.outcome.is_success() or not is_drained(read_end) { running.outcome.explain() }
-  :complete
-}
-
-pub spec fn has_seen_clean_exit() -> Bool {
-  any Children<Int>.next(_) returned event {
-    event is some(:exited(_, exit)) and command.ended_cleanly(exit)
+  if not running.outcome.is_success() or not is_drained(read_end) {
+    running.outcome.explain(edit keeping)
   }
+
+  :complete
 }
 
 // Returns when the command has exited, its output can't be kept or the task is canceled.
@@ -92,12 +88,12 @@ fn Outcome.is_success(self) -> Bool {
 }
 
 // Fails with the reason that this run has no result.
-fn Outcome.explain(self) -> never {
+fn Outcome.explain(self, edit keeping: Keeper) -> never {
   match self {
     :running => fail error.other("the report was interrupted")
     :lost_output(cause) => fail error.other("the result couldn't be kept: {cause}")
     :exited(result) => {
-      reason = command.failure_of(result) else "exited before it had read every row"
+      reason = keeping.failure_of(result) else "exited before it had read every row"
       fail FailedTry { cause: error.other("the report's command {system.unquoted_line(reason)}") }
     }
   }

@@ -12,8 +12,8 @@ import ./columns { ColumnList }
 import ./command { UserCommand }
 import ./destination
 import ./exporter
+import ./keeper
 import ./outbox
-import ./pipe_keeper
 import ./plan
 import ./progress
 import ./report
@@ -178,10 +178,7 @@ fn run(options: Options) -> u8 {
 }
 
 fn main() -> u8 {
-  if pipe_keeper.is_this_process() {
-    pipe_keeper.hold_until_killed()
-    return 0
-  }
+  if keeper.is_this_process() { return keeper.run() }
 
   options = cli.read<Options>("sharescan", reject_repeats: true) catch e { return cli.report(e) }
   run(options) catch e { io.report(1, "sharescan: {e}") }

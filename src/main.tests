@@ -29,15 +29,43 @@ fn export_script(version: Str, grade: Str = "A", code: Int = 0) -> Script {
   script
 }
 
-// The commands that reports run.
+// A simulated process doesn't inherit a pipe as its input, so a command reads its keeper's by this.
+data ParentsInput {}
+
+ParentsInput is Stdin {
+  fn read(self, max_bytes: Int) -> Stdin.read {
+    parent = exec.Mains.with_pid(Process.identity().parent) else return :canceled
+    exec.input_of(parent, max_bytes)
+  }
+
+  fn read_into(self, edit into: [u8]) -> Stdin.read_into {
+    match @read(into.size) {
+      :ok(bytes) => {
+        for at, byte in bytes { into[at] = byte }
+        :ok(bytes.size)
+      }
+      :closed => :closed
+      else => :canceled
+    }
+  }
+
+  fn open_file(self) -> Stdin.open_file { :stream }
+  fn stat_file(self) -> Stdin.stat_file { :stream }
+}
+
 fn report_program(name: Str) -> u8 {
+  if name == "/proc/self/exe" { return main() }
+  with Stdin = ParentsInput {} { fake_command(name) }
+}
+
+// The commands that reports run.
+fn fake_command(name: Str) -> u8 {
   match name {
-    "/proc/self/exe" => return main()
-    "/bin/sh" => return report_program(Env.args()[1])
+    "/bin/sh" => return fake_command(Env.args()[1])
     "hang" => _ = tasks.sleep(forever)
     "sleepy" => {
       _ = tasks.sleep(1m)
-      return report_program("cat")
+      return fake_command("cat")
     }
     "quit" => return 0
     "head" => for _ in 0..2 {
@@ -1181,7 +1209,10 @@ test "a command that always fails is run once more than the retries, a second ap
     ("broken", command_failed),
     ("quit", "the report's command exited before it had read every row"),
   )
-  with_flaky_server(failures: 0, "--gather 0s", _ => {
+
+  // `quit` has to exit before its rows come, since a simulated pipe doesn't keep what's left
+  // unread.
+  with_flaky_server(failures: 0, "--gather 100ms", _ => {
     running = start_report("--retries 2 {program}")
     expect running.wait_for_exit(1999ms) is none and running.wait_for_exit(500ms) == 1
     expect running.stderr() == "{trying_again(message, times: 2)}sharescan: {message}\n"

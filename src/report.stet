@@ -117,7 +117,7 @@ fn produce_result(edit rows: Feed, filter: UserCommand?) -> io.File {
     (old rows).is_complete() or Client.next<Delivery> returned :complete
   }
 
-  claim if succeeds and filter is not none { consumer.has_seen_clean_exit() }
+  claim if succeeds and filter is not none { command.has_seen_clean_exit() }
 
   loop {
     invariant if rows.is_complete() {

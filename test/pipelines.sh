@@ -73,6 +73,13 @@ for ending in 'kill -'{KILL,TERM,USR1}' $running' 'kill $running; sleep 1; kill 
   wait
 done
 
+# This one makes pipelines all the time, so the signal may come at any point in setting one up.
+for _ in 1 2 3 4; do
+  try "$nothing_seen" 'kill $running' 'trap "" TERM; : > seen; while :; do
+    env --default-signal echo end | { read -r _ || echo cut short >> seen; }; done'
+done
+wait
+
 # That lasts until the command has ended, even if it has been given every row.
 for signal in KILL TERM; do
   try "$nothing_seen" "touch ../end; wait_for test -e read; kill -$signal \$running" \
