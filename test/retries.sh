@@ -124,3 +124,27 @@ exits 0 batch --retries 3 -o results plan.csv
 table_is {all,quit0,quit1,quit2,quit3},ok,1000003,7,
 for n in 0 1 2 3; do cksum < results/all | cmp - "results/quit$n"; done
 summary_has 'passes run: 2'
+
+# A late batch's second pass changes and then fails, while a command is too slow to hear of either.
+fresh "$small"
+cat > export.sh <<'END'
+echo >> passes
+case $(wc -l < passes) in
+  1) printf '#version 7\nid\n1\n'; until test -e began; do sleep 0.05; done; seq 2 200000 ;;
+  2) printf '#version 8\nid\n'; exit 1 ;;
+  *) printf '#version 8\nid\n'; seq 200000 ;;
+esac
+END
+report > /dev/null &
+wait_for summary_has 'rows exported: 1'
+write_plan plain,,, 'locked,,,[ -e tried ] || { touch tried; sleep 5; exit 3; }; wc -l'
+exits 0 batch --retries 1 -o results plan.csv &
+wait_for summary_has 'reports reading: 3'
+touch began
+wait $!
+table_is plain,ok,200000,8, locked,ok,200000,8,
+has_lines results/locked 200001
+retried 2
+grep -q 'plain.*trying again' err
+grep -q 'locked.*trying again' err
+summary_has 'passes run: 3'
