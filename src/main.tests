@@ -67,6 +67,12 @@ fn fake_command(name: Str) -> u8 {
       _ = tasks.sleep(1m)
       return fake_command("cat")
     }
+    // Its first try takes a minute to fail, and reads nothing.
+    "locked" => {
+      if not is_first_try(name) { return fake_command("cat") }
+      _ = tasks.sleep(1m)
+      return 4
+    }
     "quit" => return 0
     "head" => for _ in 0..2 {
       _ = io.read_stdin_line(100) catch _ { return 9 }
@@ -1417,6 +1423,56 @@ test "however tries fail, a batch's results agree, and no report is tried too of
       expect result.words().map(word => copy word).sorted()
         == [0, 1, 2].map(row => "{result[..1]}{row}")
     }
+  })
+}
+
+// One run of an export, with more rows than a command's pipe holds.
+data LongRun { version: Bool, is_empty: Bool, has_failed: Bool }
+
+fn LongRun.rows(self) -> Text {
+  if @is_empty { "" } else { "first\n{"x".repeat(200_000)}\n" }
+}
+
+fn LongRun.script(self) -> Script {
+  (first, rest) = (@rows().first_bytes(6), @rows().trim_prefix("first\n"))
+  Script {
+    steps: [:stdout("#version {@version}\ntext\n{first}"), :sleep(1s), :stdout(rest)],
+    code: if @has_failed { 1 } else { 0 },
+  }
+}
+
+test "whatever the export did during a report's first try, one retry is enough" (
+  runs: [LongRun; 4],
+  is_late: Bool,
+  has_company: Bool,
+) {
+  with_server(_ => {
+    Exec.register("export", LongRun { ..runs[0], is_empty: false }.script())
+    if is_late {
+      _ = start_report("")
+      scenarios.wait(500ms)
+    }
+
+    var plan: List<Text> = ["locked,,,locked"]
+    if has_company { plan.push("plain,,,") }
+    running = start_batch(plan, retries: 1)
+
+    // From 20 s on, every pass ends well.
+    for run in runs[1..] {
+      scenarios.wait(1s)
+      Exec.register("export", run.script())
+    }
+
+    scenarios.wait(17s)
+    last = LongRun { version: true, is_empty: false, has_failed: false }
+    Exec.register("export", last.script())
+
+    ended = outcome(running)
+    expect ended.stdout.contains("\nlocked,ok,") and ended.stderr.count("locked: ") == 1
+    expect runs_of("locked") == 2
+    saved = read_file("results/locked") else panic("it's ok")
+    expect saved == "text\n" or saved.lines().sorted() == "text\n{last.rows()}".lines().sorted()
+    expect read_file("results/plain") is none or read_file("results/plain") == saved
   })
 }
 
