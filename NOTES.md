@@ -32,6 +32,7 @@ None.
 15. A result comes from one try alone, which got every row exactly once. Nothing from a failed try
     is printed as a result or saved.
 16. No report is tried more than `--retries` + 1 times, or again once it has succeeded.
+17. A failed try uses up just one retry. A pass that failed before a try began never fails that try.
 
 ## Other rules
 - The export prints CSV with a header, after an optional first line `#version TEXT`.
@@ -51,10 +52,14 @@ None.
 - A report that has a retry left waits 1 s and tries again, if its pass or its command failed in any
   way. Every other failure is final, even between tries. Starting over doesn't use up a retry.
 - A lone report gives up its place at the server between tries, and a batch's report keeps it.
-- A batch's reports whose pass failed join another together, 1 s later, however slow any of them is.
+- A batch's reports whose pass failed join another together, 1.25 s later, however slow any of them
+  is. But once more passes have failed in each one's try than it has retries left, they wait until
+  one begins its next try. So a slow report may get a pass after a quick one has run out of retries.
+- A batch's next try begins when the server hears of it, after the 1 s wait. Its command only starts
+  once the report has read all that the server had for it by then.
 - Because of rule 11, a batch's report whose command failed is given the same rows again, and no new
-  pass. It reads on while it waits, and if that pass fails meanwhile, it uses up no second retry.
-  It's a slow report while its command catches up, and fails for good if its rows can't be kept.
+  pass, unless that pass has failed or changed meanwhile. It reads on while it waits, and is a slow
+  report while its command catches up.
 - A pass also fails if the export goes for `--stall` without printing to standard output or exiting.
   It has only exited once all that it started has. What it prints after it's stopped is ignored.
 - Nothing else has a time limit, including a report. A busy machine only slows it.
@@ -75,6 +80,7 @@ None.
   Blank lines are skipped, unless the export has one column, where they're empty cells.
 - The umask decides who may connect.
 - A client is dropped if its call is invalid or over 1 MiB, or it sends more once that's handled.
+  A batch's report may still call once for each of its retries.
 - A slow report's room is the most that has waited for it on disk since it last caught up, in whole
   blocks of 4096 bytes. To choose who is too far behind, the rows that wouldn't fit are counted too.
 - A report can be too far behind until it has read its last row, even if its own pass has ended.

@@ -93,7 +93,8 @@ fails, in any way, and says so on standard error:
 sharescan: grades.csv: the export exited with code 1; trying again
 ```
 
-A new try runs the command anew, on the header and every row. Starting over doesn't use up a retry.
+A new try runs the command anew, on the header and every row. A failed try uses up just one retry,
+and a pass that failed before a try began never fails that try. Starting over doesn't use up a retry.
 Any other failure is final: a wrong column, being too far behind, a result that can't be saved, a
 lost server or "too many". The exit code and the table go by each report's last try.
 - **A lone report** asks the server again, and may get newer rows. In the summary, each try counts
@@ -121,7 +122,8 @@ all of them together, or `--backlog MB`. When more wouldn't fit, the report that
 fails with "too far behind", or in a tie, the later arrival. Its room is freed at once, but it only
 finds out when it has read the rows that were already on their way. The limit doesn't cover:
 - what each report keeps in its own `$TMPDIR`: its unfinished result, the rows that it missed,
-  until they're checked, and in a batch with retries, its command's rows
+  until they're checked, and in a batch with retries, its command's rows and any that come between
+  tries
 - what the export and the reports' commands write themselves, or the file system's own records
 - memory: the server holds 256 KiB of rows for each report, or more if they're huge, and its socket
   holds about as much
@@ -211,7 +213,8 @@ Nothing is proved not to panic.
 - that a batch waits for files without being split or stuck, and that its reports stop with it
 - that a batch which could never fit is refused, even while the server is full
 - that each report's N is `--retries`, and that a try only reruns its command if the export changed
-- which failures are tried again, and that the next try and its pass come after 1 s
+- which failures are tried again, that the next try and its pass come after 1 s, and that an earlier
+  pass never fails that try
 - that a result has nothing from a failed try, and that a batch's command is given the same rows in
   its next one
 - a batch's table, including that a report is `ok` just when its own result was saved

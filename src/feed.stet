@@ -8,6 +8,7 @@ import tasks
 import ./client { Client }
 import ./consumer { Ending }
 import ./outbox { Delivery, Tally }
+import ./protocol
 import ./retry { FailedTry }
 
 // A command that exits interrupts its feed at any point. So what the server has said is recorded
@@ -16,14 +17,16 @@ type State = open | complete | changed | pass_failed(error.Error) | failed(error
 
 pub type Feed {
   client: Client,
-  passed_on: io.File?,  // a copy of the rows that have left, if another try may need them
+  keeps_rows: Bool,        // whether another try may need the rows that have been passed on
+  earlier_rows: io.File?,  // those, and any that came between tries
   unchecked: io.File,
   pub readonly tally: Tally? = none,
   state: State = :open,
 }
 
 pub fn Feed.new(take client: Client, keeps_rows: Bool) -> Feed {
-  Feed { client, passed_on: if keeps_rows { new_file() } else { none }, unchecked: new_file() }
+  earlier_rows = if keeps_rows { new_file() } else { none }
+  Feed { client, keeps_rows, earlier_rows, unchecked: new_file() }
 }
 
 fn new_file() -> io.File { file_changes.create_unnamed(io.temp_folder()) }
@@ -35,7 +38,7 @@ pub fn Feed.close(self) { Net.close(@client.connection) }
 // Call this before each `relay`. It drops the rows of a pass that has changed or failed.
 pub fn Feed.drop_spoiled_rows(edit self) {
   if @state is not :changed | :pass_failed(_) { return }
-  if @passed_on is not none { @passed_on = new_file() }
+  if @earlier_rows is not none { @earlier_rows = new_file() }
   @unchecked = new_file()
   @state = :open
 }
@@ -55,11 +58,12 @@ pub fn Feed.relay<E>(edit self, add: fn([u8]) fails E) -> Ending {
     (old self).is_complete() or Client.next<Delivery> returned :complete
   }
 
-  if @passed_on is some(file) {
-    var earlier_rows = file.reader()
-    while earlier_rows.next() is some(piece) { add(piece) }
+  if @earlier_rows is some(file) {
+    var reader = file.reader()
+    while reader.next() is some(piece) { add(piece) }
   }
 
+  if not @keeps_rows { @earlier_rows = none }
   loop {
     invariant if @state is :complete {
       old @state is :complete or last Client.next<Delivery> returned :complete
@@ -72,7 +76,7 @@ pub fn Feed.relay<E>(edit self, add: fn([u8]) fails E) -> Ending {
     }
 
     match @state {
-      :open => if @receive() is some(text) { add(text) }
+      :open => if @record(@client.next<Delivery>()) is some(text) { add(text) }
       :complete => {
         @unchecked.read_with(add)
         return :complete
@@ -84,36 +88,51 @@ pub fn Feed.relay<E>(edit self, add: fn([u8]) fails E) -> Ending {
   }
 }
 
-// Waits between two tries. If the first left its pass unfinished, this reads on, so that the report
-// doesn't fall behind. It stops if that pass fails, since the next one is the next try's.
+// Waits between two tries, and reads on meanwhile, so that the report doesn't fall behind. It then
+// reads all that the server had for it, so that no pass which has already failed can fail the next.
 pub fn Feed.wait_to_retry(edit self) {
+  claim if succeeds {
+    last Client.next<Delivery> returned :new_try and @state is :open | :complete
+  }
+
   claim if @is_complete() {
     (old self).is_complete() or Client.next<Delivery> returned :complete
   }
 
+  if @earlier_rows is none { @earlier_rows = new_file() }
   tasks.cancel_when(
-    () => {
-      // Nothing follows `complete`, but that's how a lost server is noticed.
-      while @state is :open | :complete and not tasks.is_canceled() {
-        _ = @receive() catch e {
-          if not tasks.is_canceled() { fail e }
-        }
+    () => while not tasks.is_canceled() {
+      _ = @read_between_tries() catch e {
+        if not tasks.is_canceled() { fail e }
       }
-
-      if @state is :failed(cause) { fail cause }
-      _ = tasks.sleep(forever)
     },
     () => _ = tasks.sleep(retry.delay),
   )
 
   retry.stop_if_interrupted()
+  @client.send(:try_again) catch _ {}  // If the server has gone, reading says so.
+  while not @read_between_tries() {}
 }
 
-// Takes one message from the server, and returns any CSV that may be passed on now.
-fn Feed.receive(edit self) -> Text? {
-  match @client.next<Delivery>() {
+// Takes one message from the server, and returns whether that was the start of the next try.
+fn Feed.read_between_tries(edit self) -> Bool {
+  claim if succeeds and result {
+    last Client.next<Delivery> returned :new_try and @state is :open | :complete
+  }
+
+  if @state is :failed(cause) { fail cause }
+  @drop_spoiled_rows()
+  delivery = @client.next<Delivery>()
+  if delivery is :new_try { return true }
+  _ = @record(delivery)
+  false
+}
+
+// Returns any CSV that may be passed on now.
+fn Feed.record(edit self, take delivery: Delivery) -> Text? {
+  match take delivery {
     :csv(text) => {
-      if @passed_on is some(file) { keep(file, text, edit @state) }
+      if @earlier_rows is some(file) { keep(file, text, edit @state) }
       return text
     }
     :unchecked_csv(text) => keep(@unchecked, text, edit @state)
@@ -122,6 +141,7 @@ fn Feed.receive(edit self) -> Text? {
     :complete => @state = :complete
     :failed(reason) => @state = :failed(error.other(system.unquoted_line(reason)))
     :pass_failed(reason) => @state = :pass_failed(error.other(system.unquoted_line(reason)))
+    :new_try => fail protocol.BadMessage {}
   }
 
   none

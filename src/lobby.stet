@@ -42,6 +42,10 @@ pub fn Lobby.remove_client(edit self, id: Int) {
 
 pub fn Lobby.is_seated(self, id: Int) -> Bool { @parties.any(party => party.seated.has(id)) }
 
+pub fn Lobby.batch_of(self, id: Int) -> Batch? {
+  @parties.first_where(party => party.seated.has(id))?.batch
+}
+
 // Its batch has all its places, and only waits for its reports to be ready.
 pub fn Lobby.is_taken_on(self, id: Int) -> Bool {
   @parties.any(party => party.missing == 0 and party.seated.has(id))

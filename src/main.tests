@@ -786,6 +786,28 @@ test "a seated client that makes another call is dropped" {
   }))
 }
 
+test "a batch's report may try again before the rest are ready, but no more often than it may" {
+  batch = Batch { key: 1, size: 2, is_ordered: false, retries: 1 }
+  with_server(_ => main_host().run_function(() => {
+    Exec.register("export", Script { code: 1 })
+    var first = client.Client.call("scan.sock", :open_batch(batch))
+    expect first.next<Admission>() is :seated
+    var second = client.Client.call("scan.sock", :join_batch(batch.key))
+    expect second.next<Admission>() is :seated
+
+    first.connection.add(protocol.encode(Call.ready([])) + protocol.encode(Call.try_again))
+    expect first.next<Delivery>() is :new_try
+    second.send(:ready([]))
+    expect first.next<Delivery>() is :pass_failed(_) and second.next<Delivery>() is :pass_failed(_)
+    expect client.ask_for_summary("scan.sock").reports_dropped == 1
+
+    first.send(:try_again)
+    second.send(each(Call.ready([]), :report(Request {})))
+    expect first.next<Delivery>() fails error.Error { .. }
+    expect second.next<Delivery>() fails error.Error { .. }
+  }))
+}
+
 // The ticket's small export, which pauses after its first row.
 fn grades_script(first_line: Str = "#version 7\n", last_grade: Str = "A") -> Script {
   Script {
@@ -1473,6 +1495,15 @@ test "whatever the export did during a report's first try, one retry is enough" 
     saved = read_file("results/locked") else panic("it's ok")
     expect saved == "text\n" or saved.lines().sorted() == "text\n{last.rows()}".lines().sorted()
     expect read_file("results/plain") is none or read_file("results/plain") == saved
+  })
+}
+
+test "a hung command doesn't keep a broken export running" {
+  with_server(_ => {
+    Exec.register("export", LongRun { version: true, is_empty: false, has_failed: true }.script())
+    _ = start_batch(["slow,,,hang"], retries: 2)
+    scenarios.wait(10m)
+    expect summary_has("passes run: 3")
   })
 }
 

@@ -4,8 +4,8 @@ import bytes { Bytes }
 // How many rows a report was given, and their version.
 pub data Tally { rows: Size, version: Text? }
 
-// What a report is sent. `complete` or `failed` comes last. So does `pass_failed`, unless the
-// report's batch has a retry left, and then another pass follows.
+// What a report is sent. `complete` or `failed` comes last, apart from `new_try`. So does
+// `pass_failed`, unless it's a batch's report with a retry left, and then another pass follows.
 pub type Delivery =
   | csv(Text)            // the header, or some whole rows
   | unchecked_csv(Text)  // rows from the next pass, which may not be the ones that it missed
@@ -14,6 +14,7 @@ pub type Delivery =
   | failed(reason: Text)
   | tally(Tally)               // A batch's report gets this just before `complete`.
   | pass_failed(reason: Text)  // Unlike `failed`, this is worth another try.
+  | new_try                    // What came before this happened before its latest try began.
 
 pub Delivery is Bytes
 
@@ -73,7 +74,7 @@ spec fn csv_in(deliveries: [(Int, Delivery)], id: Int) -> [u8] {
 spec fn csv_after(held: [u8], delivery: Delivery) -> [u8] {
   match delivery {
     :csv(text) | :unchecked_csv(text) => held + text.bytes
-    :tally(_) | :complete => held
+    :tally(_) | :complete | :new_try => held
     :start_over | :failed(_) | :pass_failed(_) => []
   }
 }

@@ -2,7 +2,8 @@
 // Summary, or a report's Deliveries, and the client then closes the connection.
 //
 // A batch has a connection for each report. That begins with `open_batch` or `join_batch`, whose
-// answer is an Admission. Once they're all seated, each sends `ready`, in place of `report`.
+// answer is an Admission. Once they're all seated, each sends `ready`, in place of `report`. It
+// then sends `try_again` for each retry, and the answer, `new_try`, comes among its Deliveries.
 //
 // Each message follows its length, so one that was cut short is never taken for a whole one.
 import bytes { Anywhere, Bytes }
@@ -17,6 +18,7 @@ pub type Call =
   | open_batch(Batch)
   | join_batch(key: Int)
   | ready(columns: List<Text>)
+  | try_again
 
 pub Call is Bytes
 

@@ -8,6 +8,10 @@ pub type Retries = Int where 0 <= it <= 100, "has to be from 0 to 100"
 // How long a report waits between tries.
 pub const delay = 1s
 
+// How long a batch rests after a failed pass. It's a little longer, so that the reports which keep
+// up have begun their next try by the next pass, and are all tried as often if that fails too.
+pub const rest = delay + 250ms
+
 // A report's pass or its command has failed. Any other failure is final.
 pub data FailedTry { cause: error.Error }
 

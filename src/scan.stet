@@ -102,8 +102,8 @@ pub fn Scan.add_report(edit self, id: Int, request: Request) {
 }
 
 // Which rows a report takes only depends on when it came, and on whether it's ordered. So these
-// join together, and stay together until they fail. The first `retries` passes that fail only make
-// them rest, so that the quick ones can try again without waiting for the slow ones to find out.
+// join together, and stay together until they fail. A failed pass only makes those with a retry
+// left rest, so that the quick ones can try again without waiting for the slow ones to find out.
 pub fn Scan.add_batch(edit self, members: [Member], is_ordered: Bool, retries: Size = 0) {
   proved require every member in members { not @ids.has(member.id) }
   proved require have_own_ids(members)
@@ -146,6 +146,12 @@ fn Scan.add(edit self, take report: Report) {
   @ids = proof_only(@ids + [report.id])
   if @phase is :streaming(pass) { report.join_if_allowed(pass, edit @outbox) }
   @reports.push(report)
+}
+
+// A batch's report has begun another try. This does nothing if it had already finished.
+pub fn Scan.begin_try(edit self, id: Int, retries_left: Size) {
+  position = @reports.find_where(report => report.id == id) else return
+  @reports[position].begin_try(retries_left)
 }
 
 // The report has gone away. This does nothing if it had already finished.
@@ -312,7 +318,7 @@ pub fn Scan.fail_pass(edit self, reason: Str, now: MonotonicTime) {
   require @phase is not :idle
   claim @phase is :idle
 
-  retry_at = now + retry.delay
+  retry_at = now + retry.rest
   for done, edit report in @reports {
     invariant every at, other in @reports {
       earlier = (old @reports)[at]
@@ -338,17 +344,23 @@ pub fn Scan.fail_pass(edit self, reason: Str, now: MonotonicTime) {
 
 // When `resume_rested` will next have something to do.
 pub fn Scan.next_resume(self) -> MonotonicTime? {
-  @reports.filter_map(report => report.resumes_at()).min()
+  @reports.filter_map(report => report.needs_pass_at()).min()
 }
 
-// Those whose rest is over join a pass, as if they had just come.
+// A batch whose rest is over joins a pass as if it had just come, once any of its reports needs
+// one.
 pub fn Scan.resume_rested(edit self, now: MonotonicTime) {
-  // None is left resting for longer, and none is resumed early.
+  // None that needs a pass is left resting for longer, and none is resumed early.
   claim every report in @reports {
-    if report.resumes_at() is some(time) { time > now }
+    if report.needs_pass_at() is some(time) { time > now }
   }
 
   claim before Report.resume(report) { report.resumes_at() is some(time) and time <= now }
+
+  var due = Set<Int?>()
+  for report in @reports {
+    if report.needs_pass_at() is some(time) and time <= now { due.add(report.batch) }
+  }
 
   for done, edit report in @reports {
     invariant have_been_sent(@reports, @ids, @outbox)
@@ -357,7 +369,7 @@ pub fn Scan.resume_rested(edit self, now: MonotonicTime) {
       earlier = (old @reports)[at]
       other.has_moved(
         earlier,
-        if at < done {
+        if at < done and due.has(earlier.batch) {
           earlier.standing().after_resume(now, streaming_pass(@phase))
         } else {
           earlier.standing()
@@ -365,7 +377,7 @@ pub fn Scan.resume_rested(edit self, now: MonotonicTime) {
       )
     }
 
-    if report.resumes_at() is some(time) and time <= now {
+    if report.resumes_at() is some(time) and time <= now and due.has(report.batch) {
       report.resume()
       if @phase is :streaming(pass) { report.join_if_allowed(pass, edit @outbox) }
     }

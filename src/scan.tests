@@ -18,6 +18,7 @@ fn Scan.sent_to(self, id: Int) -> Text {
     :start_over => "START-OVER"
     :tally(tally) => "{tally.rows} OF {tally.version else "NONE"}"
     :complete => "COMPLETE"
+    :new_try => panic("the server sends that")
     :failed(reason) => "FAILED: {reason}"
     :pass_failed(reason) => "PASS FAILED: {reason}"
   })
@@ -200,25 +201,49 @@ test "a batch wraps around, waits or starts over as one, and a wrong column fail
   expect scan.summary().reports_supplied == 3 and scan.summary().reports_dropped == 1
 }
 
-test "a batch rests for a second when its pass fails, until it has no retries left" {
-  start = Clock.monotonic()
+// Reports 2 and 4 have one retry, and their pass failed at `start`.
+fn scan_with_resting_batch(start: MonotonicTime) -> Scan {
   var scan = Scan.new()
   scan.add_batch(batch, is_ordered: false, retries: 1)
   scan.begin("1")
   scan.export("a")
   scan.fail_pass("it broke", start)
-  expect scan.next_resume() == start + 1s and scan.summary().reports_waiting == 2
+  scan
+}
 
-  scan.resume_rested(start + 999ms)
+test "a batch rests when its pass fails, until it has no retries left" {
+  start = Clock.monotonic()
+  var scan = scan_with_resting_batch(start)
+  expect scan.next_resume() == start + 1250ms and scan.summary().reports_waiting == 2
+
+  for id in [2, 4] { scan.begin_try(id, retries_left: 0) }
+  scan.resume_rested(start + 1249ms)
   expect not scan.needs_new_pass()
-  scan.resume_rested(start + 1s)
+  scan.resume_rested(start + 1250ms)
   expect scan.needs_new_pass() and scan.next_resume() is none
 
   scan.begin("1")
-  scan.fail_pass("it broke again", start + 1s)
+  scan.fail_pass("it broke again", start + 2s)
   expected = "id a PASS FAILED: it broke id PASS FAILED: it broke again"
   expect scan.sent_to(2) == expected and scan.sent_to(4) == expected
   expect scan.next_resume() is none and scan.summary().reports_dropped == 3
+}
+
+test "a slow batch keeps its retry, and gets no more passes until one of its reports uses that" {
+  start = Clock.monotonic()
+  var scan = scan_with_resting_batch(start)
+  scan.resume_rested(start + 2s)
+  scan.begin("1")
+  scan.fail_pass("it broke again", start + 2s)
+  scan.resume_rested(start + 1h)
+  expect scan.next_resume() is none and not scan.needs_new_pass()
+
+  scan.begin_try(each(2, 4), retries_left: 0)
+  scan.resume_rested(start + 1h)
+  scan.begin("2")
+  scan.export("b")
+  scan.end_pass()
+  expect [2, 4].all(id => scan.sent_to(id).ends_with("broke again id b 1 OF 2 COMPLETE"))
 }
 
 test "a resting batch has nothing to do with others' passes, and then joins as a new one would" {
@@ -238,7 +263,7 @@ test "a resting batch has nothing to do with others' passes, and then joins as a
   scan.add_report(6, ids)
   scan.begin("2")
   scan.export("a")
-  scan.resume_rested(start + 1s)
+  scan.resume_rested(start + 1250ms)
   scan.export("b")
   scan.end_pass()
   scan.begin("2")

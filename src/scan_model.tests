@@ -18,6 +18,7 @@ type Step =
   | arrive(is_ordered: Bool, wants_version: Bool)
   | arrive_as_batch(is_ordered: Bool, wants_version: [Bool; 3], retries: FewRetries)
   | leave(id: u8)
+  | try_again(id: u8)
   | advance(rows: RowsAtOnce)
   | advance_one
   | change(Edition)
@@ -32,8 +33,9 @@ type Client {
   output: Text = "",
   start_overs: Size = 0,
   is_done: Bool = false,
-  passes_before: Size,  // how many had run when its latest try began
-  retries_left: Int = 0,
+  passes_before: Size,  // how many had run when it came, or its last rest ended
+  retries_left: Size = 0,
+  failed_passes: Size = 0,  // since its latest try began
   rests_until: MonotonicTime? = none,
   batch: Int? = none,
   tally: Tally? = none,
@@ -78,6 +80,7 @@ fn World.apply(edit self, step: Step) {
       @scan.remove_report(Int(id) % @clients.size)
       @clients[Int(id) % @clients.size].is_done = true
     }
+    :try_again(id) => if not @clients.is_empty() { @begin_try(Int(id) % @clients.size) }
     :advance(rows) => @advance(rows)
     :advance_one => @advance(1)
     :change(edition) => @edition = edition
@@ -85,8 +88,11 @@ fn World.apply(edit self, step: Step) {
     :wait_half_a_second => {
       @now += 500ms
       @scan.resume_rested(@now)
+      in_need = @clients
+        .filter(client => not client.is_done and client.failed_passes <= client.retries_left)
+        .map(client => client.batch)
       for edit client in @clients {
-        if client.rests_until == @now {
+        if client.rests_until is some(time) and time <= @now and in_need.has(client.batch) {
           (client.rests_until, client.passes_before) = (none, @scan.passes_run)
         }
       }
@@ -117,6 +123,13 @@ fn World.apply(edit self, step: Step) {
     == @clients.any(client => not client.is_done and client.rests_until is none)
 }
 
+fn World.begin_try(edit self, id: Int) {
+  edit client = @clients[id]
+  if client.retries_left == 0 { return }
+  (client.retries_left, client.failed_passes) = (client.retries_left - 1, 0)
+  @scan.begin_try(id, client.retries_left)
+}
+
 fn World.advance(edit self, count: Size) {
   edition = @running else return
   rows = edition.rows()
@@ -145,13 +158,15 @@ fn World.deliver(edit self, has_crashed: Bool) {
       :complete => expect @whole.any(edition => client.has_all_of(edition))
       :pass_failed(_) => {
         expect has_crashed
-        (client.output, client.rests_until) = ("", @now + 1s)
-        client.retries_left -= 1
+        (client.output, client.rests_until) = ("", @now + 1250ms)
+        client.failed_passes += 1
       }
       :failed(reason) => panic("every column is there, but {reason}")
+      :new_try => panic("the server sends that")
     }
 
-    client.is_done = delivery is :complete or client.retries_left < 0
+    client.is_done =
+      delivery is :complete or (delivery is :pass_failed(_) and client.retries_left == 0)
     expect client.start_overs <= 1 and @scan.passes_run <= client.passes_before + 3
   }
 }
@@ -179,7 +194,8 @@ test "every report that isn't failed by a crash gets one whole edition" (steps: 
   var world = World { scan: Scan.new(), now: Clock.monotonic() }
   world.apply(:arrive(is_ordered: true, wants_version: true))
   for step in steps { world.apply(step) }
-  for _ in 0..2 { world.apply(:wait_half_a_second) }
+  for id in 0..world.clients.size { world.begin_try(id) }
+  for _ in 0..3 { world.apply(:wait_half_a_second) }
   for _ in 0..30 { world.apply(:advance_one) }
   expect world.clients.all(client => client.is_done)
 

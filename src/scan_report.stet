@@ -13,7 +13,8 @@ pub type Report {
   pub readonly wanted: List<Text>,
   pub readonly batch: Int?,  // the id of its batch's first report, if it's in one
   pub readonly progress: Progress,
-  pub readonly retries_left: Size,  // how many more passes may fail, before it does
+  pub readonly retries_left: Size,  // how many more tries it may begin
+  pub readonly failed_passes: Size = 0,  // how many of its passes have failed since this try began
   positions: List<Size> = [],  // where the wanted columns are, in the pass that it joined
   pub readonly first_pass: Size? = none,  // the first pass that it joined, since any that failed
   // All the rows so far of the pass that it joined, including those that it missed.
@@ -47,7 +48,7 @@ pub type Report {
   claim every method {
     @id == old @id and @wanted == old @wanted and @batch == old @batch
   }
-  claim every method except [fail_pass] { @retries_left == old @retries_left }
+  claim every method except [begin_try] { @retries_left == old @retries_left }
 
 // The CSV that it holds is the wanted columns of the header, and of the rows that it has taken.
 pub spec fn Report.has_been_sent(self, text: [u8]) -> Bool {
@@ -229,21 +230,30 @@ fn Report.tally(self) -> Tally {
 
 pub fn Report.fail_pass(edit self, reason: Str, retry_at: MonotonicTime, edit outbox: Outbox) {
   claim @is_served(outbox, old outbox)
-  claim if old @retries_left == 0 {
-    @has_failed()
-  } else {
-    @resumes_at() == retry_at and @retries_left == old @retries_left - 1
-  }
+  claim if old @retries_left == 0 { @has_failed() } else { @resumes_at() == retry_at }
 
   if @retries_left == 0 {
     @progress.give_up()
   } else {
-    @retries_left -= 1
+    @failed_passes += 1
     @first_pass = none
     @progress.rest(retry_at)
   }
 
   outbox.send(@id, :pass_failed(reason))
+}
+
+pub fn Report.begin_try(edit self, retries_left: Size) {
+  claim @retries_left == retries_left and @failed_passes == 0
+
+  @retries_left = retries_left
+  @failed_passes = 0
+}
+
+// Passes are only run ahead of a slow report for as many tries as it has left. After that, it has
+// to begin one first. Otherwise a hung command would keep a broken export running forever.
+pub fn Report.needs_pass_at(self) -> MonotonicTime? {
+  if @failed_passes <= @retries_left { @resumes_at() } else { none }
 }
 
 pub fn Report.resumes_at(self) -> MonotonicTime? {

@@ -38,19 +38,25 @@ type Server {
   exporter: Exporter,
   connections: Conns<Int>,
   next_id: Int = 1,
-  // What has arrived so far from each client that hasn't finished making its call.
+  // What has arrived so far from each client that has a call to make.
   partial_calls: Map<Int, List<u8>> = Map(),
+  // A batch's report has an entry once it's ready, and may then only call to try again.
+  retries_left: Map<Int, Size> = Map(),
   lobby: Lobby,
   // Only the clients that have fallen behind have one.
   backlogs: Backlogs,
 }
   // No two reports ever have the same id.
-  claim every id in @scan.ids { id < @next_id and not @partial_calls.has(id) }
+  claim every id in @scan.ids { id < @next_id and not @may_ask_for_rows(id) }
   claim every id, _ in @partial_calls { id < @next_id }
   claim every id, _ in @lobby.ready {
-    id < @next_id and not @partial_calls.has(id) and not @scan.ids.has(id)
+    id < @next_id and not @may_ask_for_rows(id) and not @scan.ids.has(id)
   }
   claim @exporter.agrees_with(@scan)
+
+spec fn Server.may_ask_for_rows(self, id: Int) -> Bool {
+  @partial_calls.has(id) and not @retries_left.has(id)
+}
 
 // Serves until the task is canceled.
 pub fn serve(listener: net.Conn, settings: Settings) -> Summary {
@@ -76,6 +82,12 @@ fn Server.run_round(edit self, listener: net.Conn) {
   while @connections.next() is some(event) { @handle(event) }
   while @lobby.take_ready_batch() is some((batch, members)) {
     @scan.add_batch(members, batch.is_ordered, batch.retries)
+
+    // A command can fail while the rest of its batch is still getting ready.
+    for member in members {
+      left = @retries_left.get(member.id) else panic("it's ready")
+      if left < batch.retries { @scan.begin_try(member.id, left) }
+    }
   }
 
   @scan.resume_rested(Clock.monotonic())
@@ -122,8 +134,20 @@ fn Server.read_call(edit self, id: Int, received: [u8]) {
   call = protocol.take_message<Call>(edit pending) catch _ { return @disconnect(id) }
   match call {
     none => @partial_calls[id] = pending
-    some(:ready(columns)) if @lobby.is_seated(id) => @lobby.set_ready(id, columns)
-    some(:ready(_)) => @disconnect(id)
+    some(:try_again) if @retries_left.get(id) is some(left) and left > 0 => {
+      @retries_left[id] = left - 1
+      @partial_calls[id] = []
+      @scan.begin_try(id, left - 1)
+      @send(id, protocol.encode(Delivery.new_try))
+    }
+    some(_) if @retries_left.has(id) => @disconnect(id)
+    some(:ready(columns)) if @lobby.batch_of(id) is some(batch) => {
+      @retries_left[id] = batch.retries
+      @partial_calls[id] = []
+      @lobby.set_ready(id, columns)
+      @read_call(id, pending)  // A busy server may get its first retry along with this.
+    }
+    some(:ready(_) | :try_again) => @disconnect(id)
     some(_) if @lobby.is_seated(id) => @disconnect(id)
     some(:report(request)) => {
       @scan.add_report(id, request)
@@ -192,11 +216,12 @@ fn Server.disconnect(edit self, id: Int) {
 fn Server.free_place(edit self, id: Int) {
   if @lobby.is_taken_on(id) { @scan.count_early_drop() }
   @lobby.remove_client(id)
+  _ = @partial_calls.swap_remove(id)
+  _ = @retries_left.swap_remove(id)
   @forget(id)
 }
 
 fn Server.forget(edit self, id: Int) {
-  _ = @partial_calls.swap_remove(id)
   @backlogs.remove(id)
   @scan.remove_report(id)
 }
