@@ -1,0 +1,45 @@
+#!/bin/bash
+# A signal ends a lone report at once, whatever it's waiting for.
+set -Eeu
+trap 'echo "failed at line $LINENO"; cat log wrong' ERR
+
+. "$(dirname "$0")/helpers.sh"
+
+"$PROGRAM" serve -s scan.sock sh -c 'echo id; seq 200000' > /dev/null 2> log &
+trap 'kill $(jobs -p) 2> /dev/null || true' EXIT
+wait_for summary_has 'passes run: 0'
+top=$PWD
+
+start() { exec env --default-signal "$PROGRAM" report -s "$top/scan.sock" "$@" 2> err; }
+
+# stops_at_once SCRIPT: that starts a report in a folder with a named pipe, `pipe`.
+stops_at_once() {
+  local signal checks=()
+  for signal in 1 2 15; do
+    (
+      cd "$(mktemp -d "$top/case.XXXXXX")"
+      mkfifo pipe
+      eval "$1" &
+      sleep 1.5
+      began=$(date +%s%N) code=0
+      kill -$signal $!
+      wait $! 2> /dev/null || code=$?
+      test $code = $((128 + signal)) -a $(($(date +%s%N) - began)) -lt 1000000000 -a ! -s err ||
+        echo "signal $signal: $1" >> "$top/wrong"
+    ) &
+    checks+=($!)
+  done
+  wait "${checks[@]}"
+}
+
+: > wrong
+stops_at_once 'start -o pipe'
+stops_at_once 'exec 3<> pipe; start > pipe'
+diff /dev/null wrong
+
+# With no signal, it waits for as long as its reader takes.
+mkfifo pipe
+report -o pipe &
+sleep 2
+test "$(wc -l < pipe)" = 200001
+wait $!
