@@ -20,7 +20,7 @@ stops_at_once() {
       cd "$(mktemp -d "$top/case.XXXXXX")"
       mkfifo pipe
       eval "$1" &
-      sleep 1.5
+      sleep 1
       began=$(date +%s%N) code=0
       kill -$signal $!
       wait $! 2> /dev/null || code=$?
@@ -35,7 +35,24 @@ stops_at_once() {
 : > wrong
 stops_at_once 'start -o pipe'
 stops_at_once 'exec 3<> pipe; start > pipe'
+stops_at_once 'exec 3<> pipe; start -o pipe'
+stops_at_once 'exec 3<> pipe; start -o /dev/stdout > pipe'
+stops_at_once 'exec 3<> pipe; start -- cat > pipe'
+stops_at_once 'start -o late -- sh -c "cat; mkfifo late"'
+stops_at_once 'start -o result -- sleep 60'
 diff /dev/null wrong
+
+# A signal during a save leaves no hidden file, and the result is the old one or all of the new.
+mkdir results
+for delay in $(seq 0.26 0.005 0.36); do
+  echo old > results/saved
+  (start -o results/saved) &
+  sleep "$delay"
+  kill $! 2> /dev/null || true
+  wait $! || true
+  test "$(ls -A results)" = saved
+  wc -l < results/saved | grep -qxE '1|200001'
+done
 
 # With no signal, it waits for as long as its reader takes.
 mkfifo pipe
