@@ -102,6 +102,8 @@ None.
 - `--out` is refused at once if it can't be written. The result goes where that name leads when the
   report ends, and keeps the permissions that the file has then.
 - A link inside /tmp or `$TMPDIR` that leads out of it is refused, as `--out` or as `$TMPDIR`.
+- SIGINT, SIGTERM or SIGHUP ends a lone report at once, by that signal and with no message, even if
+  it's waiting on its output. It only takes the time to stop its command, or to tidy up a save.
 - SIGKILL during the save leaves a hidden temporary file beside the `--out` file.
 - If any report in a plan is ordered, they all wait as that does, even if it fails.
 - A batch waits until the server has two files for each of its reports. It asks every 100 ms, and

@@ -36,7 +36,9 @@ version line has a CR that isn't just before its LF.
 **A report** gets a header and its rows as CSV. That's its result, unless there's a command after
 `--`, which then reads them as they arrive, and prints the result. The result is printed, or saved
 with `-o`, only once the report has succeeded. The exit code is 0 for success, 1 for a failure and 2
-for a mistake in the command line, such as giving twice an option that takes a value.
+for a mistake in the command line, such as giving twice an option that takes a value. SIGINT, SIGTERM
+or SIGHUP ends it by that signal, as soon as its command has stopped, even if its output is a pipe
+that nobody reads.
 
 **A report's command** has to take every byte from its pipe, and exit with 0 after its input has
 ended. Whether it used those bytes can't be seen. So `head`, or any command that stops early, isn't

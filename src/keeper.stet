@@ -13,6 +13,7 @@ import tasks
 import ./client { Client }
 import ./command { UserCommand }
 import ./protocol
+import ./signals
 import ./stages { Stopper }
 
 // What the report tells its keeper. If their connection ends, the command is killed.
@@ -87,7 +88,7 @@ pub fn run() -> u8 {
   claim if result == 0 { command.has_seen_clean_exit() }
 
   // It only fails if the report has gone, and then there's nobody to tell.
-  has_succeeded = sockets.ignore_signals([:int, :term, :hup], () => run_command()) catch _ { false }
+  has_succeeded = sockets.ignore_signals(signals.stopping, () => run_command()) catch _ { false }
   if has_succeeded { 0 } else { 1 }
 }
 

@@ -21,6 +21,7 @@ import ./retry { Retries }
 import ./scan { Request }
 import ./scan_report
 import ./server
+import ./signals
 import ./open_files
 
 // The functions after `except` have claims about these calls, so nothing may go around them.
@@ -101,11 +102,6 @@ Batch is cli.Cli {
   out as "-o --out FOLDER", retries as "--retries N", plan as "PLAN"
 }
 
-const stop_signals: [unix.SignalKind] = [:int, :term, :hup]
-
-// After a signal, the work needs long enough to stop the programs that it started.
-const time_to_stop = command.grace * 3
-
 fn serve(socket: Path, options: Serve) {
   export = UserCommand { program: options.export.text(), arguments: options.arguments.texts() }
   settings = server.Settings {
@@ -116,7 +112,7 @@ fn serve(socket: Path, options: Serve) {
     max_clients: open_files.max_clients(),
   }
 
-  (summary, _) = sockets.until_signal(stop_signals, time_to_stop, () => {
+  (summary, _) = sockets.until_signal(signals.stopping, signals.time_to_stop, () => {
     listener = net.listen_at(socket)
     Log.line("listening at {socket.display()}")
     server.serve(listener, settings)
@@ -130,14 +126,7 @@ fn run_report(socket: Path, options: Report) {
     options.program.first().map(program => UserCommand { program, arguments: options.program[1..] })
   request = Request { columns: columns.wanted_by(options.columns), is_ordered: options.ordered }
   out = options.out?.path()
-  (_, received) = sockets.until_signal(stop_signals, time_to_stop, () => {
-    // A signal makes the report's waits fail, which isn't worth a message.
-    report.run(socket, request, filter, out, options.retries) catch e {
-      if not tasks.is_canceled() { fail e }
-    }
-  })
-
-  if received is some(signal) { Signals.exit_with_signal(signal) }
+  report.run(socket, request, filter, out, options.retries) catch signals.Interrupted(_) {}
 }
 
 fn run_batch(socket: Path, options: Batch) -> u8 {
@@ -146,7 +135,7 @@ fn run_batch(socket: Path, options: Batch) -> u8 {
   }
 
   folder = options.out.path()
-  (all_saved, received) = sockets.until_signal(stop_signals, time_to_stop, () => {
+  (all_saved, received) = sockets.until_signal(signals.stopping, signals.time_to_stop, () => {
     outcomes = batch.run(socket, folder, reports, options.retries)
     tasks.uncanceled(forever, () => io.write_stdout(batch.table_of(reports, outcomes)))
     outcomes.all(outcome => outcome is :saved(_))
@@ -158,7 +147,7 @@ fn run_batch(socket: Path, options: Batch) -> u8 {
 
 fn run_batch_report(options: BatchReport) {
   out = options.out.path()
-  _ = sockets.until_signal(stop_signals, time_to_stop, () => {
+  _ = sockets.until_signal(signals.stopping, signals.time_to_stop, () => {
     batch_report.run(options.name, options.columns, options.shell_command, out, options.retries)
   })
 }

@@ -8,6 +8,7 @@ import ./feed { Feed }
 import ./outbox { Delivery, Tally }
 import ./retry { FailedTry, Retries }
 import ./scan { Request }
+import ./signals
 
 // The result is what `filter` prints when it's given the rows, or without one, the rows themselves.
 // It's saved in `out`, or printed if that's none.
@@ -16,7 +17,9 @@ pub fn run(socket: Path, request: Request, filter: UserCommand?, out: Path?, ret
   claim before io.File.read_with { Client.next<Delivery> returned :complete }
   claim if succeeds { Client.next<Delivery> returned :complete }
 
-  publish(out, () => try_alone(socket, request, filter, retries))
+  publish(out, is_alone: true, () => {
+    signals.with_cleanup(() => try_alone(socket, request, filter, retries))
+  })
 }
 
 // To the server, each try of a lone report is a new report.
@@ -53,7 +56,7 @@ pub fn run_in_batch(
   claim if succeeds { Client.next<Delivery> returned :complete }
 
   var unused: Client? = client
-  publish(out, () => {
+  publish(out, is_alone: false, () => {
     seat = unused.take() else panic("a result is only produced once")
     var rows = Feed.new(seat, keeps_rows: retries > 0 and filter is not none)
     draft = try_in_batch(edit rows, filter, name, retries)
@@ -86,23 +89,34 @@ fn try_in_batch(edit rows: Feed, filter: UserCommand?, name: Str, retries: Retri
   }
 }
 
-fn publish<E>(out: Path?, produce: fn() -> io.File fails E) {
+fn publish<E>(out: Path?, is_alone: Bool, produce: fn() -> io.File fails E) {
   // A pipe is opened first, and only once, so that its reader sees it end whatever happens.
-  if out is some(path) and io.stat(path) is some(found) and found.kind is not :file {
+  if is_stream(out) {
     return io.save_or_print(out, add => produce().read_with(add))
   }
 
   // A save keeps to the folder and the permissions that it began with, so it comes after the wait.
-  check_writable(out)
+  // One is begun and abandoned first, which shows that it can be done and leaves the file as it
+  // was.
+  save(out, is_alone, _ => fail Abandoned {}) catch Abandoned(_) {}
   draft = produce()
-  io.save_or_print(out, add => draft.read_with(add))
+  save(out, is_alone, add => draft.read_with(add))
 }
 
 data Abandoned {}
 
-// Begins a save and abandons it, which leaves the file as it was.
-fn check_writable(out: Path?) {
-  io.save_or_print(out, _ => fail Abandoned {}) catch Abandoned(_) {}
+fn is_stream(out: Path?) -> Bool {
+  out is some(path) and io.stat(path) is some(found) and found.kind is not :file
+}
+
+// A signal has to end a lone report at once if it's writing to a stream, but mustn't leave the
+// hidden file of a save behind. A batch's report catches signals throughout, to say how it ended.
+fn save<E>(out: Path?, is_alone: Bool, fill: fn(fn([u8]) fails io.Error) fails E | io.Error) {
+  if is_alone and out is not none and not is_stream(out) {
+    signals.with_cleanup(() => io.save_or_print(out, fill))
+  } else {
+    io.save_or_print(out, fill)
+  }
 }
 
 // Each attempt writes a draft of its own. That file has no name, so nobody can mistake it for a
