@@ -118,7 +118,12 @@ fn Server.handle(edit self, take event: conns.Event<Int>) {
 
       @next_id += 1
     }
-    :data(id, received) => @read_call(id, received)
+    :data(id, received) => {
+      @read_call(id, received)
+
+      // A busy server may get a report's first retry along with `ready`.
+      if @lobby.ready.has(id) { @read_call(id, []) }
+    }
     :writable(id) => @send_backlog(id) catch e { @give_up_on(id, e) }
     // However a client ends, the system closes its socket.
     :read_closed(id) => @disconnect(id)
@@ -143,9 +148,8 @@ fn Server.read_call(edit self, id: Int, received: [u8]) {
     some(_) if @retries_left.has(id) => @disconnect(id)
     some(:ready(columns)) if @lobby.batch_of(id) is some(batch) => {
       @retries_left[id] = batch.retries
-      @partial_calls[id] = []
+      @partial_calls[id] = pending
       @lobby.set_ready(id, columns)
-      @read_call(id, pending)  // A busy server may get its first retry along with this.
     }
     some(:ready(_) | :try_again) => @disconnect(id)
     some(_) if @lobby.is_seated(id) => @disconnect(id)
