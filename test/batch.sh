@@ -97,3 +97,15 @@ ends_with 137
 wait_for is_gone command.pid
 group_is_gone() { ! kill -0 -$running 2> /dev/null; }
 wait_for group_is_gone
+
+# A command is judged by its own exit code, so only pipefail shows a failure in an earlier stage.
+echo old > results/x
+write_plan "x,,,bash -o pipefail -c '(cat; exit 3) | sort'" 'y,grade,,grep -x F | wc -l'
+if batch results > table; then exit 1; fi
+table_is "x,failed,,,the report's command exited with code 3" y,ok,3,7,
+has_lines results/x old
+has_lines results/y 0
+
+# A command isn't given its report's other files, so <(...) has to be inside its own shell.
+if report -c grade -- grep -cxf <(echo A) 2> /dev/null; then exit 1; fi
+test "$(report -c grade -- bash -c 'grep -cxf <(echo A)')" = 2
