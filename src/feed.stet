@@ -95,23 +95,35 @@ pub fn Feed.wait_to_retry(edit self) {
     last Client.next<Delivery> returned :new_try and @state is :open | :complete
   }
 
-  claim if @is_complete() {
-    (old self).is_complete() or Client.next<Delivery> returned :complete
-  }
+  claim @is_complete_only_if_told(old self)
 
   if @earlier_rows is none { @earlier_rows = new_file() }
-  tasks.cancel_when(
-    () => while not tasks.is_canceled() {
-      _ = @read_between_tries() catch e {
-        if not tasks.is_canceled() { fail e }
-      }
-    },
-    () => _ = tasks.sleep(retry.delay),
-  )
-
+  tasks.cancel_when(() => @read_until_canceled(), () => _ = tasks.sleep(retry.delay))
   retry.stop_if_interrupted()
   @client.send(:try_again) catch _ {}  // If the server has gone, reading says so.
-  while not @read_between_tries() {}
+  loop {
+    invariant @is_complete_only_if_told(old self)
+
+    if @read_between_tries() { return }
+  }
+}
+
+spec fn Feed.is_complete_only_if_told(self, earlier: Feed) -> Bool {
+  if @is_complete() {
+    earlier.is_complete() or Client.next<Delivery> returned :complete
+  }
+}
+
+fn Feed.read_until_canceled(edit self) {
+  claim @is_complete_only_if_told(old self)
+
+  while not tasks.is_canceled() {
+    invariant @is_complete_only_if_told(old self)
+
+    _ = @read_between_tries() catch e {
+      if not tasks.is_canceled() { fail e }
+    }
+  }
 }
 
 // Takes one message from the server, and returns whether that was the start of the next try.
@@ -119,6 +131,8 @@ fn Feed.read_between_tries(edit self) -> Bool {
   claim if succeeds and result {
     last Client.next<Delivery> returned :new_try and @state is :open | :complete
   }
+
+  claim @is_complete_only_if_told(old self)
 
   if @state is :failed(cause) { fail cause }
   @drop_spoiled_rows()

@@ -359,10 +359,14 @@ pub fn Scan.resume_rested(edit self, now: MonotonicTime) {
 
   var due = Set<Int?>()
   for report in @reports {
-    if report.needs_pass_at() is some(time) and time <= now { due.add(report.batch) }
+    if report.is_due(now) { due.add(report.batch) }
   }
 
   for done, edit report in @reports {
+    invariant every at, other in @reports {
+      if other.is_due(now) { at >= done and due.has(other.batch) }
+    }
+
     invariant have_been_sent(@reports, @ids, @outbox)
     invariant every other in @reports { is_in_step(other, @phase) }
     invariant every at, other in @reports {

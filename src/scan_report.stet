@@ -256,6 +256,10 @@ pub fn Report.needs_pass_at(self) -> MonotonicTime? {
   if @failed_passes <= @retries_left { @resumes_at() } else { none }
 }
 
+pub fn Report.is_due(self, now: MonotonicTime) -> Bool {
+  @needs_pass_at() is some(time) and time <= now
+}
+
 pub fn Report.resumes_at(self) -> MonotonicTime? {
   if @progress.stage is :resting(until) { until } else { none }
 }
