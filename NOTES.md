@@ -52,6 +52,10 @@ None.
 - A report that has a retry left waits 1 s and tries again, if its pass or its command failed in any
   way. Every other failure is final, even between tries. Starting over doesn't use up a retry.
 - A lone report gives up its place at the server between tries, and a batch's report keeps it.
+- A lone report goes by the failures that it has heard of. So it tries again if its command fails
+  before it hears that it's too far behind, and may reach a server that was replaced between tries.
+- With retries, a batch's report fails for good if its rows can't be kept, even if it would have
+  needed no retry. It needs the server for every try, even once it has every row.
 - A batch's reports whose pass failed join another together, 1.25 s later, however slow any of them
   is. But once more passes have failed in each one's try than it has retries left, they wait until
   one begins its next try. So a slow report may get a pass after a quick one has run out of retries.
@@ -64,13 +68,18 @@ None.
   It has only exited once all that it started has. What it prints after it's stopped is ignored.
 - Nothing else has a time limit, including a report. A busy machine only slows it.
 - An export or a report's command is stopped by SIGTERM, and SIGKILL 2 s later, along with all that
-  it started. It fails if it leaves a process running 2 s after it exits, or reads the terminal.
+  it started, but a shell whose trap was waiting for a stage that's killed then gets 2 s more.
+- An export or a command fails if it leaves a process running 2 s after it exits, or reads the
+  terminal.
 - A report's command is run by a helper, `/proc/self/exe --keep-command`. If the report is killed,
-  its command gets SIGKILL at once, even while it's cleaning up. If the helper is, the command fails.
+  its command gets SIGKILL at once, even while it's cleaning up. If the helper is, the command
+  fails.
 - Before a command gets SIGTERM or SIGKILL, its processes are suspended for a moment, and a /bin/sh
   holds each of their pipes open until they have gone. So SIGTERM comes with SIGCONT.
 - The export's errors go to the server's standard error, and a command's go to its report's. A
-  command runs as the report's user, in its folder and with its variables.
+  command runs as the report's user, in its folder and with its variables, but isn't given its other
+  open files.
+- An export or a command is judged by its own exit code, even if a stage of its pipeline failed.
 - A command has to read all of its input, so `head` isn't supported. It fails its report if it exits
   before its input has ended, or leaves a byte in its pipe.
 - No option that takes a value may be given twice, even with the same value, but `--ordered` may.
@@ -94,14 +103,15 @@ None.
 - A report only finds out that it has failed after the rows that were on their way. So it may not
   end until its command reads on, even if it's too far behind.
 - A report counts as supplied once the server has queued its last row. It counts toward passes
-  saved, even if it or its command fails after that.
+  saved, even if it or its command fails after that. So does each supplied try of a lone report.
 - Passes saved is the number of supplied reports, less the passes that they took part in. Part of a
   pass counts as a whole one, so compare the rows exported and supplied for a finer measure.
 - The summary covers one run of the server. Its socket stays behind, and the next server replaces
   it.
 - `--out` is refused at once if it can't be written. The result goes where that name leads when the
   report ends, and keeps the permissions that the file has then.
-- A link inside /tmp or `$TMPDIR` that leads out of it is refused, as `--out` or as `$TMPDIR`.
+- Some links are refused, including one to the plan or the socket from a batch's results folder.
+  README.md lists them.
 - SIGINT, SIGTERM or SIGHUP ends a lone report at once, by that signal and with no message, even if
   it's waiting on its output. It only takes the time to stop its command, or to tidy up a save.
 - SIGKILL during the save leaves a hidden temporary file beside the `--out` file.
@@ -114,7 +124,8 @@ None.
   refused. It runs as `/proc/self/exe batch-report`, and fails alone if that's killed.
 - A batch's report is `ok` if its save replaced the file, even if that then failed or was killed. If
   the folder can't be synced, or the file can't be looked at to tell, standard error says so.
-- A plan's columns and commands become arguments, so one with a NUL or over 128 KiB fails its report.
+- A plan's columns and commands become arguments, so one with a NUL or over 128 KiB fails its
+  report.
 - On a signal, a batch kills any of its reports that hasn't stopped within 4 s.
 - A batch checks its plan, then its folder, and then that it can reach the server. Whatever goes
   wrong after that is in its table.

@@ -36,9 +36,9 @@ version line has a CR that isn't just before its LF.
 **A report** gets a header and its rows as CSV. That's its result, unless there's a command after
 `--`, which then reads them as they arrive, and prints the result. The result is printed, or saved
 with `-o`, only once the report has succeeded. The exit code is 0 for success, 1 for a failure and 2
-for a mistake in the command line, such as giving twice an option that takes a value. SIGINT, SIGTERM
-or SIGHUP ends it by that signal, as soon as its command has stopped, even if its output is a pipe
-that nobody reads.
+for a mistake in the command line, such as giving twice an option that takes a value. SIGINT,
+SIGTERM or SIGHUP ends it by that signal, as soon as its command has stopped, even if its output is
+a pipe that nobody reads.
 
 **A report's command** has to take every byte from its pipe, and exit with 0 after its input has
 ended. Whether it used those bytes can't be seen. So `head`, or any command that stops early, isn't
@@ -46,6 +46,14 @@ supported: it usually fails, but may succeed if one read took all that was left.
 first rows, use `sed -n 1,10p`, which reads to the end. To start over, a command is stopped and run
 again, so it should be safe to repeat. After wrapping around, it gets the rows that it missed all
 together, once they have been checked, so no run of it gets a row twice.
+
+**An export or a command is judged by its own exit code.** A shell gives only its last stage's, so
+`sh -c 'dump | filter'` succeeds with part of the rows if `dump` fails. To catch that, write
+`bash -o pipefail -c 'dump | filter'`, in a plan too.
+
+**A command isn't given its report's other open files.** So `report -- grep -f <(echo A)` can't open
+its argument, and a command that doesn't check gives a wrong result. Write `<(...)` inside the
+command's own shell, as in `report -- bash -c 'grep -f <(echo A)'`.
 
 **A command that's stopped** gets SIGTERM, with all that it started, and SIGKILL 2 s later. If its
 report is killed, it gets SIGKILL at once. Either way, the pipes between its stages are held open
@@ -71,7 +79,8 @@ for a fresh pass. Its plan is a CSV file in UTF-8, with the header `name,columns
 - `command` is run by `/bin/sh -c` as the report's command, or is empty for none.
 
 Otherwise each is a report like any other, so it fails alone, and its result is saved as soon as it
-succeeds. When all have ended, the batch prints a table, and exits with 0 if all are `ok`, or else 1:
+succeeds. When all have ended, the batch prints a table, and exits with 0 if all are `ok`, or else
+1:
 
 ```
 name,status,rows,version,reason
@@ -96,9 +105,9 @@ sharescan: grades.csv: the export exited with code 1; trying again
 ```
 
 A new try runs the command anew, on the header and every row. A failed try uses up just one retry,
-and a pass that failed before a try began never fails that try. Starting over doesn't use up a retry.
-Any other failure is final: a wrong column, being too far behind, a result that can't be saved, a
-lost server or "too many". The exit code and the table go by each report's last try.
+and a pass that failed before a try began never fails that try. Starting over doesn't use up a
+retry. Any other failure is final: a wrong column, being too far behind, a result that can't be
+saved, a lost server or "too many". The exit code and the table go by each report's last try.
 - **A lone report** asks the server again, and may get newer rows. In the summary, each try counts
   as a report of its own: supplied if it was sent every row, and otherwise dropped.
 - **A batch's reports** still all get the very same rows. If their pass fails, they join another
@@ -144,6 +153,13 @@ more than 10,000. A larger batch fails whole, with "too many" and the limit as e
 server is too full to answer, the batch reads L from /proc, and can't allow for inherited files.
 The batch itself runs a process for each report, and takes up to two files for each.
 
+**Some symbolic links are refused,** so give the real path in their place:
+- any link on the way to the socket that's inside /tmp, `$TMPDIR` or a batch's results folder
+- a link to the plan that leads out of the results folder, unless it stays inside /tmp or `$TMPDIR`
+- a link inside /tmp or `$TMPDIR` that leads out of it, to the plan, a result, the results folder or
+  `$TMPDIR`
+- a result that's a link to /dev/null, or in a batch, to /dev/stdout
+
 NOTES.md has the finer rules.
 
 ## How far it's checked
@@ -188,9 +204,12 @@ calls that write their files. Counting how much room a report's unread rows need
 - A report is only picked as too far behind if, by that count, the rows wouldn't fit. It's the one
   that would take the most room, or in a tie, the one that the server numbered last.
 
-**Proved, of a report** (src/report.stet, src/feed.stet and src/consumer.stet).
-- It only has a result to publish once the server has said that it's complete, and its command, if
-  it has one, has exited with 0 in its last try and left no process running.
+**Proved, of a report** (src/report.stet, src/feed.stet, src/consumer.stet and src/keeper.stet).
+- It only has a result to publish once the server has said that it's complete, and the helper that
+  runs its command, if it has one, has exited with 0 in its last try. The helper only does so if the
+  command has exited with 0 and left no process running.
+- A batch's report only ends its wait between tries when the server answers that the next has begun,
+  and it then holds no failure. That the answer comes after every earlier failure is only tested.
 - Given N retries, it's tried at most N + 1 times, and never after a try succeeds. That limits
   tries, and not runs of its command, since starting over runs the command again within a try.
 
@@ -209,7 +228,8 @@ Nothing is proved not to panic.
   has its file freed
 - that the server has files for the export and for every report that it takes on
 - that every report finishes, starts over if its missed rows have changed, and only fails for a
-  cause
+  cause, even on a busy machine
+- that a signal ends a lone report at once
 - that a slow or broken report holds up no other that has been taken on
 - reading a plan, and that the scan is handed all of its reports as one batch, ordered if any is
 - that a batch waits for files without being split or stuck, and that its reports stop with it
@@ -224,4 +244,5 @@ Nothing is proved not to panic.
 
 The tests include random arrivals, changes and crashes, broken clients, simulated disk errors and
 power cuts, and real processes and signals, with 24 reports on a million rows, 50 under
-`ulimit -n 40`, a batch of 100, and 20 batches that each need every file that the server has.
+`ulimit -n 40`, a batch of 100, and 20 batches that each need every file that the server has. The
+scripts in slow/ are run by hand: a batch of 1,500, and a retry behind 1.5 GB of rows.

@@ -52,3 +52,8 @@ for target in z ../missing/f; do
   grep -qF "$(sed 's/^sharescan: //; s/"/""/g' err)" table
   has_lines results/x 'id 1 2 3'
 done
+
+# The socket can't be reached through a link in the results folder.
+run_after 'ln -s ../scan.sock socket'
+if "$PROGRAM" batch -s results/socket -o results plan.csv > table 2> err; then exit 1; fi
+grep -q "can't reach the server" err
