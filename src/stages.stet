@@ -46,23 +46,23 @@ pub fn Stopper.kill(edit self, command: exec.ChildId) {
   _ = Exec.signal(command, :kill, group: true)
 }
 
-// A shell only runs its trap once its pipeline has ended, which a held pipe can prevent. If that
-// may be so, this kills the stages that read those pipes, and returns true. It does so at most
-// once.
+// A shell only runs its trap once its child has ended, which a held pipe can prevent. If that may
+// be so, this kills the other readers of those pipes, and returns true. It does so at most once.
 pub fn Stopper.end_stuck_stages(edit self) -> Bool {
   if replace(edit @has_ended_stuck_stages, true) { return false }
 
   stages = suspend_all()
   stuck = stages.filter(stage => stage.files.any(file => file.reads and @holders.has(file.id)))
-  is_shell_waiting = stages.any(shell => {
-    shell.catches_term
-      and not stuck.has(shell)
-      and stuck.any(stage => stage.ancestors.last() == shell.id)
+  waiting_shells = stages.filter(shell => {
+    shell.catches_term and stuck.any(stage => stage.ancestors.last() == shell.id)
   })
 
-  if not is_shell_waiting { return false }
+  if waiting_shells.is_empty() { return false }
   @hold_pipes(stages)
-  for stage in stuck { _ = signal(stage.id, :kill) }
+  for stage in stuck {
+    if not waiting_shells.has(stage) { _ = signal(stage.id, :kill) }
+  }
+
   resume(stages)
   true
 }

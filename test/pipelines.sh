@@ -92,6 +92,8 @@ for ending in 'kill $running' "$fail_pass"; do
   try "$cleaned" "$ending" "cat | ($clean; wc -l > seen)"
   try "$cleaned" "$ending" "$clean; : > seen; rows=\$(cat | wc -l); echo \$rows > seen"
   try "$cleaned" "$ending" "$clean; cat | \$deaf"
+  try "$cleaned" "$ending" "cat | ($clean; \$deaf)"
+  try "$cleaned" "$ending" "cat | bash -c '$clean; : > seen; while read -r _; do :; done'"
 done
 wait
 
