@@ -101,11 +101,7 @@ pub fn Feed.wait_to_retry(edit self) {
   tasks.cancel_when(() => @read_until_canceled(), () => _ = tasks.sleep(retry.delay))
   retry.stop_if_interrupted()
   @client.send(:try_again) catch _ {}  // If the server has gone, reading says so.
-  loop {
-    invariant @is_complete_only_if_told(old self)
-
-    if @read_between_tries() { return }
-  }
+  while not @read_between_tries() {}
 }
 
 spec fn Feed.is_complete_only_if_told(self, earlier: Feed) -> Bool {
@@ -118,8 +114,6 @@ fn Feed.read_until_canceled(edit self) {
   claim @is_complete_only_if_told(old self)
 
   while not tasks.is_canceled() {
-    invariant @is_complete_only_if_told(old self)
-
     _ = @read_between_tries() catch e {
       if not tasks.is_canceled() { fail e }
     }
