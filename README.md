@@ -208,8 +208,8 @@ calls that write their files. Counting how much room a report's unread rows need
 - It only has a result to publish once the server has said that it's complete, and the helper that
   runs its command, if it has one, has exited with 0 in its last try. The helper only does so if the
   command has exited with 0 and left no process running.
-- A batch's report only ends its wait between tries when the server answers that the next has begun,
-  and it then holds no failure. That the answer comes after every earlier failure is only tested.
+- A batch's report only tries again once the server has answered that the try has begun, and it then
+  holds no failure. That the answer comes after every earlier failure is only tested.
 - Given N retries, it's tried at most N + 1 times, and never after a try succeeds. That limits
   tries, and not runs of its command, since starting over runs the command again within a try.
 

@@ -75,6 +75,7 @@ fn try_in_batch(edit rows: Feed, filter: UserCommand?, name: Str, retries: Retri
   claim produce_result.calls.size <= retries + 1
   claim before produce_result { produce_result never returned _ }
   claim if succeeds { last produce_result returned _ }
+  claim before produce_result { produce_result.calls.size == Feed.wait_to_retry.calls.size }
 
   var retries_left: Int = retries
   loop {
