@@ -33,6 +33,9 @@ None.
     is printed as a result or saved.
 16. No report is tried more than `--retries` + 1 times, or again once it has succeeded.
 17. A failed try uses up just one retry. A pass that failed before a try began never fails that try.
+18. A stopped command has SIGTERM and then its whole time to clean up, however large its batch or
+    busy the machine, unless its report is killed from outside. README.md gives Stet's 60 s limit.
+19. A stopped batch always ends, and leaves no command running.
 
 ## Other rules
 - The export prints CSV with a header, after an optional first line `#version TEXT`.
@@ -66,9 +69,15 @@ None.
   report while its command catches up.
 - A pass also fails if the export goes for `--stall` without printing to standard output or exiting.
   It has only exited once all that it started has. What it prints after it's stopped is ignored.
-- Nothing else has a time limit, including a report. A busy machine only slows it.
+- Nothing else has a time limit, including a report, once it has started. A busy machine only slows
+  it.
 - An export or a report's command is stopped by SIGTERM, and SIGKILL 2 s later, along with all that
   it started, but a shell whose trap was waiting for a stage that's killed then gets 2 s more.
+- A report's command has its 2 s in steps of 100 ms. If it's running or waiting in the kernel after
+  one, and the machine has N times as many runnable threads as processors, that step lasts N times
+  as long, up to 1 s. The export's 2 s go by the clock.
+- A signal that was ignored when the program started stays ignored. If that's SIGTERM, a report's
+  command starts out ignoring it too.
 - An export or a command fails if it leaves a process running 2 s after it exits, or reads the
   terminal.
 - A report's command is run by a helper, `/proc/self/exe --keep-command`. If the report is killed,
@@ -126,7 +135,9 @@ None.
   the folder can't be synced, or the file can't be looked at to tell, standard error says so.
 - A plan's columns and commands become arguments, so one with a NUL or over 128 KiB fails its
   report.
-- On a signal, a batch kills any of its reports that hasn't stopped within 4 s.
+- On a signal, a batch waits for as long as a report takes to stop its command. It kills one that
+  has then had no command for 4 s. Once they have all gone, it has 6 s to print its table.
+- A second Ctrl-C does nothing while a batch stops its reports, or a lone report its command.
 - A batch checks its plan, then its folder, and then that it can reach the server. Whatever goes
   wrong after that is in its table.
 - A batch finds where its names lead just once, before it waits for the server's files. It follows

@@ -69,6 +69,14 @@ stage, the shell then gets its own 2 s. A stage can still see its input end earl
 - the helper that runs the command is killed too, can't start /bin/sh, or lacks the /proc of Linux
   5.14 or later, with its `children` files
 
+**The 2 s to clean up** count from the moment that the command has SIGTERM, however long that takes
+to reach it, and a second signal doesn't shorten them. They stretch, to ten times as long at most,
+while the command is competing for the processors of a busy machine. The same goes for a waiting
+shell's 2 s, but Stet ends those if the command's own shell has exited and SIGTERM was 60 s ago.
+
+**A process has 30 s to start,** which is Stet's limit. So a machine that stalls for that long can
+fail a report or a pass.
+
 **A batch** runs named reports that agree with each other: they join at the same row of the same
 pass, and start over together, so they all get the very same rows. If any is ordered, they all wait
 for a fresh pass. Its plan is a CSV file in UTF-8, with the header `name,columns,ordered,command`:
@@ -93,8 +101,10 @@ those reports fails for good, with "same file". Their commands don't run, and th
 was. Hard links are separate files. Links that are changed later aren't checked.
 
 On SIGINT, SIGTERM or SIGHUP it stops the unfinished reports, prints the table with `interrupted`
-for those, and ends by that signal. There's no table if the plan is bad, which exits with 2, or if
-the folder can't be written or the server can't be reached, which exit with 1.
+for those, and ends by that signal. It first waits for all their commands to go, which takes a few
+seconds for a thousand. A report that's only stuck on its output is killed after 4 s. There's no
+table if the plan is bad, which exits with 2, or if the folder can't be written or the server can't
+be reached, which exit with 1.
 
 **Retries** are off unless you give `report` or `batch` `--retries N`, from 0 to 100. In a batch,
 each report has N. A report that has one left waits 1 s and tries again if its pass or its command
@@ -222,7 +232,8 @@ Nothing is proved not to panic.
 - that the scan is handed every parsed row, and each request as it was made
 - the rows' way from the queue through sockets, pipes and files, and dropping them on a start-over
 - that a command has emptied its pipe, and that a failure leaves an earlier result alone
-- that a command gets no unchecked rows, that no stage's input ends early, and that it can clean up
+- that a command gets no unchecked rows, and that no stage's input ends early
+- that a stopped command gets SIGTERM and its whole time to clean up, and that its batch then ends
 - that a stall is noticed on time, and that a process which is told to stop does so
 - that the limit on room is `--backlog`, and that a report which is too far behind is told so, and
   has its file freed
@@ -245,4 +256,5 @@ Nothing is proved not to panic.
 The tests include random arrivals, changes and crashes, broken clients, simulated disk errors and
 power cuts, and real processes and signals, with 24 reports on a million rows, 50 under
 `ulimit -n 40`, a batch of 100, and 20 batches that each need every file that the server has. The
-scripts in slow/ are run by hand: a batch of 1,500, and a retry behind 1.5 GB of rows.
+scripts in slow/ are run by hand: running and stopping batches of 1,500, and a retry behind 1.5 GB
+of rows.

@@ -6,15 +6,16 @@ import error
 import exec
 import file_changes
 import tasks
-import ./batch_report { Outcome }
+import unix
+import ./batch_report { Heard, Outcome }
 import ./client { Client }
-import ./command
 import ./destination
 import ./lobby { Admission, Batch }
 import ./open_files
 import ./plan { PlannedReport }
 import ./protocol { Call }
 import ./retry { Retries }
+import ./signals
 
 // How long a batch that the server has no files for waits, before it asks again.
 const retry_delay = 100ms
@@ -22,12 +23,18 @@ const retry_delay = 100ms
 // How long a batch that's plainly too large waits to be told the server's exact limit.
 const refusal_delay = 500ms
 
-// A report's process needs long enough to stop its command. If it's stuck, as on a pipe that nobody
-// reads, it's killed in time for the batch to print its table.
-const stop_options = exec.StopOptions { grace: command.grace * 2, after_kill: 1s }
+// A stopped report may take any time over its command. Without one, it's killed after this long,
+// since it may be stuck, as on a pipe that nobody reads.
+const stuck_time = 4s
+const kill_options = exec.StopOptions { grace: 0s, after_kill: 1s }
 
 // Each report's process is under its position in the plan.
-type Running { processes: Children<Int>, printed: List<List<u8>>, outcomes: List<Outcome> }
+type Running {
+  processes: Children<Int>,
+  heard: List<Heard>,
+  outcomes: List<Outcome>,
+  is_stopping: Bool = false,
+}
 
 // Returns the outcomes in the plan's order, even if the task is canceled. It only fails before any
 // report has begun.
@@ -37,6 +44,9 @@ pub fn run(
   reports: [PlannedReport],
   retries: Retries,
 ) -> List<Outcome> {
+  // The reports ignore any signal that this process does.
+  stop_signal = signals.stopping.first_where(signal => not signals.is_ignored(signal)) else :term
+
   {
     _ = file_changes.create_unnamed(folder)  // This shows that it can be written.
     client.check_reachable(socket)
@@ -51,7 +61,7 @@ pub fn run(
 
   var running = Running {
     processes: Children<Int>.new(max_queued_bytes: 0),
-    printed: List.filled(reports.size, List<u8>()),
+    heard: List.filled(reports.size, Heard.new()),
     outcomes: List.filled(reports.size, batch_report.interrupted),
   }
 
@@ -66,32 +76,63 @@ pub fn run(
 
     out = "{folder.display()}/{planned.name}"
     started = batch_report.start(socket, planned, out, retries, seat.connection)
-    if not running.processes.add(position, started, stop: stop_options) { panic("it's a new key") }
+    if not running.processes.add(position, started, stop: kill_options) { panic("it's a new key") }
   }
 
   running.collect_outcomes(folder, reports)
 
   // After a signal some are still running, and each has yet to say whether it saved its result.
-  for position in 0..reports.size { running.processes.stop(position) }
+  running.stop(stop_signal, folder, reports)
   tasks.uncanceled(forever, () => running.collect_outcomes(folder, reports))
   take running.outcomes
 }
 
+// Children.stop would start the time limit of a report that has a command, too.
+fn Running.stop(edit self, signal: unix.SignalKind, folder: Path, reports: [PlannedReport]) {
+  for position in 0..reports.size {
+    child = @processes.child(position) else continue
+    _ = Exec.signal(child, signal, group: false)
+    _ = Exec.signal(child, :cont, group: false)
+  }
+
+  // None is given a limit until the batch has heard of every command that had started by now.
+  while tasks.limit_waits(0s, () => @hear(folder, reports)) {}
+  @is_stopping = true
+  for position in 0..reports.size { @set_limit(position) }
+}
+
+fn Running.set_limit(edit self, position: Int) {
+  @processes.set_time_limit(
+    position,
+    if @heard[position].has_command { forever } else { stuck_time },
+  )
+}
+
 // Returns when every process has exited, or the task is canceled.
 fn Running.collect_outcomes(edit self, folder: Path, reports: [PlannedReport]) {
-  while not @processes.is_empty() and not tasks.is_canceled() {
-    @processes.wait()
-    while @processes.next() is some(event) {
-      match event {
-        :output(position, output) => @printed[position].extend(output)
-        :exited(position, result) => {
-          out: Path = "{folder}/{reports[position].name}"
-          @outcomes[position] = batch_report.outcome_of(@printed[position], result, out)
-        }
-        :error(_, _) | :writable(_) => panic("only a report's output is piped")
+  while not @processes.is_empty() and not tasks.is_canceled() { _ = @hear(folder, reports) }
+}
+
+// Waits for the processes to print or exit, and returns whether any did.
+fn Running.hear(edit self, folder: Path, reports: [PlannedReport]) -> Bool {
+  @processes.wait()
+  var has_heard = false
+  while @processes.next() is some(event) {
+    has_heard = true
+    match event {
+      :output(position, output) => {
+        @heard[position].add(output)
+        if @is_stopping { @set_limit(position) }
       }
+      :exited(position, result) => {
+        out: Path = "{folder}/{reports[position].name}"
+        @outcomes[position] = @heard[position].outcome_of(result, out)
+      }
+      :error(_, _) | :writable(_) => panic("only a report's output is piped")
     }
   }
+
+  has_heard
 }
 
 // Returns a connection for each report.

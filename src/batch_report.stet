@@ -20,7 +20,7 @@ import ./retry { Retries }
 pub type Outcome = saved(Tally) | failed(reason: Text)
 
 // What the process tells the batch.
-type News = saving(Save) | ended(Outcome)
+type News = has_command(Bool) | saving(Save) | ended(Outcome)
 
 News is Bytes
 
@@ -57,7 +57,7 @@ pub fn run(name: Str, names: ColumnList?, shell_command: Str?, out: Path, retrie
   outcome = {
     client = ask_for_rows(names)
     filter = shell_command.map(line => UserCommand { program: "/bin/sh", arguments: ["-c", line] })
-    report.run_in_batch(client, filter, out, name, retries, (tally, size) => {
+    report.run_in_batch(client, filter, out, name, retries, tell_of_command, (tally, size) => {
       save = Save { tally, size, replaces: file_at(out)?.id }
       begun = save
       io.write_stdout(protocol.encode(News.saving(save)))
@@ -68,7 +68,16 @@ pub fn run(name: Str, names: ColumnList?, shell_command: Str?, out: Path, retrie
     settle(failure("{e}"), begun, out)
   }
 
-  as_cleanup(() => io.write_stdout(protocol.encode(News.ended(outcome))))
+  tell(:ended(outcome))
+}
+
+fn tell(news: News) {
+  tasks.uncanceled(forever, () => io.write_stdout(protocol.encode(news)))
+}
+
+// This only fails if the batch has gone, which kills the report.
+fn tell_of_command(is_running: Bool) {
+  tell(:has_command(is_running)) catch _ {}
 }
 
 // The rest of the batch waits for this, so it comes before opening a file, which may be a pipe.
@@ -84,25 +93,47 @@ pub fn failure(cause: LogLine) -> Outcome {
   if tasks.is_canceled() { interrupted } else { :failed("{cause}") }
 }
 
-// Works out how a report ended, from all that its process printed.
-pub fn outcome_of(take printed: List<u8>, run: exec.RunResult, out: Path) -> Outcome {
-  var begun: Save? = none
-  while (protocol.take_message<News>(edit printed) catch _ { none }) is some(news) {
+// What the batch has heard from one report's process.
+pub type Heard {
+  unread: List<u8> = [],
+  pub readonly has_command: Bool = false,
+  begun: Save? = none,
+  outcome: Outcome? = none,
+}
+
+pub fn Heard.new() -> Heard { Heard {} }
+
+pub fn Heard.add(edit self, printed: [u8]) {
+  @unread.extend(printed)
+  while (protocol.take_message<News>(edit @unread) catch _ { none }) is some(news) {
     match take news {
-      :saving(save) => begun = save
-      :ended(outcome) => return outcome
+      :has_command(is_running) => @has_command = is_running
+      :saving(save) => @begun = save
+      :ended(outcome) => @outcome = outcome
     }
   }
+}
 
-  // The batch stopped it, or SIGHUP, SIGINT or SIGTERM came before it was listening for them.
-  if run.status is :canceled | :killed(1 | 2 | 15) { return settle(interrupted, begun, out) }
-  settle(:failed("the report {command.failure_of(run) else "didn't say how it ended"}"), begun, out)
+// Works out how the report ended, once its process has.
+pub fn Heard.outcome_of(self, run: exec.RunResult, out: Path) -> Outcome {
+  if @outcome is some(outcome) { return outcome }
+
+  // The batch killed it, or SIGHUP, SIGINT or SIGTERM came before it was listening for them.
+  if run.status is :timed_out | :canceled | :killed(1 | 2 | 15) {
+    return settle(interrupted, @begun, out)
+  }
+
+  settle(
+    :failed("the report {command.failure_of(run) else "didn't say how it ended"}"),
+    @begun,
+    out,
+  )
 }
 
 // A save can fail or be killed after it has replaced the file. That report is ok after all.
 fn settle(take failed: Outcome, begun: Save?, out: Path) -> Outcome {
   save = begun else return failed
-  found = as_cleanup(() => file_at(out)) catch e {
+  found = tasks.uncanceled(forever, () => file_at(out)) catch e {
     Log.line("sharescan: couldn't check that a failed save left its file alone: {e}")
     return failed
   }
@@ -111,7 +142,7 @@ fn settle(take failed: Outcome, begun: Save?, out: Path) -> Outcome {
     return failed
   }
 
-  as_cleanup(() => io.sync_parent(out)) catch e {
+  tasks.uncanceled(forever, () => io.sync_parent(out)) catch e {
     Log.line("sharescan: a result was saved, but may not survive a power cut: {e}")
   }
 

@@ -19,16 +19,23 @@ type Outcome = running | exited(exec.RunResult) | lost_output(io.Error)
 
 // Starts the command, and calls `supply` to write its input. Returns :complete only if the command
 // read all of that and succeeded. If the command ends early, `supply` is interrupted.
+// `has_command` is given true before the command starts, and false once it has gone.
 pub fn run<E>(
   report: UserCommand,
   draft: io.File,
+  has_command: fn(Bool),
   supply: fn(net.Conn) -> Ending fails E,
 ) -> Ending {
   claim if succeeds and result is :complete { command.has_seen_clean_exit() }
 
   // The read end stays open here too, to see afterward whether the command left any rows unread.
   :ok(read_end, write_end) = Exec.pipe() else fail error.other("couldn't make a pipe")
-  var (keeping, process) = keeper.start(report, read_end, write_end)
+  has_command(true)
+  var (keeping, process) = keeper.start(report, read_end, write_end) catch e {
+    has_command(false)
+    fail e
+  }
+
   var running = Run { process }
 
   // The input is only closed after the last row. A command that's being stopped mustn't see it
@@ -48,11 +55,13 @@ pub fn run<E>(
     (edit watched) => watched.copy_output(draft),
   ) catch e {
     keeping.stop(edit running.process)
+    has_command(false)
     if running.outcome is :running { fail e }
     running.outcome.explain(edit keeping)
   }
 
   keeping.stop(edit running.process)
+  has_command(false)
   if ending is :start_over { return :start_over }
   if not running.outcome.is_success() or not is_drained(read_end) {
     running.outcome.explain(edit keeping)

@@ -10,6 +10,7 @@ import exec
 import net
 import sockets
 import tasks
+import ./cleanup_time
 import ./client { Client }
 import ./command { UserCommand }
 import ./protocol
@@ -77,7 +78,9 @@ pub fn Keeper.stop(self, edit process: Children<Int>) {
 // Given how the keeper exited, returns why its command failed, or none if that succeeded.
 pub fn Keeper.failure_of(edit self, exit: exec.RunResult) -> Text? {
   own_failure = try command.failure_of(exit)
-  as_cleanup(() => @link.next<Failure>().reason) catch _ { "had a helper that {own_failure}" }
+  tasks.uncanceled(forever, () => @link.next<Failure>().reason) catch _ {
+    "had a helper that {own_failure}"
+  }
 }
 
 // Whether this process was started to be a keeper.
@@ -113,12 +116,11 @@ fn Running.obey(edit self, edit link: Client) -> exec.RunResult? {
   claim if result is some(exit) and command.ended_cleanly(exit) { command.has_seen_clean_exit() }
 
   write_end = Exec.inherited("4")
-  var deadline: MonotonicTime? = none
+  var is_stopping = false
   loop {
-    time_left = deadline.map(time => time - Clock.monotonic()) else forever
-    order = tasks.cancel_when_with(
+    (order, is_time_up) = tasks.cancel_when_with(
       edit @process,
-      () => tasks.limit_waits(time_left, () => link.next<Order>()) catch _ { none },
+      () => next_order(edit link, is_stopping),
       (edit process) => process.wait(),
     )
 
@@ -128,19 +130,23 @@ fn Running.obey(edit self, edit link: Client) -> exec.RunResult? {
       some(:end_input) => if write_end is :ok(pipe) { Net.close(pipe) }
       some(:stop) => {
         @stopper.terminate(child)
-        deadline = Clock.monotonic() + command.grace
+        is_stopping = true
       }
       some(:run(_)) => panic("a keeper runs one command")
-      none => {
-        is_time_up = deadline is some(time) and time <= Clock.monotonic()
-        if not (is_time_up and @stopper.end_stuck_stages()) {
-          @stopper.kill(child)
-          @process.stop_all()
-          return none
-        }
-
-        deadline = Clock.monotonic() + command.grace
+      none => if not (is_time_up and @stopper.end_stuck_stages()) {
+        @stopper.kill(child)
+        @process.stop_all()
+        return none
       }
     }
   }
+}
+
+// Returns the order, and whether a stopped command's time is up. With neither, the report has gone.
+fn next_order(edit link: Client, is_stopping: Bool) -> (Order?, Bool) {
+  if not is_stopping {
+    return (link.next<Order>() catch _ { none }, false)
+  }
+
+  tasks.race(() => link.next<Order>() catch _ { none }, cleanup_time.wait)
 }

@@ -135,19 +135,22 @@ fn run_batch(socket: Path, options: Batch) -> u8 {
   }
 
   folder = options.out.path()
-  (all_saved, received) = sockets.until_signal(signals.stopping, signals.time_to_stop, () => {
-    outcomes = batch.run(socket, folder, reports, options.retries)
+  (outcomes, received) =
+    signals.until_stopped(forever, () => batch.run(socket, folder, reports, options.retries))
+
+  // Its commands have gone, so a signal may now limit its time, in case nobody reads the table.
+  (_, latest) = sockets.until_signal(signals.stopping, signals.time_to_stop, () => {
+    if received is some(signal) { _ = ProcessControl.signal(Process.pid(), signal) }
     tasks.uncanceled(forever, () => io.write_stdout(batch.table_of(reports, outcomes)))
-    outcomes.all(outcome => outcome is :saved(_))
   })
 
-  if received is some(signal) { Signals.exit_with_signal(signal) }
-  if all_saved { 0 } else { 1 }
+  if (received else latest) is some(signal) { Signals.exit_with_signal(signal) }
+  if outcomes.all(outcome => outcome is :saved(_)) { 0 } else { 1 }
 }
 
 fn run_batch_report(options: BatchReport) {
   out = options.out.path()
-  _ = sockets.until_signal(signals.stopping, signals.time_to_stop, () => {
+  _ = signals.until_stopped(forever, () => {
     batch_report.run(options.name, options.columns, options.shell_command, out, options.retries)
   })
 }

@@ -17,8 +17,10 @@ pub fn run(socket: Path, request: Request, filter: UserCommand?, out: Path?, ret
   claim before io.File.read_with { Client.next<Delivery> returned :complete }
   claim if succeeds { Client.next<Delivery> returned :complete }
 
+  // A busy machine may take any time to stop a command.
+  limit = if filter is none { signals.time_to_stop } else { forever }
   publish(out, is_alone: true, () => {
-    signals.with_cleanup(() => try_alone(socket, request, filter, retries))
+    signals.with_cleanup(limit, () => try_alone(socket, request, filter, retries))
   })
 }
 
@@ -32,7 +34,7 @@ fn try_alone(socket: Path, request: Request, filter: UserCommand?, retries: Retr
   loop {
     {
       var rows = Feed.new(Client.call(socket, :report(copy request)), keeps_rows: false)
-      return produce_result(edit rows, filter)
+      return produce_result(edit rows, filter, _ => {})
     } catch FailedTry(failed) {
       retry.announce(failed, retries_left, name: none)
     }
@@ -43,13 +45,14 @@ fn try_alone(socket: Path, request: Request, filter: UserCommand?, retries: Retr
 }
 
 // The same, for a client that has already asked for its rows. `before_save` is given their tally,
-// and the size of the result.
+// and the size of the result. `has_command` is as for `consumer.run`.
 pub fn run_in_batch(
   take client: Client,
   filter: UserCommand?,
   out: Path,
   name: Str,
   retries: Retries,
+  has_command: fn(Bool),
   before_save: fn(Tally, Int) fails io.Error,
 ) {
   claim before io.File.read_with { Client.next<Delivery> returned :complete }
@@ -59,7 +62,7 @@ pub fn run_in_batch(
   publish(out, is_alone: false, () => {
     seat = unused.take() else panic("a result is only produced once")
     var rows = Feed.new(seat, keeps_rows: retries > 0 and filter is not none)
-    draft = try_in_batch(edit rows, filter, name, retries)
+    draft = try_in_batch(edit rows, filter, name, retries, has_command)
     rows.close()  // Its place is free for others, however long the save takes.
     before_save(rows.tally else panic("a batch's report is sent its tally"), draft.size())
     draft
@@ -68,7 +71,13 @@ pub fn run_in_batch(
 
 // Every try uses the same feed, since a new pass could have other rows than the rest of the batch
 // got. If the pass fails, it fails for them all, and the server gives them the next one together.
-fn try_in_batch(edit rows: Feed, filter: UserCommand?, name: Str, retries: Retries) -> io.File {
+fn try_in_batch(
+  edit rows: Feed,
+  filter: UserCommand?,
+  name: Str,
+  retries: Retries,
+  has_command: fn(Bool),
+) -> io.File {
   proved require not rows.is_complete()
   claim before io.File.read_with { Client.next<Delivery> returned :complete }
   claim if succeeds { Client.next<Delivery> returned :complete }
@@ -81,7 +90,7 @@ fn try_in_batch(edit rows: Feed, filter: UserCommand?, name: Str, retries: Retri
   loop {
     invariant if rows.is_complete() { Client.next<Delivery> returned :complete }
 
-    return produce_result(edit rows, filter) catch FailedTry(failed) {
+    return produce_result(edit rows, filter, has_command) catch FailedTry(failed) {
       retry.announce(failed, retries_left, name)
       retries_left -= 1
       rows.wait_to_retry()
@@ -114,7 +123,7 @@ fn is_stream(out: Path?) -> Bool {
 // hidden file of a save behind. A batch's report catches signals throughout, to say how it ended.
 fn save<E>(out: Path?, is_alone: Bool, fill: fn(fn([u8]) fails io.Error) fails E | io.Error) {
   if is_alone and out is not none and not is_stream(out) {
-    signals.with_cleanup(() => io.save_or_print(out, fill))
+    signals.with_cleanup(signals.time_to_stop, () => io.save_or_print(out, fill))
   } else {
     io.save_or_print(out, fill)
   }
@@ -122,7 +131,7 @@ fn save<E>(out: Path?, is_alone: Bool, fill: fn(fn([u8]) fails io.Error) fails E
 
 // Each attempt writes a draft of its own. That file has no name, so nobody can mistake it for a
 // result, and it's gone however this process ends.
-fn produce_result(edit rows: Feed, filter: UserCommand?) -> io.File {
+fn produce_result(edit rows: Feed, filter: UserCommand?, has_command: fn(Bool)) -> io.File {
   claim if succeeds { rows.is_complete() }
   claim if rows.is_complete() {
     (old rows).is_complete() or Client.next<Delivery> returned :complete
@@ -142,7 +151,8 @@ fn produce_result(edit rows: Feed, filter: UserCommand?) -> io.File {
     rows.drop_spoiled_rows()
     draft = file_changes.create_unnamed(io.temp_folder())
     ending = match filter {
-      some(program) => consumer.run(program, draft, input => rows.relay(text => input.add(text)))
+      some(program) =>
+        consumer.run(program, draft, has_command, input => rows.relay(text => input.add(text)))
       none => rows.relay(text => draft.add(text))
     }
 

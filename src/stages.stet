@@ -4,9 +4,9 @@
 //
 // This is for the keeper's process, which has no other command.
 import exec
-import io
 import tasks
 import unix
+import ./proc { children_of, field, numbers_in, read_if_visible, state_in, status_of }
 
 data FileId { mount: Int, inode: Int }
 
@@ -34,15 +34,25 @@ pub fn Stopper.terminate(edit self, command: exec.ChildId) {
   _ = Exec.signal(command, :term, group: true)
 
   // That wakes the process that tracks the tree, which passes it on and goes back to sleep. A stage
-  // that was resumed first could make a new pipe.
-  poll_until(() => children_of(Process.pid()).all(id => state_in(status_of(id)) is not "R" | "D"))
+  // that was resumed first could make a new pipe, and its time would run before it had the signal.
+  while not poll_until(() => children_of(Process.pid()).all(has_settled)) {}
   resume(stages)
+}
+
+// Whether a child of this process is asleep or has gone. One that's suspended is resumed.
+fn has_settled(child: Int) -> Bool {
+  state = state_in(status_of(child))
+  if state == "T" { _ = signal(child, :cont) }
+  state is not "R" | "D" | "T" | "t"
 }
 
 pub fn Stopper.kill(edit self, command: exec.ChildId) {
   stages = suspend_all()
   @hold_pipes(stages)
   for stage in stages { _ = signal(stage.id, :kill) }
+
+  // The process that tracks the tree would soon give up on those that are slow to get a processor.
+  _ = poll_until(() => not stages.any(stage => proc.is_busy(stage.id)))
   _ = Exec.signal(command, :kill, group: true)
 }
 
@@ -110,7 +120,7 @@ fn hold(process: Int, file: Int) -> exec.Child? {
 // on until a look finds nothing new or running.
 fn suspend_all() -> List<Stage> {
   var stages = List<Stage>()
-  poll_until(() => {
+  _ = poll_until(() => {
     earlier = replace(edit stages, [])
     var is_any_running = false
 
@@ -136,12 +146,14 @@ fn suspend_all() -> List<Stage> {
   stages
 }
 
-// It gives up after about 2 s, since another program could keep resuming a stage.
-fn poll_until(is_done: fn() -> Bool) {
+// It returns false after about 2 s, since another program could keep resuming a stage.
+fn poll_until(is_done: fn() -> Bool) -> Bool {
   for round in 1..=60 {
-    if is_done() { return }
+    if is_done() { return true }
     _ = tasks.sleep(1ms * round)
   }
+
+  false
 }
 
 // Children go first, so that no parent finds that its child was stopped.
@@ -154,20 +166,7 @@ fn signal(process: Int, kind: unix.SignalKind) -> Bool {
   ProcessControl.signal(process, kind) is :done
 }
 
-fn children_of(process: Int) -> List<Int> {
-  numbers_in("/proc/{process}/task").flat_map(thread => {
-    read_if_visible("/proc/{process}/task/{thread}/children").words().filter_map(id => id.to_int())
-  })
-}
-
-fn status_of(process: Int) -> Text { read_if_visible("/proc/{process}/status") }
-
-fn state_in(status: Str) -> Str { field(status, "State")?.first_bytes(1) else "" }
-
-fn catches_term(status: Str) -> Bool {
-  caught = field(status, "SigCgt")?.last_bytes(8).parse_digits(16) else return false
-  (caught >> (unix.SignalKind.term.number - 1)) & 1 == 1
-}
+fn catches_term(status: Str) -> Bool { proc.lists_signal(status, "SigCgt", :term) }
 
 fn files_of(process: Int) -> List<OpenFile> {
   numbers_in("/proc/{process}/fdinfo").filter_map(number => {
@@ -180,21 +179,4 @@ fn parse_file(number: Int, info: Str) -> OpenFile? {
   inode = try field(info, "ino")?.to_int()
   access = (try field(info, "flags")?.parse_digits(8)) & 3  // O_RDONLY, O_WRONLY or O_RDWR
   OpenFile { number, id: FileId { mount, inode }, reads: access != 1, writes: access != 0 }
-}
-
-fn field(lines: Str, name: Str) -> Str? {
-  for line in lines.lines() {
-    if line.cut(':') is (key, some(value)) and key == name { return value.trim() }
-  }
-
-  none
-}
-
-// These two find nothing if the process has gone, or hides its files.
-fn read_if_visible(path: Path) -> Text {
-  io.read(path).utf8_lossy() catch _ { "" }
-}
-
-fn numbers_in(folder: Path) -> List<Int> {
-  io.list_names(folder).filter_map(name => name.to_int()) catch _ { [] }
 }
