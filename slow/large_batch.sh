@@ -1,14 +1,10 @@
 #!/bin/bash
 # Runs a batch of 1,500 five times, which takes every core for about a minute. Run it by hand, in an
 # empty folder, with the built program's path in PROGRAM and a hard `ulimit -n` of 20,000.
-set -Eeu
+. "$(dirname "$0")/../test/helpers.sh"
 trap 'echo "failed at line $LINENO"; cut -d , -f 2- table | sort | uniq -c >&2' ERR
 
-. "$(dirname "$0")/../test/helpers.sh"
-
-"$PROGRAM" serve -s scan.sock sh -c 'echo id; sleep 5; seq 3' > /dev/null 2> log &
-trap 'kill $(jobs -p) 2> /dev/null || true' EXIT
-wait_for summary_has 'passes run: 0'
+start_server sh -c 'echo id; sleep 5; seq 3'
 
 write_plan "$(seq -f 'r%.0f,,,wc -l' 1500)"
 for run in 1 2 3 4 5; do

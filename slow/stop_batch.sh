@@ -2,10 +2,8 @@
 # Stops large batches, which takes every core for a few minutes. Run it by hand on an idle
 # machine, in an empty folder, with the built program's path in PROGRAM and a hard `ulimit -n` of
 # 20,000.
-set -Eeu
-trap 'echo "failed at line $LINENO"; ls work/done | wc -l; sort err | uniq -c' ERR
-
 . "$(dirname "$0")/../test/stop_helpers.sh"
+trap 'echo "failed at line $LINENO"; ls work/done | wc -l; sort err | uniq -c' ERR
 
 settling=3
 for _ in 1 2 3 4 5; do

@@ -1,8 +1,5 @@
 #!/bin/bash
 # Runs slow reports over 50 MB of rows, and watches the room that the server takes for them.
-set -Eeu
-trap 'echo "failed at line $LINENO"; cat log' ERR
-
 . "$(dirname "$0")/helpers.sh"
 
 # The server's files have no names, but they can be reached through its descriptors.
@@ -16,9 +13,7 @@ count() { report "$@" -- sh -c 'until test -e wake; do sleep 0.05; done; wc -l';
 # share_pass MB: runs a whole pass for a narrow report and a wide one, before either reads a row.
 share_pass() {
   rm -f start wake
-  TMPDIR=$PWD/spill "$PROGRAM" serve -s scan.sock --backlog "$1" sh export.sh > /dev/null 2> log &
-  server=$!
-  wait_for summary_has 'passes run: 0'
+  TMPDIR=$PWD/spill start_server --backlog "$1" sh export.sh
   count -c id > narrow &
   local narrow=$!
   { count || echo "exit code $?"; } > wide 2> err &
@@ -33,8 +28,7 @@ share_pass() {
   wait $narrow
   wait $wide
   test "$(room)" = 0
-  kill -TERM $server
-  wait $server
+  stop_server
 }
 
 cat > export.sh <<'END'
@@ -44,7 +38,7 @@ seq -f "%.0f,$(printf %093d 0 | tr 0 x)" 0 499999
 END
 
 mkdir spill
-trap 'touch wake; kill $(jobs -p) 2> /dev/null || true' EXIT
+trap 'touch wake; kill_jobs' EXIT
 
 share_pass 20
 test "$(cat narrow)" = 500001
@@ -59,15 +53,12 @@ test "$(cat wide)" = 500001
 share_batch() {
   rm -rf results
   mkdir results
-  "$PROGRAM" serve -s scan.sock --backlog "$1" sh export.sh > /dev/null 2> log &
-  server=$!
-  wait_for summary_has 'passes run: 0'
+  start_server --backlog "$1" sh export.sh
   write_plan 'slow,,,until [ -e results/fast ]; do sleep 0.1; done; wc -l' 'fast,id,,wc -l'
   { batch results || echo "exit code $?"; } > table
   test "$(cat results/fast)" = 500001
   grep -qx fast,ok,500000,, table
-  kill -TERM $server
-  wait $server
+  stop_server
 }
 
 share_batch 20

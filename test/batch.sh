@@ -1,20 +1,10 @@
 #!/bin/bash
 # Runs batches with real shells, links, pipes and signals.
-set -Eeu
-trap 'echo "failed at line $LINENO"; cat log table' ERR
+. "$(dirname "$0")/helpers.sh"
 umask 022
 
-. "$(dirname "$0")/helpers.sh"
-
-has_lines() { test "$(paste -sd ' ' "$1")" = "$2"; }
-is_gone() { test -s "$1" && ! kill -0 "$(cat "$1")" 2> /dev/null; }
-table_is() { diff <(printf '%s\n' name,status,rows,version,reason "$@") table; }
-
 printf '#version 7\nid,dept,grade\n1,Law,A\n2,Art,B\n3,Law,A\n' > export.csv
-(ulimit -n 1024 && exec "$PROGRAM" serve -s scan.sock --gather 0s cat export.csv) \
-  > /dev/null 2> log &
-trap 'kill $(jobs -p) 2> /dev/null || true' EXIT
-wait_for summary_has 'passes run: 0'
+server_files=1024 start_server --gather 0s cat export.csv
 mkdir results
 
 # A hundred reports share one pass, even if each has a command, and the batch has few files too.
@@ -67,9 +57,7 @@ start_stuck() {
 
 # ends_with CODE: the batch has to exit so, and leave the earlier result of `stuck`.
 ends_with() {
-  local code=0
-  wait $running 2> /dev/null || code=$?
-  test $code = "$1"
+  exits_with "$1" wait $running 2> /dev/null
   has_lines results/stuck old
 }
 

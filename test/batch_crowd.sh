@@ -1,8 +1,5 @@
 #!/bin/bash
 # Launches more batches at once than the server has files for, over an export that keeps changing.
-set -Eeu
-trap 'echo "failed at line $LINENO"; cat log' ERR
-
 . "$(dirname "$0")/helpers.sh"
 
 cat > export.sh <<'END'
@@ -12,9 +9,7 @@ while test -e hold; do sleep 0.05; done
 printf '2\n%s\n' $$
 END
 
-(ulimit -n 40 && exec "$PROGRAM" serve -s scan.sock --gather 0s sh export.sh) > /dev/null 2> log &
-trap 'kill $(jobs -p) 2> /dev/null || true' EXIT
-wait_for summary_has 'passes run: 0'
+server_files=40 start_server --gather 0s sh export.sh
 
 # One that could never fit is told so, along with the limit.
 mkdir refused

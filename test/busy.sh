@@ -1,8 +1,5 @@
 #!/bin/bash
 # A busy machine may hold up any process at any point. That slows a report, but mustn't fail it.
-set -Eeu
-trap 'echo "failed at line $LINENO"; cat log' ERR
-
 . "$(dirname "$0")/helpers.sh"
 
 if ! strace -o /dev/null true; then
@@ -10,9 +7,7 @@ if ! strace -o /dev/null true; then
   exit
 fi
 
-"$PROGRAM" serve -s scan.sock sh -c 'echo id; seq 3' > /dev/null 2>> log &
-trap 'kill $(jobs -p) 2> /dev/null || true' EXIT
-wait_for summary_has 'passes run: 0'
+start_server sh -c 'echo id; seq 3'
 write_plan 'r,,,cat | wc -l'
 
 # held_up CALL ARGUMENT...: each of the program's processes waits 2.5 s at its first such call.

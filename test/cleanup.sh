@@ -1,7 +1,5 @@
 #!/bin/bash
 # Short of SIGKILL, nothing may cost a stopped command its SIGTERM or its time to clean up.
-set -Eeu
-
 . "$(dirname "$0")/stop_helpers.sh"
 
 if ! strace -o /dev/null true || [ "$(id -u)" != 0 -a -e /proc/sys/kernel/yama ]; then
@@ -9,13 +7,13 @@ if ! strace -o /dev/null true || [ "$(id -u)" != 0 -a -e /proc/sys/kernel/yama ]
   exit
 fi
 
-top=$PWD
 : > wrong
 
 # try CASE...: runs it in the background, in a folder of its own.
 try() {
   (
-    cd "$(mktemp -d "$top/case.XXXXXX")"
+    enter_new_folder
+    trap kill_jobs EXIT
     trap 'echo "$name: $BASH_COMMAND: $(head -n 1 err)" >> "$top/wrong"' ERR
     name=$*
     "$@" > /dev/null 2>&1

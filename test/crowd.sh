@@ -1,16 +1,10 @@
 #!/bin/bash
 # Launches more reports at once than the server has files for.
-set -Eeu
-trap 'echo "failed at line $LINENO"; cat log' ERR
-
 . "$(dirname "$0")/helpers.sh"
 
-# start_server LIMIT GATHER
-start_server() {
-  : > log
-  (ulimit -n "$1" && exec "$PROGRAM" serve -s scan.sock --gather "$2" cat export.csv) \
-    > /dev/null 2> log &
-  server=$!
+# launch_under LIMIT GATHER: returns once the server is listening, or has refused to start.
+launch_under() {
+  server_files=$1 launch_server --gather "$2" cat export.csv
   wait_for test -s log
 }
 
@@ -28,14 +22,7 @@ all_print() {
   done
 }
 
-stop_server() {
-  kill -TERM $server
-  wait $server
-}
-
-trap 'kill $(jobs -p) 2> /dev/null || true' EXIT
-
-start_server 40 1s
+launch_under 40 1s
 printf 'id,grade\n1,A\n2,B\n' > export.csv
 all_print 50 "$(cat export.csv)"
 
@@ -46,17 +33,15 @@ stop_server
 # try_limits FROM TO: under each limit, the server either refuses to start, or serves a crowd of
 # slow reports, whose files are still open as later passes start. The range has to have both kinds.
 try_limits() {
-  local limit code outcomes=
+  local limit outcomes=
   for limit in $(seq "$1" "$2"); do
-    start_server "$limit" 0s
+    launch_under "$limit" 0s
     if grep -q listening log; then
       all_print 6 20001 -- sh -c 'sleep 0.1; wc -l'
       stop_server
       outcomes+=$'served\n'
     else
-      code=0
-      wait $server || code=$?
-      test $code = 1
+      exits_with 1 wait $server
       grep -q 'limit on open files' log
       outcomes+=$'refused\n'
     fi

@@ -1,19 +1,12 @@
 #!/bin/bash
 # However a report is cut short, its command's input mustn't end while any of its processes lives.
-set -Eeu
-trap 'echo "failed at line $LINENO"; cat log' ERR
-ulimit -c 0
-
 . "$(dirname "$0")/helpers.sh"
-
-is_serving() { "$PROGRAM" summary -s scan.sock > /dev/null 2>&1; }
+ulimit -c 0
 
 # try_ending ENDING: reads the command's pipe from outside, where nothing kills the reader.
 try_ending() {
   rm -f export.pid command.pid
-  "$PROGRAM" serve -s scan.sock --gather 0s sh export.sh > /dev/null &
-  local server=$!
-  wait_for is_serving
+  start_server --gather 0s sh export.sh
   "$PROGRAM" report -s scan.sock -- sh command.sh &
   local report=$!
   wait_for test -s command.pid -a -s export.pid
@@ -39,7 +32,6 @@ cat > command.sh <<'END'
 setsid -fw sh -c 'echo $$ > command.pid; exec sleep 60'
 END
 
-trap 'kill $(jobs -p) 2> /dev/null || true' EXIT
 : > wrong
 for signal in TERM KILL USR1 ABRT; do try_ending "kill -$signal \$report"; done
 for signal in TERM KILL; do try_ending "kill -$signal \$server"; done

@@ -1,49 +1,29 @@
 #!/bin/bash
 # Ends real exports and commands in the ways that leave their output looking whole.
-set -Eeu
-trap 'echo "failed at line $LINENO"; cat log err' ERR
-
 . "$(dirname "$0")/helpers.sh"
-
-is_gone() { test -s "$1" && ! kill -0 "$(cat "$1")" 2> /dev/null; }
-
-# fails_with MESSAGE ARGUMENT...: runs a report, which has to fail and keep its earlier result.
-fails_with() {
-  local message=$1 code=0
-  shift
-  echo earlier > result
-  report -o result "$@" 2> err || code=$?
-  test $code = 1
-  test "$(cat result)" = earlier
-  # The runtime may first log a line of its own, when it kills a process that was left running.
-  test "$(tail -n 1 err)" = "sharescan: $message"
-}
 
 cat > export.sh <<'END'
 printf 'id\n1\n2\n'
 . ./ending
 END
 
-"$PROGRAM" serve -s scan.sock --gather 0s sh export.sh > /dev/null 2> log &
-server=$!
-trap 'kill $(jobs -p) 2> /dev/null || true' EXIT
-wait_for summary_has 'passes run: 0'
+start_server --gather 0s sh export.sh
 
 # The export is killed between two rows.
 for signal in 9 15; do
   echo "kill -$signal \$\$" > ending
-  fails_with "the export was killed by signal $signal"
+  fails_to_save_with "the export was killed by signal $signal"
 done
 
 # It exits with 0, but leaves a process that could have printed more.
 echo 'sleep 60 & echo $! > export.pid' > ending
-fails_with 'the export left a process running'
+fails_to_save_with 'the export left a process running'
 is_gone export.pid
 
 # A report's command does the same, after it has read every row.
 : > ending
-fails_with "the report's command was killed by signal 9" -- sh -c 'cat; kill -9 $$'
-fails_with "the report's command left a process running" \
+fails_to_save_with "the report's command was killed by signal 9" -- sh -c 'cat; kill -9 $$'
+fails_to_save_with "the report's command left a process running" \
   -- sh -c 'cat; sleep 60 & echo $! > command.pid'
 is_gone command.pid
 
@@ -51,7 +31,7 @@ is_gone command.pid
 # row is there, head takes them all and succeeds, but a command that leaves one byte fails.
 report -o result -- sh -c 'sleep 2; head -n 1'
 test "$(cat result)" = id
-fails_with "the report's command exited before it had read every row" \
+fails_to_save_with "the report's command exited before it had read every row" \
   -- sh -c 'sleep 0.5; dd bs=1 count=6 2> /dev/null'
 
 # A process that outlives the export only briefly is waited for, and its rows count.
@@ -79,5 +59,4 @@ for _ in $(seq 30); do
   test "$(cat total)" = earlier
 done 2> /dev/null
 
-kill -TERM $server
-wait $server
+stop_server

@@ -1,8 +1,5 @@
 #!/bin/bash
 # Runs two dozen reports at once over a million rows. One is slow, one is suspended, and one is late.
-set -eu
-trap 'echo "failed at line $LINENO"; cat log' ERR
-
 . "$(dirname "$0")/helpers.sh"
 
 {
@@ -19,10 +16,7 @@ sed -n '400002,$p' courses.csv
 END
 
 mkdir spill
-TMPDIR=$PWD/spill "$PROGRAM" serve -s scan.sock sh export.sh > /dev/null 2> log &
-server=$!
-trap 'kill -KILL $(jobs -p) 2> /dev/null || true' EXIT
-wait_for summary_has 'passes run: 0'
+TMPDIR=$PWD/spill start_server sh export.sh
 
 quick=()
 for n in $(seq 21); do
@@ -71,5 +65,4 @@ kill -CONT $lost
 if wait $lost; then exit 1; fi
 grep -q incomplete err
 test ! -e lost.csv
-kill -TERM $server
-wait $server
+stop_server

@@ -1,12 +1,8 @@
 #!/bin/bash
 # However a report is cut short, no stage of its command may take part of the rows for all of them.
-set -Eeu
-trap 'echo "failed at line $LINENO"; cat wrong' ERR
+. "$(dirname "$0")/helpers.sh"
 ulimit -c 0
 
-. "$(dirname "$0")/helpers.sh"
-
-top=$PWD
 cat > export.sh <<'END'
 printf 'id\n1\n'
 until test -e crash -o -e end; do sleep 0.1; done
@@ -18,16 +14,14 @@ is_unused() { ! readlink /proc/[0-9]*/cwd | grep -qxF "$1"; }
 # cut_short ACTION ENDING COMMAND: ends a report or a batch, once its command has made `seen`.
 cut_short() {
   mkdir work
-  "$PROGRAM" serve -s scan.sock --gather 0s sh "$top/export.sh" > /dev/null &
-  local server=$! code=0
-  wait_for summary_has 'passes run: 0'
+  start_server --gather 0s sh "$top/export.sh"
   write_plan "r,,,\"${3//\"/\"\"}\""
   cd work
   case $1 in
     report) "$PROGRAM" report -s ../scan.sock -- sh -c "$3" & ;;
     batch) "$PROGRAM" batch -s ../scan.sock -o . ../plan.csv & ;;
   esac
-  local running=$!
+  local running=$! code=0
   wait_for test -e seen
   sleep 0.5
   eval "$2"
@@ -41,8 +35,8 @@ cut_short() {
 try() {
   for action in report batch; do
     (
-      cd "$(mktemp -d "$top/case.XXXXXX")"
-      cut_short $action "$2" "$3" > log 2>&1 && eval "$1" || echo "$action: $3: $2" >> "$top/wrong"
+      enter_new_folder
+      cut_short $action "$2" "$3" > err 2>&1 && eval "$1" || echo "$action: $3: $2" >> "$top/wrong"
     ) &
   done
 }

@@ -1,19 +1,13 @@
 #!/bin/bash
 # Tries reports again, with real exports, shells, pipes and signals.
-set -Eeu
-trap 'echo "failed at line $LINENO"; cat log err out' ERR
-
 . "$(dirname "$0")/helpers.sh"
 
-has_lines() { test "$(paste -sd ' ' "$1")" = "$2"; }
-table_is() { diff <(printf '%s\n' name,status,rows,version,reason "$@") out; }
 retried() { test "$(grep -c 'trying again' err)" = "$1"; }
 last_error_has() { tail -n 1 err | grep -v 'trying again' | grep -q "$1"; }
 
 # fresh MIDWAY OPTION...: starts a server in an empty folder. Its export runs MIDWAY after row 1.
-top=$PWD
 fresh() {
-  cd "$(mktemp -d "$top/case.XXXXXX")"
+  enter_new_folder
   mkdir results
   cat > export.sh <<END
 echo >> passes
@@ -22,18 +16,16 @@ printf '#version 7\nid,grade\n1,A\n'
 $1
 printf '2,B\n3,A\n'
 END
-  "$PROGRAM" serve -s scan.sock "${@:2}" sh export.sh > /dev/null 2> log &
-  wait_for summary_has 'passes run: 0'
+  start_server "${@:2}" sh export.sh
 }
-trap 'kill $(jobs -p) 2> /dev/null || true' EXIT
 small=:
 flaky='test $pass -gt 2 || exit 1'
 
-# exits CODE ACTION ARGUMENT...
+# exits CODE ACTION ARGUMENT...: keeps what a report prints in `out`, and a batch in `table`.
 exits() {
-  local code=0
-  "$PROGRAM" "$2" -s scan.sock "${@:3}" > out 2> err || code=$?
-  test $code = "$1"
+  local output=out
+  if [ "$2" = batch ]; then output=table; fi
+  exits_with "$@" > $output 2> err
 }
 
 fresh "$flaky"
@@ -58,9 +50,9 @@ fresh "$small"
 exits 0 report --retries 1 -- sh -c 'wc -l; [ -e tried ] || { touch tried; exit 3; }'
 has_lines out 4
 
-began=$(date +%s%N)
+began=$(now_ms)
 exits 1 report --retries 2 -- sh -c 'cat; echo x >> runs; exit 3'
-test $(($(date +%s%N) - began)) -ge 2000000000 -a ! -s out
+test $(($(now_ms) - began)) -ge 2000 -a ! -s out
 last_error_has 'code 3'
 has_lines runs 'x x x'
 
@@ -72,7 +64,7 @@ retried 1
 
 fresh "$flaky" --gather 0s
 write_plan x,id,, 'y,grade,,wc -l'
-exits 0 batch --retries 2 -o results plan.csv
+exits 0 batch results --retries 2
 table_is x,ok,3,7, y,ok,3,7,
 has_lines results/x 'id 1 2 3'
 has_lines results/y 4
@@ -82,7 +74,7 @@ fresh "$small"
 write_plan 'steady,id,,wc -l; echo x >> runs' \
   'shaky,grade,,grep -cx A; [ -e tried ] || { touch tried; exit 3; }' \
   typo,grde,, 'broken,id,,cat; exit 3'
-exits 1 batch --retries 1 -o results plan.csv
+exits 1 batch results --retries 1
 table_is steady,ok,3,7, shaky,ok,3,7, 'typo,failed,,,the export has no column named grde' \
   "broken,failed,,,the report's command exited with code 3"
 has_lines results/steady 4
@@ -93,7 +85,7 @@ grep -q 'shaky.*trying again' err
 grep -q 'broken.*trying again' err
 
 write_plan quick,id,, 'broken,id,,cat; exit 3'
-"$PROGRAM" batch -s scan.sock --retries 100 -o results plan.csv > out 2> err &
+"$PROGRAM" batch -s scan.sock --retries 100 -o results plan.csv > table 2> err &
 wait_for test -e results/quick
 wait_for grep -q 'trying again' err
 kill -TERM $!
@@ -105,7 +97,7 @@ test ! -e results/broken
 fresh "$flaky"
 mkfifo results/pipe
 write_plan pipe,id,,
-exits 0 batch --retries 2 -o results plan.csv &
+exits 0 batch results --retries 2 &
 has_lines results/pipe 'id 1 2 3'
 wait $!
 
@@ -120,7 +112,7 @@ exit 3
 END
 write_plan all,,, 'quit0,,,sh quit.sh 0' 'quit1,,,sh quit.sh 100000' 'quit2,,,sh quit.sh 4000000' \
   'quit3,,,sh quit.sh 99000000'
-exits 0 batch --retries 3 -o results plan.csv
+exits 0 batch results --retries 3
 table_is {all,quit0,quit1,quit2,quit3},ok,1000003,7,
 for n in 0 1 2 3; do cksum < results/all | cmp - "results/quit$n"; done
 summary_has 'passes run: 2'
@@ -138,7 +130,7 @@ END
 report > /dev/null &
 wait_for summary_has 'rows exported: 1'
 write_plan plain,,, 'locked,,,[ -e tried ] || { touch tried; sleep 5; exit 3; }; wc -l'
-exits 0 batch --retries 1 -o results plan.csv &
+exits 0 batch results --retries 1 &
 wait_for summary_has 'reports reading: 3'
 touch began
 wait $!

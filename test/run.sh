@@ -1,35 +1,18 @@
 #!/bin/bash
 # Tests the built program, $PROGRAM, with real processes, pipes and signals. It runs in an empty
 # folder.
-set -eu
-trap 'echo "failed at line $LINENO"; cat log' ERR
-
 . "$(dirname "$0")/helpers.sh"
-
-has_lines() { test "$(paste -sd ' ' "$1")" = "$2"; }
-is_gone() { ! kill -0 "$(cat "$1")" 2> /dev/null; }
-
-# fails_with MESSAGE ARGUMENT...: runs a report, which has to fail and print no result.
-fails_with() {
-  local message=$1 code=0
-  shift
-  report "$@" > out 2> err || code=$?
-  test $code = 1 && test ! -s out && grep -qF "$message" err
-}
 
 # Prints two rows, and then takes the file `go` as its cue to print two more.
 cat > export.sh <<'END'
 version=$(cat version)
 printf '#version %s\nid,grade\n1,%s\n2,%s\n' $version $version $version
-sh -c 'echo $$ > export.pid; until rm go 2> /dev/null; do sleep 0.05; done'
+sh -c 'echo $$ > new.pid; mv new.pid export.pid; until rm go 2> /dev/null; do sleep 0.05; done'
 printf '3,%s\n4,%s\n' $version $version
 END
 echo A > version
 
-"$PROGRAM" serve -s scan.sock sh export.sh > served 2> log &
-server=$!
-trap 'kill $(jobs -p) 2> /dev/null || true' EXIT
-wait_for summary_has 'passes run: 0'
+start_server sh export.sh
 
 # A late report gets the end and then the start. The second pass is stopped, since it has no cue.
 report --ordered -c id -o first.csv &
@@ -70,10 +53,11 @@ wait_for is_gone command.pid
 wait_for is_gone export.pid
 
 # A command has to read every row, even if they all fit in its pipe.
-fails_with 'before it had read every row' -- head -n 2
-fails_with 'no such file' -- ./missing
+unread="the report's command exited before it had read every row"
+fails_with "$unread" -- head -n 2
+fails_with "the report's command couldn't be run: no such file or folder" -- ./missing
 supplied=$("$PROGRAM" summary -s scan.sock | sed -n 's/^reports supplied: //p')
-fails_with 'before it had read every row' -- sh -c 'until test -e quit; do sleep 0.05; done' &
+fails_with "$unread" -- sh -c 'until test -e quit; do sleep 0.05; done' &
 idle=$!
 wait_for summary_has 'reports reading: 1'
 touch go
@@ -83,11 +67,11 @@ wait $idle
 
 # Stopping the server stops the export, and fails the report without touching its earlier result.
 rm export.pid
-fails_with 'the server stopped' -o first.csv &
+fails_with 'the server stopped or dropped the connection, so its answer is incomplete' \
+  -o first.csv &
 unfinished=$!
 wait_for test -s export.pid
-kill -TERM $server
-wait $server
+stop_server
 wait $unfinished
 is_gone export.pid
 has_lines first.csv 'id 1 2 3 4'

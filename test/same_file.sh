@@ -1,16 +1,9 @@
 #!/bin/bash
 # Runs batches whose names are real links to each other's files.
-set -Eeu
-trap 'echo "failed at line $LINENO"; cat log err table' ERR
-
 . "$(dirname "$0")/helpers.sh"
 
-has_lines() { test "$(paste -sd ' ' "$1")" = "$2"; }
-
 printf '#version 7\nid,grade\n1,A\n2,B\n3,A\n' > export.csv
-"$PROGRAM" serve -s scan.sock cat export.csv > /dev/null 2> log &
-trap 'kill $(jobs -p) 2> /dev/null || true' EXIT
-wait_for summary_has 'passes run: 0'
+start_server cat export.csv
 write_plan x,id,, 'z,grade,,touch ran; cat' good,id,,
 
 # run_after SET_UP: runs the batch, once that has been run in an empty results folder.
@@ -19,7 +12,7 @@ run_after() {
   mkdir results away
   (cd results && eval "$1")
   code=0
-  "$PROGRAM" batch -s scan.sock --retries 1 -o results plan.csv > table 2> err || code=$?
+  batch results --retries 1 > table 2> err || code=$?
 }
 
 clashes_after() {

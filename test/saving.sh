@@ -1,10 +1,7 @@
 #!/bin/bash
 # Changes what a report's --out names while the report waits, and saves to named pipes.
-set -Eeu
-trap 'echo "failed at line $LINENO"; cat log' ERR
-umask 022
-
 . "$(dirname "$0")/helpers.sh"
+umask 022
 
 set_up() {
   rm -rf place
@@ -41,10 +38,7 @@ printf 'id\n1\n'
 until rm go 2> /dev/null; do sleep 0.05; done
 END
 
-"$PROGRAM" serve -s scan.sock --gather 0s sh export.sh > /dev/null 2> log &
-server=$!
-trap 'kill $(jobs -p) 2> /dev/null || true' EXIT
-wait_for summary_has 'passes run: 0'
+start_server --gather 0s sh export.sh
 
 : > wrong
 try_change grades.csv 'chmod 600 grades.csv'
@@ -66,5 +60,4 @@ wait $!
 timeout 30 cmp /dev/null pipe
 if wait $!; then exit 1; fi
 
-kill -TERM $server
-wait $server
+stop_server

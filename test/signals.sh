@@ -1,14 +1,8 @@
 #!/bin/bash
 # A signal ends a lone report at once, whatever it's waiting for.
-set -Eeu
-trap 'echo "failed at line $LINENO"; cat log wrong' ERR
-
 . "$(dirname "$0")/helpers.sh"
 
-"$PROGRAM" serve -s scan.sock sh -c 'echo id; seq 200000' > /dev/null 2> log &
-trap 'kill $(jobs -p) 2> /dev/null || true' EXIT
-wait_for summary_has 'passes run: 0'
-top=$PWD
+start_server sh -c 'echo id; seq 200000'
 
 start() { exec env --default-signal "$PROGRAM" report -s "$top/scan.sock" "$@" 2> err; }
 
@@ -17,14 +11,14 @@ stops_at_once() {
   local signal checks=()
   for signal in 1 2 15; do
     (
-      cd "$(mktemp -d "$top/case.XXXXXX")"
+      enter_new_folder
       mkfifo pipe
       eval "$1" &
       sleep 1
-      began=$(date +%s%N) code=0
+      began=$(now_ms) code=0
       kill -$signal $!
       wait $! 2> /dev/null || code=$?
-      test $code = $((128 + signal)) -a $(($(date +%s%N) - began)) -lt 1000000000 -a ! -s err ||
+      test $code = $((128 + signal)) -a $(($(now_ms) - began)) -lt 1000 -a ! -s err ||
         echo "signal $signal: $1" >> "$top/wrong"
     ) &
     checks+=($!)

@@ -1,8 +1,5 @@
 #!/bin/bash
 # Hangs real exports, and runs others that are only slow.
-set -Eeu
-trap 'echo "failed at line $LINENO"; cat log' ERR
-
 . "$(dirname "$0")/helpers.sh"
 
 # stalls ARGUMENT...: runs a report, which has to fail for a stall and print no result.
@@ -13,12 +10,7 @@ stalls() {
   test "$printed" = 'sharescan: the export stalled: it printed nothing for 2s'
 }
 
-is_gone() { ! kill -0 "$(cat "$1")" 2> /dev/null; }
-
-"$PROGRAM" serve -s scan.sock --stall 2s sh export.sh > /dev/null 2> log &
-server=$!
-trap 'kill -KILL $(jobs -p) 2> /dev/null || true' EXIT
-wait_for summary_has 'passes run: 0'
+start_server --stall 2s sh export.sh
 
 # The first run hangs. When it's stopped, it prints another row and exits with 0.
 cat > export.sh <<'END'
@@ -63,5 +55,4 @@ wait $slow
 { echo id; seq 5; } | cmp - rows
 test "$(cat count)" = 6
 
-kill -TERM $server
-wait $server
+stop_server

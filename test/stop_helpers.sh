@@ -1,5 +1,4 @@
 # What the scripts that stop reports share. They run in a folder of their own, `work`.
-
 . "$(dirname "${BASH_SOURCE[0]}")/helpers.sh"
 
 # Each of these has N where its report's number goes.
@@ -11,7 +10,6 @@ waiting_shell+="; cat | (trap '' TERM; wc -l > seen/N)"
 deaf="trap '' TERM; touch up/N; cat | wc -l > seen/N"
 
 has_files() { test "$(ls -A "work/$1" | wc -l)" = "$2"; }
-now_ms() { echo $(($(date +%s%N) / 1000000)); }
 
 has_no_command() {
   local process
@@ -26,10 +24,7 @@ start() {
   action=$1 size=$2
   rm -rf work scan.sock
   mkdir -p work/{results,up,done,seen}
-  "$PROGRAM" serve -s scan.sock sh -c 'echo id; echo 1; sleep 300' > /dev/null 2> log &
-  server=$!
-  trap 'kill -KILL $(jobs -p) 2> /dev/null || true' EXIT
-  wait_for summary_has 'passes run: 0'
+  start_server sh -c 'echo id; echo 1; sleep 300'
   write_plan "$(for n in $(seq "$size"); do echo "r$n,,,\"${3//\/N//$n}\""; done)"
 
   local arguments=(batch -o results ../plan.csv)
@@ -45,16 +40,11 @@ start() {
 
 # ends_by SIGNAL DONE: it has to end so, once its commands have gone and that many have cleaned up.
 ends_by() {
-  local code=0
-  wait $running 2> /dev/null || code=$?
+  exits_with $((128 + $(kill -l "$1"))) wait $running 2> /dev/null
   ended_ms=$(now_ms)
   has_files done "$2"
   has_no_command
-  test $code = $((128 + $(kill -l "$1")))
-  if [ "$action" = batch ]; then
-    { echo name,status,rows,version,reason; seq -f 'r%.0f,failed,,,interrupted' "$size"; } |
-      diff - table
-  fi
+  if [ "$action" = batch ]; then table_is $(seq -f 'r%.0f,failed,,,interrupted' "$size"); fi
   grep -vxE 'Terminated|Killed' err | diff /dev/null -
   left_nothing
 }
@@ -62,8 +52,7 @@ ends_by() {
 left_nothing() {
   has_files results 0
   test -z "$(cat work/seen/*)"
-  kill $server
-  wait $server
+  stop_server
 }
 
 # stop_batches SIZE WAITING_SIZE: stops batches whose commands clean up, have a waiting shell or

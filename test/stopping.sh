@@ -1,8 +1,5 @@
 #!/bin/bash
 # A stopped batch lets its commands clean up, and ends. slow/stop_batch.sh does this at full size.
-set -Eeu
-trap 'echo "failed at line $LINENO"; cat table err' ERR
-
 . "$(dirname "$0")/stop_helpers.sh"
 
 stop_batches 20 10
@@ -23,24 +20,22 @@ ends_by TERM 1
 stop_stuck() {
   rm -f results/plain
   write_plan "${@:2}" plain,,,
-  "$PROGRAM" batch -s big.sock -o results --retries 1 plan.csv > table 2> err &
-  local running=$! began code=0
+  "$PROGRAM" batch -s scan.sock -o results --retries 1 plan.csv > table 2> err &
+  local running=$! began
   wait_for test -e results/plain
   sleep 1
   began=$(now_ms)
   kill $running
-  wait $running 2> /dev/null || code=$?
-  test $code = 143 -a $(($(now_ms) - began)) -lt $(($1 * 1000))
+  exits_with 143 wait $running 2> /dev/null
+  test $(($(now_ms) - began)) -lt $(($1 * 1000))
 }
 
 # A report that's stuck on its output isn't waited for, before or after it runs a command.
-"$PROGRAM" serve -s big.sock sh -c 'echo id; seq 200000' > /dev/null 2> log &
-wait_for test -S big.sock
+start_server sh -c 'echo id; seq 200000'
 mkdir results
 mkfifo results/{pipe,before,after}
 stop_stuck 5 pipe,,,
-printf '%s\n' name,status,rows,version,reason pipe,failed,,,interrupted plain,ok,200000,, |
-  diff - table
+table_is pipe,failed,,,interrupted plain,ok,200000,,
 
 exec 3<> results/after
 stop_stuck 5 before,,,cat after,,,cat
@@ -50,7 +45,6 @@ test "$(grep -c ',failed,,,interrupted$' table)" = 2
 rm table
 mkfifo table
 exec 4<> table
-trap 'echo "failed at line $LINENO"; cat err' ERR
 timeout 1 cat /dev/zero > table || true
 stop_stuck 8 'slow,,,sleep 60'
 grep -q 'the grace period after a signal ran out' err
