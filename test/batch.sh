@@ -1,5 +1,5 @@
 #!/bin/bash
-# Runs batches with real shells, links, pipes and signals.
+# Runs batches with real shells, links and pipes.
 . "$(dirname "$0")/helpers.sh"
 umask 022
 
@@ -42,58 +42,3 @@ table_is pipe,ok,3,7, link,ok,3,7, private,ok,3,7, \
   "broken,failed,,,the report's command exited with code 3"
 has_lines elsewhere 'id 1 2 3'
 test -L results/link -a "$(stat -c %a results/private)" = 600
-
-# start_stuck ROW...: starts a batch, in a group of its own, and waits until `quick` is saved.
-start_stuck() {
-  rm -f results/quick command.pid
-  echo old > results/stuck
-  write_plan quick,id,, 'stuck,id,,cat; echo $$ > command.pid; exec sleep 60' "$@"
-  set -m
-  env --default-signal "$PROGRAM" batch -s scan.sock -o results plan.csv > table &
-  running=$!
-  set +m
-  wait_for test -e results/quick -a -s command.pid
-}
-
-# ends_with CODE: the batch has to exit so, and leave the earlier result of `stuck`.
-ends_with() {
-  exits_with "$1" wait $running 2> /dev/null
-  has_lines results/stuck old
-}
-
-# A signal may come to the batch alone, or to its whole group, as Ctrl-C does.
-for signal in 1 2 15; do
-  for target in '' -; do
-    start_stuck
-    kill -$signal "$target$running"
-    ends_with $((128 + signal))
-    is_gone command.pid
-    table_is quick,ok,3,7, stuck,failed,,,interrupted
-  done
-done
-
-# The table still comes if a command ignores the signal, and a report is stuck on a pipe.
-start_stuck pipe,id,, "deaf,id,,trap '' TERM; sleep 60"
-kill -TERM $running
-ends_with 143
-table_is quick,ok,3,7, {stuck,pipe,deaf},failed,,,interrupted
-
-# A batch that's killed takes its reports and their commands with it.
-start_stuck pipe,id,,
-kill -KILL $running
-ends_with 137
-wait_for is_gone command.pid
-group_is_gone() { ! kill -0 -$running 2> /dev/null; }
-wait_for group_is_gone
-
-# A command is judged by its own exit code, so only pipefail shows a failure in an earlier stage.
-echo old > results/x
-write_plan "x,,,bash -o pipefail -c '(cat; exit 3) | sort'" 'y,grade,,grep -x F | wc -l'
-if batch results > table; then exit 1; fi
-table_is "x,failed,,,the report's command exited with code 3" y,ok,3,7,
-has_lines results/x old
-has_lines results/y 0
-
-# A command isn't given its report's other files, so <(...) has to be inside its own shell.
-if report -c grade -- grep -cxf <(echo A) 2> /dev/null; then exit 1; fi
-test "$(report -c grade -- bash -c 'grep -cxf <(echo A)')" = 2

@@ -1,5 +1,5 @@
 #!/bin/bash
-# Runs two dozen reports at once over a million rows. One is slow, one is suspended, and one is late.
+# Runs two dozen reports at once over a million rows. One is slow, one suspended and one late.
 . "$(dirname "$0")/helpers.sh"
 
 {

@@ -1,4 +1,4 @@
-# What the scripts that stop reports share. They run in a folder of their own, `work`.
+# What the scripts about a stopped command's cleanup share. The commands run in the folder `work`.
 . "$(dirname "${BASH_SOURCE[0]}")/helpers.sh"
 
 # Each of these has N where its report's number goes.
@@ -18,9 +18,9 @@ has_no_command() {
   done
 }
 
-# start ACTION SIZE COMMAND [WRAPPER...]: starts a server, and then a report or a batch in a group
-# of its own, as $running. It returns once the commands are all up.
-start() {
+# start_commands ACTION SIZE COMMAND [WRAPPER...]: starts a server, and then a report or a batch in
+# a group of its own, as $running. It returns once the commands are all up.
+start_commands() {
   action=$1 size=$2
   rm -rf work scan.sock
   mkdir -p work/{results,up,done,seen}
@@ -55,28 +55,39 @@ left_nothing() {
   stop_server
 }
 
+# try CASE...: runs it in the background, in a folder of its own. Any failure goes in `wrong`.
+try() {
+  (
+    enter_new_folder
+    trap kill_jobs EXIT
+    trap 'echo "$name: $BASH_COMMAND: $(head -n 1 err)" >> "$top/wrong"' ERR
+    name=$*
+    "$@" > /dev/null 2>&1
+  ) &
+}
+
 # stop_batches SIZE WAITING_SIZE: stops batches whose commands clean up, have a waiting shell or
 # ignore SIGTERM, and kills one. It leaves the time that those which ignore it took in $deaf_ms.
 stop_batches() {
   local signal began
   for signal in INT TERM HUP; do
-    start batch "$1" "$slow_trap"
+    start_commands batch "$1" "$slow_trap"
     kill -$signal $running
     ends_by $signal "$1"
   done
 
-  start batch "$2" "$waiting_shell"
+  start_commands batch "$2" "$waiting_shell"
   kill $running
   ends_by TERM "$2"
 
-  start batch 36 "$deaf"
+  start_commands batch 36 "$deaf"
   began=$(now_ms)
   kill $running
   ends_by TERM 0
   deaf_ms=$((ended_ms - began))
   test $deaf_ms -ge 2000
 
-  start batch "$1" "$slow_trap"
+  start_commands batch "$1" "$slow_trap"
   kill -KILL $running
   wait $running 2> /dev/null || true
   sleep 4

@@ -37,3 +37,25 @@ for signal in TERM KILL USR1 ABRT; do try_ending "kill -$signal \$report"; done
 for signal in TERM KILL; do try_ending "kill -$signal \$server"; done
 try_ending 'kill -KILL $(cat export.pid)'
 diff /dev/null wrong
+
+# A command whose report is killed doesn't take the rows so far for all of them. That's a race
+# between its input ending and its own SIGKILL, so it's tried many times.
+start_server --gather 0s sh -c 'echo id; seq 2; sleep 60'
+cat > count.sh <<'END'
+read -r header
+echo $$ > command.pid
+rows=0
+while read -r row; do rows=$((rows + 1)); done
+echo $rows > total
+END
+echo earlier > total
+for _ in $(seq 30); do
+  rm command.pid
+  "$PROGRAM" report -s scan.sock -- sh count.sh &
+  wait_for test -s command.pid
+  kill -KILL $!
+  wait_for is_gone command.pid
+  test "$(cat total)" = earlier
+done 2> /dev/null
+
+stop_server
