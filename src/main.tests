@@ -721,6 +721,15 @@ fn report_on(output: Str) -> CommandResult {
   outcome(start_report(""))
 }
 
+test "a column's name may need quotes, and a cell is only quoted where it has to be" {
+  output = "id,\"last, first\"\r\n\"1\",\"Ng, \"\"Al\"\"\"\r\n\r\n2,Roy"
+  with_server(_ => {
+    Exec.register("export", Script { steps: [:stdout(output)] })
+    expect outcome(start_report(`-c '"last, first",id'`))
+      == success("\"last, first\",id\n\"Ng, \"\"Al\"\"\",1\nRoy,2\n")
+  })
+}
+
 test "a botched version line fails the report" {
   output = each(
     "#version\nid\n1\n2\n",

@@ -58,7 +58,9 @@ has_lines runs 'x x x'
 
 # A command may fail in any way.
 exits 1 report --retries 1 -- ./missing
-retried 1
+missing="sharescan: the report's command couldn't be run: no such file or folder"
+printf '%s\n' "$missing; trying again" "$missing" | diff - err
+test ! -s out
 exits 1 report --retries 1 -- sh -c 'kill -9 $$'
 retried 1
 
@@ -92,6 +94,17 @@ kill -TERM $!
 if wait $! 2> /dev/null; then exit 1; fi
 table_is quick,ok,3,7, broken,failed,,,interrupted
 test ! -e results/broken
+
+# Fifty commands that each fail at once still share one pass.
+fresh "$small"
+write_plan "$(for n in $(seq 50); do
+  echo "r$n,id,,[ -e tried$n ] || { touch tried$n; exit 3; }; wc -l"
+done)"
+exits 0 batch results --retries 1
+retried 50
+table_is $(seq -f 'r%.0f,ok,3,7,' 50)
+for n in $(seq 50); do has_lines "results/r$n" 4; done
+for line in 'reports supplied: 50' 'passes run: 1' 'passes saved: 49'; do summary_has "$line"; done
 
 # A pipe stays open between tries, and only gets the last one's result.
 fresh "$flaky"

@@ -18,6 +18,14 @@ sleep 7
 kill -CONT "$helper" "-$command" || true
 ends_by TERM 1
 
+# A second Ctrl-C doesn't cut the cleanup short.
+settling=1 start_commands batch 1 \
+  "trap 'sleep 1; touch done/N; exit 1' TERM; touch up/N; cat | wc -l > seen/N"
+kill -INT $running
+sleep 0.5
+kill -INT $running
+ends_by INT 1
+
 : > wrong
 
 # repeated ACTION TARGET FIRST SECOND: the target is empty for the process, or - for its group.

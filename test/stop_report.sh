@@ -54,3 +54,17 @@ report -o pipe &
 sleep 2
 test "$(wc -l < pipe)" = 200001
 wait $!
+
+# A reader that leaves early ends it by SIGPIPE, with no message.
+(start) | head -n 1 > out
+test "${PIPESTATUS[0]}" = 141 -a ! -s err
+has_lines out id
+
+# Under nohup, SIGHUP doesn't end it.
+stop_server
+start_server sh -c 'echo id; echo 1; sleep 2; echo 2'
+nohup "$PROGRAM" report -s scan.sock -- wc -l > out 2> err &
+sleep 1
+kill -HUP $!
+wait $!
+has_lines out 3
