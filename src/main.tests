@@ -2,145 +2,38 @@
 import error
 import exec { Script }
 import file_details
+import system
 import server/scenarios {
   CommandResult, HostProcess, becomes_true, main_host, read_file, run_command, start_command,
   write_file,
 }
-import system
 import ./lobby { Admission, Batch }
 import ./outbox { Delivery }
 import ./protocol { Call }
+import ./end_to_end/fake_commands
+import ./end_to_end/fake_exports {
+  after_row_one, burst, export_script, grades_script, script_of, small_rows, steady_script,
+}
+import ./end_to_end/helpers {
+  command_failed, cut_off, export_failed, failed_table, failure, outcome, read_csv, runs_of,
+  start_batch, start_report, start_server, success, summary_has, table_with, trying_again,
+  with_flaky_server, with_grades_server, with_server, with_small_server, write_plan,
+}
 
 with scenarios
 
-const cut_off = "the server stopped or dropped the connection, so its answer is incomplete"
-
-// Prints a row every 10 seconds, from 10 s to 30 s, and exits at 40 s.
-fn export_script(version: Str, grade: Str = "A", code: Int = 0) -> Script {
-  var script = Script {
-    steps: [:stdout("#version {version}\nid,title,grade\n"), :sleep(10s)],
-    code,
-  }
-
-  for row in ["1,Art", "2,\"Law, Tax\"", "3,Math"] {
-    script.steps += [:stdout("{row},{grade}\n"), :sleep(10s)]
-  }
-
-  script
-}
-
-// A simulated process doesn't inherit a pipe as its input, so a command reads its keeper's by this.
-data ParentsInput {}
-
-ParentsInput is Stdin {
-  fn read(self, max_bytes: Int) -> Stdin.read {
-    parent = exec.Mains.with_pid(Process.identity().parent) else return :canceled
-    exec.input_of(parent, max_bytes)
-  }
-
-  fn read_into(self, edit into: [u8]) -> Stdin.read_into {
-    match @read(into.size) {
-      :ok(bytes) => {
-        for at, byte in bytes { into[at] = byte }
-        :ok(bytes.size)
-      }
-      :closed => :closed
-      else => :canceled
-    }
-  }
-
-  fn open_file(self) -> Stdin.open_file { :stream }
-  fn stat_file(self) -> Stdin.stat_file { :stream }
-}
-
-fn report_program(name: Str) -> u8 {
-  if name == "/proc/self/exe" { return main() }
-  with Stdin = ParentsInput {} { fake_command(name) }
-}
-
-// The commands that reports run.
-fn fake_command(name: Str) -> u8 {
-  match name {
-    "/bin/sh" => return fake_command(Env.args()[1])
-    "hang" => _ = tasks.sleep(forever)
-    "sleepy" => {
-      _ = tasks.sleep(1m)
-      return fake_command("cat")
-    }
-    // Its first try takes a minute to fail, and reads nothing.
-    "locked" => {
-      if not is_first_try(name) { return fake_command("cat") }
-      _ = tasks.sleep(1m)
-      return 4
-    }
-    "quit" => return 0
-    "head" => for _ in 0..2 {
-      _ = io.read_stdin_line(100) catch _ { return 9 }
-    }
-    "cat" => io.each_stdin_line(line => io.write_stdout(concat([line, "\n"]))) catch _ { return 9 }
-    // Logs what it's given, so that a test can see even the runs that were stopped.
-    "spy" => io.each_stdin_line(line => io.print_error(line.utf8_lossy())) catch _ { return 9 }
-    // Refuses a repeated row, as a table with a primary key does.
-    "load" => {
-      var seen = List<List<u8>>()
-      while (io.read_stdin_line(100) catch _ { return 9 }) is some(line) {
-        if seen.has(line) { return 5 }
-        seen.push(line)
-      }
-
-      Console.print("loaded {seen.size - 1} rows")
-    }
-    else => {
-      Console.print("{name} began")
-      if name == "hasty" and is_first_try(name) {
-        for _ in 0..2 {
-          _ = io.read_stdin_line(100) catch _ { return 9 }
-        }
-
-        return 4
-      }
-
-      rows = io.read_stdin() catch _ { return 9 }
-      Console.print(rows.utf8_lossy().lines().join(" "))
-    }
-  }
-
-  if name == "broken" or (name == "shaky" and is_first_try(name)) { 4 } else { 0 }
-}
-
-fn is_first_try(name: Str) -> Bool {
-  io.save_new("./{name}.tried", "") catch _ { return false }
-  true
-}
-
-fn start_server(options: Str = "") -> HostProcess {
-  main_host().run_function(() => io.make_folders("/proc/self/fd"))
-  process = start_command("serve -s scan.sock {options} export")
-  expect becomes_true(1s, () => process.stderr().contains("listening"))
-  process
-}
-
-fn with_server(options: Str = "", scene: fn(HostProcess)) {
-  scenarios.run(main, autostart: false, other_programs: report_program, () => {
+// Runs the scene on a machine that has this program, and the commands that reports run. Its export
+// is `export_script("1")`, until the scene registers another.
+pub fn with_machine(scene: fn()) {
+  scenarios.run(main, autostart: false, other_programs: run_program, () => {
     Exec.register("export", export_script("1"))
-    scene(start_server(options))
+    scene()
   })
 }
 
-fn start_report(options: Str) -> HostProcess { start_command("report -s scan.sock {options}") }
-
-fn outcome(process: HostProcess) -> CommandResult {
-  exit_code = process.wait_for_exit(5m) else panic("it's still running")
-  CommandResult { exit_code, stdout: process.stdout(), stderr: process.stderr() }
+fn run_program(name: Str) -> u8 {
+  if name == "/proc/self/exe" { main() } else { fake_commands.run(name) }
 }
-
-fn success(stdout: Str) -> CommandResult { CommandResult { stdout } }
-
-fn failure(message: Str) -> CommandResult {
-  CommandResult { exit_code: 1, stderr: "sharescan: {message}\n" }
-}
-
-fn summary_has(line: Str) -> Bool { run_command("summary -s scan.sock").stdout.lines().has(line) }
 
 test "the export doesn't run until somebody needs it" {
   with_server(process => {
@@ -194,8 +87,7 @@ test "an option that's given a value twice is named, and nothing is done" {
 }
 
 test "a flag may be repeated, and so may the arguments of the export or a command" {
-  scenarios.run(main, autostart: false, other_programs: report_program, () => {
-    Exec.register("export", export_script("1"))
+  with_machine(() => {
     _ = start_server("export --gather 1s --gather 2s")
     expect outcome(start_report("--ordered --ordered -c id -- cat -c -o a -o b"))
       == success("id\n1\n2\n3\n")
@@ -321,13 +213,6 @@ test "a report's command is stopped and run again after a new version" {
   })
 }
 
-// An export with no version. It prints a row every 10 seconds, and exits 10 s after the last.
-fn script_of(ids: [Int]) -> Script {
-  var script = Script { steps: [:stdout("id\n"), :sleep(10s)] }
-  for id in ids { script.steps += [:stdout("{id}\n"), :sleep(10s)] }
-  script
-}
-
 test "a command that refuses a repeated row starts over if the rows come back in another order" {
   with_server(_ => {
     Exec.register("export", script_of([1, 2, 3]))
@@ -381,9 +266,8 @@ test "a command that quits early fails at once, and the export stops" {
 }
 
 test "reports that arrive while others are gathering share their pass" {
-  scenarios.run(main, autostart: false, () => {
+  with_server("--gather 1m", _ => {
     Exec.register("export", Script { steps: [:stdout("id\n1\n")] })
-    _ = start_server("--gather 1m")
     first = start_report("--ordered")
     scenarios.wait(50s)
     expect outcome(start_report("--ordered")) == success("id\n1\n")
@@ -408,7 +292,7 @@ test "whatever crashes or fails, a result is the earlier one or a whole new one"
   })
 }
 
-test "the same holds for the result of a command" {
+test "whatever crashes or fails, a command's result is the earlier one or a whole new one" {
   with_server(_ => {
     write_file("out.csv", "earlier")
     exit_code =
@@ -480,10 +364,6 @@ fn bursts_script() -> Script {
   Script { steps: [:stdout("text\n{burst("a")}"), :sleep(1m), :stdout(burst("b"))] }
 }
 
-fn burst(letter: Str) -> Text {
-  List.filled_by(100, n => "{n}{letter.repeat(10_000)}\n").join("")
-}
-
 // Gives the scene a client that has read nothing of the first burst.
 fn with_slow_client<E>(scene: fn(edit client.Client) fails E) {
   Exec.register("export", bursts_script())
@@ -492,12 +372,6 @@ fn with_slow_client<E>(scene: fn(edit client.Client) fails E) {
     scenarios.wait(10s)
     scene(edit slow)
   })
-}
-
-fn read_csv(edit reader: client.Client) -> Text {
-  var all = ""
-  while reader.next<Delivery>() is :csv(text) { all.add(text) }
-  all
 }
 
 test "a report that has fallen behind and caught up goes on getting rows" {
@@ -597,16 +471,6 @@ test "a limit that's out of range is a mistake in the command line" {
     refused = run_command("serve -s other.sock {option} {value} export")
     expect refused.exit_code == 2 and refused.stderr.contains(option)
   })
-}
-
-// Prints 50 KB a second.
-fn steady_script(seconds: Size) -> Script {
-  var script = Script { steps: [:stdout("text\n")] }
-  for n in 0..seconds {
-    script.steps += [:sleep(1s), :stdout("{n}{"x".repeat(50_000)}\n")]
-  }
-
-  script
 }
 
 type Seconds = Int where 0 <= it <= 60
@@ -817,41 +681,6 @@ test "a batch's report may try again before the rest are ready, but no more ofte
   }))
 }
 
-// The ticket's small export, which pauses after its first row.
-fn grades_script(first_line: Str = "#version 7\n", last_grade: Str = "A") -> Script {
-  Script {
-    steps: [
-      :stdout("{first_line}id,dept,grade\n1,Law,A\n"),
-      :sleep(10s),
-      :stdout("2,Art,B\n3,Law,{last_grade}\n"),
-    ],
-  }
-}
-
-fn with_grades_server(options: Str = "", scene: fn(HostProcess)) {
-  with_server(options, process => {
-    Exec.register("export", grades_script())
-    scene(process)
-  })
-}
-
-fn write_plan(rows: [Text], folder: Str = "results") {
-  main_host().run_function(() => io.make_folders("./{folder}"))
-  write_file("{folder}.csv", "name,columns,ordered,command\n{rows.join("\n")}\n")
-}
-
-fn start_batch(rows: [Text], folder: Str = "results", retries: Int? = none) -> HostProcess {
-  write_plan(rows, folder)
-  option = retries.map(count => "--retries {count}") else ""
-  start_command("batch -s scan.sock {option} -o {folder} {folder}.csv")
-}
-
-fn table_with(rows: [Text]) -> Text { "name,status,rows,version,reason\n{rows.join("\n")}\n" }
-
-fn failed_table(rows: [Text]) -> CommandResult {
-  CommandResult { exit_code: 1, stdout: table_with(rows) }
-}
-
 test "a batch saves each result under its name, from one pass" {
   with_grades_server("--gather 0s", _ => {
     expect outcome(start_batch([
@@ -917,7 +746,7 @@ test "a bad plan, a bad folder or a missing server stops a batch before it print
   })
 }
 
-// Starts a batch of x and y while a lone report's pass is paused. Later passes run `next`.
+// Runs a batch while a lone report's pass is paused. Later passes run `next`.
 fn late_batch(rows: [Text], first: Script, next: Script) -> CommandResult {
   Exec.register("export", first)
   _ = start_report("")
@@ -967,17 +796,6 @@ test "a batch whose server stops still prints its table" {
     process.signal(each(unix.SignalKind.term, :kill))
     expect outcome(running)
       == failed_table([`x,failed,,,"` + cut_off + `"`, `y,failed,,,"` + cut_off + `"`])
-  })
-}
-
-// The server counts -1 open files in the empty /proc/self/fd, and keeps 8 for itself.
-fn with_small_server(places: Size, scene: fn()) {
-  scenarios.run(main, autostart: false, other_programs: report_program, () => {
-    Exec.register("export", grades_script())
-    limit = 7 + 2 * places
-    Process.resource_limit.answer_next(:ok(limit, limit))
-    _ = start_server()
-    scene()
   })
 }
 
@@ -1168,30 +986,6 @@ test "however names are linked, a batch's report is ok just when it has a file t
     expect ended.stderr == "" and summary_has("reports dropped: {dropped}")
   })
 }
-
-const small_rows = "id,grade\n1,A\n2,B\n3,A\n"
-const after_row_one = "#version 7\nid,grade\n1,A\n"
-
-// The export's first runs exit with 1 after a row, and the rest print `small_rows`.
-fn with_flaky_server(failures: Size, options: Str = "", scene: fn(HostProcess)) {
-  with_server(options, process => {
-    Exec.register("export", Script { steps: [:stdout("#version 7\n{small_rows}")] })
-    for _ in 0..failures {
-      Exec.register_once("export", Script { steps: [:stdout(after_row_one)], code: 1 })
-    }
-
-    scene(process)
-  })
-}
-
-fn trying_again(message: Str, times: Size = 1) -> Text {
-  "sharescan: {message}; trying again\n".repeat(times)
-}
-
-fn runs_of(program: Str) -> Int { Exec.calls.count(call => call.has(program)) }
-
-const export_failed = "the export exited with code 1"
-const command_failed = "the report's command exited with code 4"
 
 test "a report tries again when its pass fails, and prints just the last try's rows" {
   with_flaky_server(failures: 2, _ => {
