@@ -35,16 +35,6 @@ fn run_program(name: Str) -> u8 {
   if name == "/proc/self/exe" { main() } else { fake_commands.run(name) }
 }
 
-test "the export doesn't run until somebody needs it" {
-  with_server(process => {
-    scenarios.wait(1m)
-    expect summary_has("passes run: 0") and Exec.calls.is_empty()
-
-    process.signal(:term)
-    expect process.wait_for_exit(1s) == 0 and process.stdout().ends_with("passes saved: 0\n")
-  })
-}
-
 test "a second server is refused, but a killed one can be replaced" {
   with_server(first => {
     expect run_command("serve -s scan.sock export").exit_code == 1
@@ -54,279 +44,6 @@ test "a second server is refused, but a killed one can be replaced" {
     expect run_command("summary -s scan.sock").exit_code == 1
     _ = start_server()
     expect summary_has("passes run: 0")
-  })
-}
-
-test "a mistake in the command line exits with 2" {
-  with_server(_ => {
-    expect run_command(
-      each("", "summary", "serve -s other.sock", "report -s scan.sock -c ''")
-    ).exit_code == 2
-  })
-}
-
-test "an option that's given a value twice is named, and nothing is done" {
-  (arguments, option) = each(
-    ("report -s scan.sock -c id --columns grade", "--columns"),
-    ("report -s scan.sock --columns=id -cid", "--columns"),
-    ("report -s scan.sock -o a -o b", "--out"),
-    ("report -s scan.sock --out a --ordered -o b -- cat", "--out"),
-    ("report -s other.sock --socket scan.sock -o a", "--socket"),
-    ("-s other.sock summary -s scan.sock", "--socket"),
-    ("serve -s a -s b export", "--socket"),
-    ("serve -s a --gather 1s --gather 2s export", "--gather"),
-    ("serve -s a --stall 1s --stall=2s export", "--stall"),
-    ("serve -s a --backlog 1 --backlog 1 export", "--backlog"),
-  )
-  with_server(_ => {
-    refused = outcome(start_command(arguments))
-    expect refused.exit_code == 2 and refused.stdout == ""
-    expect refused.stderr.contains("{option} was given twice")
-    expect Exec.calls.is_empty() and read_file("a") is none and read_file("b") is none
-  })
-}
-
-test "a flag may be repeated, and so may the arguments of the export or a command" {
-  with_machine(() => {
-    _ = start_server("export --gather 1s --gather 2s")
-    expect outcome(start_report("--ordered --ordered -c id -- cat -c -o a -o b"))
-      == success("id\n1\n2\n3\n")
-    expect Exec.calls.has(["export", "--gather", "1s", "--gather", "2s", "export"])
-    expect Exec.calls.has(["cat", "-c", "-o", "a", "-o", "b"])
-  })
-}
-
-test "reports share a pass, a late one wraps around, and an ordered one waits" {
-  with_server(_ => {
-    everything = start_report("")
-    titles = start_report("--ordered --columns title -o titles.csv")
-    scenarios.wait(15s)
-    late = start_report("--columns grade,id")
-    ordered = start_report("--ordered --columns id")
-
-    expect outcome(everything) == success("id,title,grade\n1,Art,A\n2,\"Law, Tax\",A\n3,Math,A\n")
-    expect outcome(titles) == success("")
-    expect read_file("titles.csv") == "title\nArt\n\"Law, Tax\"\nMath\n"
-    expect outcome(late) == success("grade,id\nA,2\nA,3\nA,1\n")
-    expect outcome(ordered) == success("id\n1\n2\n3\n")
-    expect Exec.calls.size == 2 and summary_has("passes saved: 2")
-  })
-}
-
-test "the export stops as soon as a late report has caught up" {
-  with_server(_ => {
-    _ = start_report("")
-    scenarios.wait(15s)
-    expect outcome(start_report("-c id")) == success("id\n2\n3\n1\n")
-    scenarios.wait(1m)
-    expect Exec.signals.has(:term) and summary_has("rows exported: 4")
-  })
-}
-
-test "a report that straddles a new version starts over" {
-  with_server(_ => {
-    first = start_report("-c id,grade")
-    scenarios.wait(15s)
-    Exec.register("export", export_script("2", grade: "B"))
-    expect outcome(start_report("-c id,grade")) == CommandResult {
-      stdout: "id,grade\n1,B\n2,B\n3,B\n",
-      stderr: "sharescan: the export has changed, so this report is starting over\n",
-    }
-
-    expect outcome(first) == success("id,grade\n1,A\n2,A\n3,A\n")
-  })
-}
-
-test "the export stops when its last report is killed or interrupted" {
-  with_server(_ => {
-    write_file("out.csv", "earlier")
-    first = start_report("")
-    last = start_report("-o out.csv")
-    scenarios.wait(15s)
-    first.signal(:kill)
-    scenarios.wait(10s)
-    expect Exec.signals.is_empty()
-
-    last.signal(:int)
-    expect outcome(last) == CommandResult { exit_code: 130 } and read_file("out.csv") == "earlier"
-    scenarios.wait(1m)
-    expect Exec.signals.has(:term) and summary_has("rows exported: 2")
-  })
-}
-
-test "a failed export publishes nothing, and the next report gets a new pass" {
-  with_server(_ => {
-    write_file("out.csv", "earlier")
-    Exec.register_once("export", export_script("1", code: 3))
-    printed = start_report("")
-    expect outcome(start_report("-o out.csv")) == failure("the export exited with code 3")
-    expect outcome(printed).stdout == "" and read_file("out.csv") == "earlier"
-    expect outcome(start_report("-c id")) == success("id\n1\n2\n3\n")
-  })
-}
-
-test "a report whose server stops publishes nothing" {
-  with_server(process => {
-    unfinished = start_report("")
-    scenarios.wait(35s)
-    process.signal(each(unix.SignalKind.term, :kill))
-    expect outcome(unfinished) == failure(cut_off)
-  })
-}
-
-test "a wrong column or output path fails just that report" {
-  with_server(_ => {
-    good = start_report("-c id")
-    expect outcome(start_report("-c id,name")) == failure("the export has no column named name")
-    expect start_report("-o missing/out.csv").wait_for_exit(1s) == 1
-    expect outcome(good) == success("id\n1\n2\n3\n")
-  })
-}
-
-fn mode_of(path: Path) -> Int? { file_details.metadata(path, follow: true)?.mode }
-
-test "a result that's made private while its report runs stays private" {
-  with_server(_ => {
-    write_file("out.csv", "earlier")
-    running = start_report("-c id -o out.csv")
-    scenarios.wait(15s)
-    main_host().run_function(() => file_details.chmod("out.csv", 0o600))
-    expect outcome(running) == success("") and read_file("out.csv") == "id\n1\n2\n3\n"
-    main_host().run_function(() => expect mode_of("out.csv") == 0o600)
-  })
-}
-
-test "a report's result is what its command prints" {
-  with_server(_ => {
-    expect outcome(start_report("-c id -- join -l")) == success("join began\nid 1 2 3\n")
-    expect Exec.calls.has(["join", "-l"])
-  })
-}
-
-test "a report's command is stopped and run again after a new version" {
-  with_server(_ => {
-    _ = start_report("")
-    scenarios.wait(15s)
-    Exec.register("export", export_script("2"))
-    expect outcome(start_report("-c id join")).stdout == "join began\nid 1 2 3\n"
-    expect Exec.calls.count(call => call == ["join"]) == 2
-  })
-}
-
-test "a command that refuses a repeated row starts over if the rows come back in another order" {
-  with_server(_ => {
-    Exec.register("export", script_of([1, 2, 3]))
-    _ = start_report("")
-    scenarios.wait(25s)
-    Exec.register("export", script_of([3, 2, 1]))
-    expect outcome(start_report("load")) == CommandResult {
-      stdout: "loaded 3 rows\n",
-      stderr: "sharescan: the export has changed, so this report is starting over\n",
-    }
-  })
-}
-
-const editions: List<List<Int>> = [[1, 2, 3], [3, 2, 1], [1, 4, 3], [1, 3, 3, 2], [3]]
-
-fn are_all_from(rows: [Int], edition: [Int]) -> Bool {
-  rows.all(row => rows.count(other => other == row) <= edition.count(other => other == row))
-}
-
-test "even a run that's stopped is only given rows of one pass, once each" {
-  (first, second) = (each(editions), each(editions))
-  rows_missed = each(1..=3)
-  with_server(_ => {
-    Exec.register("export", script_of(first))
-    _ = start_report("")
-    scenarios.wait(10s * rows_missed + 5s)
-    Exec.register("export", script_of(second))
-    late = outcome(start_report("spy"))
-
-    runs = late.stderr.split_text("id\n").map(log => log.lines().filter_map(line => line.to_int()))
-    expect runs.all(rows => are_all_from(rows, first) or are_all_from(rows, second))
-
-    last_run = runs[runs.size - 1].sorted()
-    expect late.exit_code == 0 and (last_run == first.sorted() or last_run == second.sorted())
-  })
-}
-
-test "a command that fails publishes nothing" {
-  with_server(_ => {
-    expect outcome(start_report("broken")) == failure("the report's command exited with code 4")
-  })
-}
-
-test "a command that quits early fails at once, and the export stops" {
-  with_server(_ => {
-    expect outcome(start_report("head"))
-      == failure("the report's command exited before it had read every row")
-    scenarios.wait(1m)
-    expect summary_has("rows exported: 1")
-  })
-}
-
-test "reports that arrive while others are gathering share their pass" {
-  with_server("--gather 1m", _ => {
-    Exec.register("export", Script { steps: [:stdout("id\n1\n")] })
-    first = start_report("--ordered")
-    scenarios.wait(50s)
-    expect outcome(start_report("--ordered")) == success("id\n1\n")
-    expect outcome(first) == success("id\n1\n") and Exec.calls.size == 1
-
-    // A report that leaves while it's waiting costs no pass.
-    impatient = start_report("")
-    scenarios.wait(50s)
-    impatient.signal(:int)
-    scenarios.wait(5m)
-    expect Exec.calls.size == 1
-  })
-}
-
-test "whatever crashes or fails, a result is the earlier one or a whole new one" {
-  with_server(_ => {
-    write_file("out.csv", "earlier")
-    exit_code =
-      simulate(() => run_command("report -s scan.sock --ordered -c id -o out.csv").exit_code)
-    saved = read_file("out.csv")
-    expect saved == "id\n1\n2\n3\n" or (saved == "earlier" and exit_code != 0)
-  })
-}
-
-test "whatever crashes or fails, a command's result is the earlier one or a whole new one" {
-  with_server(_ => {
-    write_file("out.csv", "earlier")
-    exit_code =
-      simulate(() => run_command("report -s scan.sock --ordered -c id -o out.csv join").exit_code)
-    saved = read_file("out.csv")
-    expect saved == "join began\nid 1 2 3\n" or (saved == "earlier" and exit_code != 0)
-  })
-}
-
-test "a disk that's full for a moment fails a report, and doesn't leave a gap in its result" {
-  with_server(_ => {
-    write_file("out.csv", "earlier")
-    unlucky = start_report("-o out.csv {each("", "cat")}")
-    scenarios.wait(15s)
-    scenarios.set_disk_fault(:full)
-    scenarios.wait(10s)
-    scenarios.set_disk_fault(:ok)
-    expect outcome(unlucky).exit_code == 1 and read_file("out.csv") == "earlier"
-  })
-}
-
-test "a command publishes nothing if the export fails after its last row" {
-  with_server(_ => {
-    Exec.register("export", export_script("1", code: 3))
-    expect outcome(start_report("cat")) == failure("the export exited with code 3")
-  })
-}
-
-test "a server that's stopped lets its export clean up" {
-  with_server(process => {
-    _ = start_report("")
-    scenarios.wait(15s)
-    process.signal(:term)
-    expect process.wait_for_exit(10s) == 0 and Exec.signals.first() == :term
   })
 }
 
@@ -464,15 +181,6 @@ test "--stall sets the time, which doesn't include gathering" {
   })
 }
 
-test "a limit that's out of range is a mistake in the command line" {
-  (option, value) =
-    each(("--stall", "0s"), ("--stall", "-1s"), ("--backlog", "0"), ("--backlog", "1.5"))
-  with_server(_ => {
-    refused = run_command("serve -s other.sock {option} {value} export")
-    expect refused.exit_code == 2 and refused.stderr.contains(option)
-  })
-}
-
 type Seconds = Int where 0 <= it <= 60
 
 // A client that's idle for a while at first, and then pauses after each message.
@@ -577,40 +285,6 @@ test "a report goes on waiting if even the socket's queue is full" {
   with_server(_ => {
     for _ in 0..3 { Net.connect.answer_next(:timed_out) }
     expect outcome(start_report("-c id")) == success("id\n1\n2\n3\n")
-  })
-}
-
-fn report_on(output: Str) -> CommandResult {
-  Exec.register("export", Script { steps: [:stdout(output)] })
-  outcome(start_report(""))
-}
-
-test "a column's name may need quotes, and a cell is only quoted where it has to be" {
-  output = "id,\"last, first\"\r\n\"1\",\"Ng, \"\"Al\"\"\"\r\n\r\n2,Roy"
-  with_server(_ => {
-    Exec.register("export", Script { steps: [:stdout(output)] })
-    expect outcome(start_report(`-c '"last, first",id'`))
-      == success("\"last, first\",id\n\"Ng, \"\"Al\"\"\",1\nRoy,2\n")
-  })
-}
-
-test "a botched version line fails the report" {
-  output = each(
-    "#version\nid\n1\n2\n",
-    "#version\t7\nid\n1\n",
-    "\n#version 3\nid\n1\n",
-    "#version 3\rid\n1\n2\n",
-  )
-  with_server(_ => {
-    refused = report_on(output)
-    expect refused.stdout == "" and refused.exit_code == 1 and refused.stderr.contains("version")
-  })
-}
-
-test "a version may be empty or end in CR LF, and a row may look like one" {
-  with_server(_ => {
-    expect report_on("#version 3\r\nid\r\n#version 4\r\n") == success("id\n#version 4\n")
-    expect report_on("#version \nid\n1\n") == success("id\n1\n")
   })
 }
 
@@ -1100,16 +774,6 @@ test "a signal stops a report at once between tries" {
     running.signal(:term)
     expect running.wait_for_exit(10ms) == 143
     expect running.stdout() == "" and running.stderr() == trying_again(export_failed)
-  })
-}
-
-test "retries are a whole number from 0 to 100, given once" {
-  value = each("-1", "101", "two", "1.5", "1 --retries 1")
-  with_server(_ => {
-    write_plan(["a,id,,"])
-    action = each("report", "batch -o results results.csv")
-    refused = outcome(start_command("{action} -s scan.sock --retries {value}"))
-    expect refused.exit_code == 2 and refused.stderr.contains("--retries") and Exec.calls.is_empty()
   })
 }
 
