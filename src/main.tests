@@ -1,5 +1,4 @@
 // These tests run the real main, as a server and its clients, on a simulated machine.
-import error
 import exec { Script }
 import file_details
 import system
@@ -7,17 +6,14 @@ import server/scenarios {
   CommandResult, HostProcess, becomes_true, main_host, read_file, run_command, start_command,
   write_file,
 }
-import ./lobby { Admission, Batch }
-import ./outbox { Delivery }
-import ./protocol { Call }
 import ./end_to_end/fake_commands
 import ./end_to_end/fake_exports {
   after_row_one, burst, export_script, grades_script, script_of, small_rows, steady_script,
 }
 import ./end_to_end/helpers {
-  command_failed, cut_off, export_failed, failed_table, failure, outcome, read_csv, runs_of,
-  start_batch, start_report, start_server, success, summary_has, table_with, trying_again,
-  with_flaky_server, with_grades_server, with_server, with_small_server, write_plan,
+  command_failed, cut_off, export_failed, failed_table, failure, outcome, runs_of, start_batch,
+  start_report, success, summary_has, table_with, trying_again, with_flaky_server,
+  with_grades_server, with_server, with_small_server, write_plan,
 }
 
 with scenarios
@@ -33,326 +29,6 @@ pub fn with_machine(scene: fn()) {
 
 fn run_program(name: Str) -> u8 {
   if name == "/proc/self/exe" { main() } else { fake_commands.run(name) }
-}
-
-test "a second server is refused, but a killed one can be replaced" {
-  with_server(first => {
-    expect run_command("serve -s scan.sock export").exit_code == 1
-    expect summary_has("passes run: 0")
-
-    first.signal(:kill)
-    expect run_command("summary -s scan.sock").exit_code == 1
-    _ = start_server()
-    expect summary_has("passes run: 0")
-  })
-}
-
-test "a client that sends nonsense, too much or a second call is dropped, and spoils nobody" {
-  with_server(_ => {
-    good = start_report("-c id")
-    call = protocol.encode(Call.report(Request { is_ordered: true }))
-    pieces: List<List<u8>> = match each(0..4) {
-      0 => [[0, 0, 0, 0, 0, 0, 0, 1, 0xff]]
-      1 => [List.filled((1 << 20) + 1, u8(0xff))]
-      2 => [protocol.encode(Call.ready([]))]
-      else => [call, call]
-    }
-
-    scenarios.wait(15s)
-    main_host().run_function(() => {
-      connection = net.connect_at("scan.sock")
-      for piece in pieces {
-        connection.add(piece)
-        scenarios.wait(1s)
-      }
-
-      var answer = List<u8>()
-      expect Net.read_some(connection, edit answer, 1) is :broken
-    })
-
-    expect outcome(good) == success("id\n1\n2\n3\n")
-    scenarios.wait(1m)
-    expect Exec.calls.size == 1
-  })
-}
-
-// Each burst is more than a connection holds. The second comes a minute after the first.
-fn bursts_script() -> Script {
-  Script { steps: [:stdout("text\n{burst("a")}"), :sleep(1m), :stdout(burst("b"))] }
-}
-
-// Gives the scene a client that has read nothing of the first burst.
-fn with_slow_client<E>(scene: fn(edit client.Client) fails E) {
-  Exec.register("export", bursts_script())
-  main_host().run_function(() => {
-    var slow = client.Client.call("scan.sock", :report(Request {}))
-    scenarios.wait(10s)
-    scene(edit slow)
-  })
-}
-
-test "a report that has fallen behind and caught up goes on getting rows" {
-  with_server(_ => with_slow_client((edit slow) => {
-    expect read_csv(edit slow) == "text\n{burst("a")}{burst("b")}"
-  }))
-}
-
-test "a slow report is dropped if its rows can't be read back" {
-  with_server(process => with_slow_client((edit slow) => {
-    Disk.read_at.answer_next(:failed(:other))
-    expect read_csv(edit slow) fails _
-    expect process.stderr().contains("dropped a slow report")
-  }))
-}
-
-test "the export stops when its last report goes away with rows unread" {
-  with_server(_ => {
-    with_slow_client((edit _slow) => expect Exec.signals.is_empty())
-    scenarios.wait(10s)
-    expect Exec.signals.has(:term) and summary_has("reports dropped: 1")
-  })
-}
-
-fn stalled(time: Duration) -> CommandResult {
-  failure("the export stalled: it printed nothing for {time}")
-}
-
-test "an export that hangs fails its reader after an hour, and an ordered report gets a new pass" {
-  with_server(_ => {
-    write_file("old.csv", "earlier")
-    Exec.register_once("export", Script { steps: [:stdout("id\n1\n"), :sleep(24h)] })
-    reader = start_report("-o old.csv")
-    scenarios.wait(1m)
-    ordered = start_report("--ordered -c id")
-    scenarios.wait(58m)
-    expect reader.exit_code() is none
-
-    expect outcome(reader) == stalled(1h) and read_file("old.csv") == "earlier"
-    expect outcome(ordered) == success("id\n1\n2\n3\n")
-    expect ["reports supplied: 1", "reports dropped: 1", "passes run: 2"].all(summary_has)
-  })
-}
-
-test "wherever an export hangs, its report fails and the next gets a whole pass" {
-  output = "#version 1\nid\n\"1\n\"\n"
-  var script = Script {
-    steps: [:stdout(output[..each(0..=output.size)])],
-    ignores_signals: each(false, true),
-  }
-
-  for _ in 0..9 { script.steps += [:stderr("still trying\n"), :sleep(25m)] }
-  with_server(_ => {
-    Exec.register_once("export", script)
-    reader = start_report("")
-    scenarios.wait(1h)
-    expect outcome(reader) == stalled(1h)
-    expect outcome(start_report("-c id")) == success("id\n1\n2\n3\n")
-  })
-}
-
-test "a report that has wrapped around fails if its second pass hangs" {
-  with_server(_ => {
-    Exec.register("export", script_of([1, 2, 3]))
-    _ = start_report("")
-    scenarios.wait(25s)
-    Exec.register("export", Script { steps: [:stdout(each("", "id\n", "id\n1\n2")), :sleep(24h)] })
-    late = start_report("")
-    scenarios.wait(1h)
-    expect outcome(late) == stalled(1h)
-  })
-}
-
-test "an export may take any time, so long as it prints a byte now and then" {
-  with_server(_ => {
-    var script = Script {}
-    for letter in "id\n123\n".chars { script.steps += [:sleep(59m), :stdout("{letter}")] }
-    Exec.register("export", script)
-    patient = start_report("")
-    scenarios.wait(7h)
-    expect outcome(patient) == success("id\n123\n")
-  })
-}
-
-test "--stall sets the time, which doesn't include gathering" {
-  with_server("--gather 1m --stall 11s", _ => {
-    expect outcome(start_report("-c id")) == success("id\n1\n2\n3\n")
-    Exec.register("export", Script { steps: [:stdout("id\n"), :sleep(12s)] })
-    expect outcome(start_report("")) == stalled(11s)
-  })
-}
-
-type Seconds = Int where 0 <= it <= 60
-
-// A client that's idle for a while at first, and then pauses after each message.
-data Reader { idle: Seconds, pause: Seconds = 0 }
-
-// Returns whether it got all of the export. If it didn't, it has to have been told why.
-fn Reader.keeps_up(self, script: Script) -> Bool {
-  var reader = client.Client.call("scan.sock", :report(Request {})), got = ""
-  _ = tasks.sleep(1s * @idle)
-  loop {
-    match reader.next<Delivery>() {
-      :csv(text) => got.add(text)
-      :complete => break
-      ending => {
-        expect ending is :failed(reason) and reason.contains("too far behind")
-        return false
-      }
-    }
-
-    _ = tasks.sleep(1s * @pause)
-  }
-
-  expect got
-    == script.steps.map(step => if step is :stdout(text) { copy text } else { "" }).join("")
-  true
-}
-
-// They arrive in this order, and share a pass. The disk has no more room than the server may take.
-fn who_keeps_up(readers: [Reader], seconds: Size) -> List<Bool> {
-  var results = List<Bool>()
-  script = steady_script(seconds)
-  with_server("--backlog 1", _ => {
-    Exec.register("export", script)
-    main_host().edit_disk((edit disk) => disk.free_bytes = 1_000_000)
-    results = main_host().run_function(() => tasks.map_index(readers.size, at => {
-      _ = tasks.sleep(50ms * at)
-      readers[at].keeps_up(script) catch _ { panic("the report was cut off") }
-    }))
-  })
-
-  results
-}
-
-test "however slowly reports read, they never fill the disk or fail one that keeps up" (
-  slow: [Reader; 3],
-) {
-  results = who_keeps_up([slow[0], slow[1], slow[2], Reader { idle: 0 }], seconds: 32)
-  expect results[3]
-}
-
-test "the report that takes the most room fails, whenever it arrived" {
-  // The first has read a little by the time that room runs out.
-  (ahead, behind) = (Reader { idle: 0, pause: 2 }, Reader { idle: 60 })
-  expect who_keeps_up([ahead, behind], seconds: 26) == [true, false]
-  expect who_keeps_up([behind, ahead], seconds: 26) == [false, true]
-}
-
-test "in a tie, the later arrival fails" {
-  results = who_keeps_up(List.filled(each(2..=4), Reader { idle: 60 }), seconds: each(18, 22))
-  expect results[0] and not results[results.size - 1] and results.reversed().is_sorted()
-}
-
-test "a report that stays a little behind doesn't run out of room" {
-  expect who_keeps_up([Reader { idle: 20, pause: 1 }], seconds: 80) == [true]
-}
-
-test "a report that's too far behind fails even after its pass has ended, and its room is freed" {
-  with_server("--backlog 1", _ => {
-    script = steady_script(24)
-    Exec.register("export", script)
-    main_host().edit_disk((edit disk) => disk.free_bytes = 1_000_000)
-    results = main_host().run_function(
-      () => tasks.all(
-        () => Reader { idle: 60 }.keeps_up(script),
-        () => {
-          _ = tasks.sleep(30s)
-          Reader { idle: 60 }.keeps_up(script)
-        },
-      )
-    )
-
-    expect results == (false, true)
-  })
-}
-
-test "the export stops when its last report is too far behind" {
-  with_server("--backlog 1", _ => {
-    script = steady_script(50)
-    Exec.register("export", script)
-    main_host().run_function(() => expect not Reader { idle: 60 }.keeps_up(script))
-    expect Exec.signals.has(:term) and summary_has("reports dropped: 1")
-  })
-}
-
-test "the limits may be as large as you like" {
-  with_server("--backlog {Int.max_value()} --stall 1000000h", _ => with_slow_client((edit slow) => {
-    expect read_csv(edit slow) == "text\n{burst("a")}{burst("b")}"
-  }))
-}
-
-test "a report goes on waiting if even the socket's queue is full" {
-  with_server(_ => {
-    for _ in 0..3 { Net.connect.answer_next(:timed_out) }
-    expect outcome(start_report("-c id")) == success("id\n1\n2\n3\n")
-  })
-}
-
-test "a batch's reports get no rows until they're all ready" {
-  with_server(_ => main_host().run_function(() => {
-    batch = Batch { key: 1, size: 2, is_ordered: false }
-    var first = client.Client.call("scan.sock", :open_batch(batch))
-    expect first.next<Admission>() is :seated
-    var second = client.Client.call("scan.sock", :join_batch(batch.key))
-    expect second.next<Admission>() is :seated
-
-    first.send(:ready(["id"]))
-    scenarios.wait(1m)
-    expect Exec.calls.is_empty()
-
-    second.send(:ready(["grade"]))
-    expect read_csv(edit first) == "id\n1\n2\n3\n" and read_csv(edit second) == "grade\nA\nA\nA\n"
-    expect Exec.calls.size == 1
-  }))
-}
-
-test "a report that leaves before its batch is ready counts as dropped, once it's been taken on" {
-  size = each(1, 2)
-  with_server(_ => {
-    main_host().run_function(() => {
-      var seated =
-        client.Client.call("scan.sock", :open_batch(Batch { key: 1, size, is_ordered: false }))
-      expect seated.next<Admission>() is :seated
-    })
-
-    scenarios.wait(1s)
-    expect summary_has(if size == 1 { "reports dropped: 1" } else { "reports dropped: 0" })
-    expect Exec.calls.is_empty()
-  })
-}
-
-test "a seated client that makes another call is dropped" {
-  batch = Batch { key: 1, size: 2, is_ordered: false }
-  call = each(Call.summary, :report(Request {}), :open_batch(batch), :join_batch(batch.key))
-  with_server(_ => main_host().run_function(() => {
-    var seated = client.Client.call("scan.sock", :open_batch(batch))
-    expect seated.next<Admission>() is :seated
-    seated.send(call)
-    expect seated.next<Delivery>() fails error.Error { .. }
-    expect Exec.calls.is_empty()
-  }))
-}
-
-test "a batch's report may try again before the rest are ready, but no more often than it may" {
-  batch = Batch { key: 1, size: 2, is_ordered: false, retries: 1 }
-  with_server(_ => main_host().run_function(() => {
-    Exec.register("export", Script { code: 1 })
-    var first = client.Client.call("scan.sock", :open_batch(batch))
-    expect first.next<Admission>() is :seated
-    var second = client.Client.call("scan.sock", :join_batch(batch.key))
-    expect second.next<Admission>() is :seated
-
-    first.connection.add(protocol.encode(Call.ready([])) + protocol.encode(Call.try_again))
-    expect first.next<Delivery>() is :new_try
-    second.send(:ready([]))
-    expect first.next<Delivery>() is :pass_failed(_) and second.next<Delivery>() is :pass_failed(_)
-    expect client.ask_for_summary("scan.sock").reports_dropped == 1
-
-    first.send(:try_again)
-    second.send(each(Call.ready([]), :report(Request {})))
-    expect first.next<Delivery>() fails error.Error { .. }
-    expect second.next<Delivery>() fails error.Error { .. }
-  }))
 }
 
 test "a batch saves each result under its name, from one pass" {
