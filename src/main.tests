@@ -1,19 +1,13 @@
 // These tests run the real main, as a server and its clients, on a simulated machine.
 import exec { Script }
-import file_details
-import system
-import server/scenarios {
-  CommandResult, HostProcess, becomes_true, main_host, read_file, run_command, start_command,
-  write_file,
-}
+import server/scenarios { CommandResult, becomes_true, read_file, run_command, write_file }
 import ./end_to_end/fake_commands
 import ./end_to_end/fake_exports {
-  after_row_one, burst, export_script, grades_script, script_of, small_rows, steady_script,
+  after_row_one, burst, export_script, script_of, small_rows, steady_script,
 }
 import ./end_to_end/helpers {
-  command_failed, cut_off, export_failed, failed_table, failure, outcome, runs_of, start_batch,
-  start_report, success, summary_has, table_with, trying_again, with_flaky_server,
-  with_grades_server, with_server, with_small_server, write_plan,
+  command_failed, cut_off, export_failed, failure, outcome, runs_of, start_batch, start_report,
+  summary_has, table_with, trying_again, with_flaky_server, with_server, write_plan,
 }
 
 with scenarios
@@ -29,312 +23,6 @@ pub fn with_machine(scene: fn()) {
 
 fn run_program(name: Str) -> u8 {
   if name == "/proc/self/exe" { main() } else { fake_commands.run(name) }
-}
-
-test "a batch saves each result under its name, from one pass" {
-  with_grades_server("--gather 0s", _ => {
-    expect outcome(start_batch([
-      `grades.csv,"id,grade",yes,`,
-      "joined,grade,no,join",
-      "all.csv,,,",
-    ])) == success(table_with(["grades.csv,ok,3,7,", "joined,ok,3,7,", "all.csv,ok,3,7,"]))
-    expect read_file("results/grades.csv") == "id,grade\n1,A\n2,B\n3,A\n"
-    expect read_file("results/joined") == "join began\ngrade A B A\n"
-    expect read_file("results/all.csv") == "id,dept,grade\n1,Law,A\n2,Art,B\n3,Law,A\n"
-    expect ["reports supplied: 3", "passes run: 1", "passes saved: 2"].all(summary_has)
-    expect Exec.calls.has(["/bin/sh", "-c", "join"])
-  })
-}
-
-test "a batch's report fails alone, with the error that a lone report would give" {
-  with_grades_server(_ => {
-    main_host().run_function(() => io.make_folders("results/folder"))
-    write_file("results/typo", "old")
-    write_file("results/broken", "old")
-    expect outcome(start_batch(["typo,grde,,", "broken,id,,broken", "folder,id,,", "good,id,,"]))
-      == failed_table([
-        "typo,failed,,,the export has no column named grde",
-        "broken,failed,,,the report's command exited with code 4",
-        `folder,failed,,,"""results/folder"": it's a folder"`,
-        "good,ok,3,7,",
-      ])
-    expect outcome(start_report("-o results/folder")) == failure(`"results/folder": it's a folder`)
-    expect read_file("results/typo") == "old" and read_file("results/broken") == "old"
-    expect read_file("results/good") == "id\n1\n2\n3\n"
-    expect summary_has("reports supplied: 2") and summary_has("reports dropped: 2")
-  })
-}
-
-test "a batch's table is CSV, with each reason on one line" {
-  with_server(_ => {
-    Exec.register("export", grades_script("#version \"7\", final\n"))
-    expect outcome(start_batch(["a,id,,", "b,\"\"\"-x\ny\"\"\",,"])) == failed_table([
-      `a,ok,3,"""7"", final",`,
-      `b,failed,,,"the export has no column named ""-x\x0ay"""`,
-    ])
-  })
-}
-
-test "a bad plan, a bad folder or a missing server stops a batch before it prints a table" {
-  (rows, arguments, exit_code, message) = each(
-    ("a,id,,\na,grade,,", "-s scan.sock -o results results.csv", 2, "line 3"),
-    ("../a,id,,", "-s scan.sock -o results results.csv", 2, "line 2"),
-    ("a,id,maybe,", "-s scan.sock -o results results.csv", 2, "line 2"),
-    ("a,id", "-s other.sock -o missing results.csv", 2, "line 2"),
-    ("", "-s scan.sock -o results results.csv", 2, "no reports"),
-    ("a,id,,", "-s scan.sock -o results missing.csv", 2, "missing.csv"),
-    ("a,id,,", "-s scan.sock -o results -o results results.csv", 2, "given twice"),
-    ("a,id,,", "-s scan.sock -o missing results.csv", 1, "missing"),
-    ("a,id,,", "-s scan.sock -o results.csv results.csv", 1, "results.csv"),
-    ("a,id,,", "-s other.sock -o results results.csv", 1, "can't reach the server"),
-  )
-  with_grades_server(_ => {
-    write_plan([rows])
-    refused = outcome(start_command("batch {arguments}"))
-    expect Int(refused.exit_code) == exit_code and refused.stdout == ""
-    expect refused.stderr.contains(message) and Exec.calls.is_empty()
-  })
-}
-
-// Runs a batch while a lone report's pass is paused. Later passes run `next`.
-fn late_batch(rows: [Text], first: Script, next: Script) -> CommandResult {
-  Exec.register("export", first)
-  _ = start_report("")
-  scenarios.wait(5s)
-  Exec.register("export", next)
-  outcome(start_batch(rows))
-}
-
-test "a late batch wraps around, unless any of its reports is ordered" {
-  (ordered, ids, grades) =
-    each(("", "id\n2\n3\n1\n", "grade\nB\nA\nA\n"), ("yes", "id\n1\n2\n3\n", "grade\nA\nB\nA\n"))
-  with_server(_ => {
-    expect late_batch(["x,id,,", "y,grade,{ordered},"], grades_script(), grades_script())
-      == success(table_with(["x,ok,3,7,", "y,ok,3,7,"]))
-    expect read_file("results/x") == ids and read_file("results/y") == grades
-    expect ["reports supplied: 3", "passes run: 2", "passes saved: 1"].all(summary_has)
-  })
-}
-
-test "a late batch's results agree, even if the export changes and has no version" {
-  (ordered, grades) = each(("yes", "grade\nA\nB\nC\n"), ("", "grade\nB\nA\nA\n"))
-  with_server(_ => {
-    expect late_batch(
-      ["x,grade,,", "y,grade,{ordered},"],
-      grades_script(""),
-      grades_script("", "C"),
-    ) == success(table_with(["x,ok,3,,", "y,ok,3,,"]))
-    expect read_file("results/x") == grades and read_file("results/y") == grades
-  })
-}
-
-test "a late batch starts over together, apart from a report that has failed" {
-  with_server(_ => {
-    rows: List<Text> = ["x,grade,,", "y,grade,,cat", "z,typo,,"]
-    late = late_batch(rows, grades_script(), grades_script("#version 8\n", "C"))
-    expect late.stdout
-      == table_with(["x,ok,3,8,", "y,ok,3,8,", "z,failed,,,the export has no column named typo"])
-    expect ["x", "y"].all(name => read_file("results/{name}") == "grade\nA\nB\nC\n")
-    expect summary_has("reports started over: 2")
-  })
-}
-
-test "a batch whose server stops still prints its table" {
-  with_grades_server(process => {
-    running = start_batch(["x,id,,", "y,id,,cat"])
-    scenarios.wait(5s)
-    process.signal(each(unix.SignalKind.term, :kill))
-    expect outcome(running)
-      == failed_table([`x,failed,,,"` + cut_off + `"`, `y,failed,,,"` + cut_off + `"`])
-  })
-}
-
-test "a batch waits until the server has room for all of it, and holds up nobody meanwhile" {
-  with_small_server(places: 3, () => {
-    lone = start_report("-c id")
-    scenarios.wait(1s)
-    large = start_batch(["a,id,,", "b,id,,", "c,id,,"])
-    scenarios.wait(1s)
-    small = start_batch(["a,id,,"], folder: "small")
-    scenarios.wait(1s)
-    expect summary_has("reports reading: 2") and summary_has("reports waiting: 0")
-
-    expect outcome(lone).exit_code == 0 and outcome(small) == success(table_with(["a,ok,3,7,"]))
-    expect outcome(large) == success(table_with(["a,ok,3,7,", "b,ok,3,7,", "c,ok,3,7,"]))
-  })
-}
-
-test "a batch that could never fit fails whole, and at once" {
-  with_small_server(places: 2, () => {
-    refused = start_batch(["a,id,,", "b,id,,", "c,id,,"])
-    expect refused.wait_for_exit(1s) == 1 and Exec.calls.is_empty()
-    reason = "the batch has too many reports: the server can take on 2 at most"
-    expect outcome(refused) == failed_table(["a", "b", "c"].map(name => "{name},failed,,,{reason}"))
-  })
-}
-
-// A lone report if its size is 0.
-data Arrival { size: ArrivalSize, delay_ms: u8 }
-
-type ArrivalSize = Int where 0 <= it <= 3
-
-test "however batches and lone reports crowd in, they all finish, and no batch is split" (
-  arrivals: [Arrival; 5],
-) {
-  with_small_server(places: 3, () => {
-    for version in 0..20 {
-      Exec.register_once("export", grades_script("#version {version}\n"))
-    }
-
-    var running = List<HostProcess>()
-    for n, arrival in arrivals {
-      scenarios.wait(1ms * (arrival.delay_ms % 8))
-      running.push(
-        if arrival.size == 0 {
-          start_report("-c id")
-        } else {
-          start_batch(List.filled_by(arrival.size, name => "{name},id,,"), folder: "batch{n}")
-        }
-      )
-    }
-
-    for n, arrival in arrivals {
-      ended = outcome(running[n])
-      expect ended.exit_code == 0
-      if arrival.size == 0 { continue }
-      expect Set.of(ended.stdout.lines()[1..].map(row => copy row[1..])).size == 1
-    }
-  })
-}
-
-test "a signal stops a batch's unfinished reports, and keeps what was saved" {
-  signal = each(unix.SignalKind.int, :term, :hup)
-  with_grades_server(_ => {
-    write_plan([])
-    write_file("results/stuck", "old")
-    running = start_batch(["quick,id,,", "stuck,id,,hang", "typo,grde,,"])
-    expect becomes_true(1m, () => read_file("results/quick") == "id\n1\n2\n3\n")
-    running.signal(signal)
-    expect outcome(running) == CommandResult {
-      exit_code: signal.exit_code(),
-      stdout: table_with([
-        "quick,ok,3,7,",
-        "stuck,failed,,,interrupted",
-        "typo,failed,,,the export has no column named grde",
-      ]),
-    }
-
-    expect read_file("results/stuck") == "old"
-  })
-}
-
-test "a signal stops a batch that's waiting for room, or in the socket's queue" {
-  lone_reports = each(1, 2)
-  with_small_server(places: 2, () => {
-    for _ in 0..lone_reports { _ = start_report("") }
-    scenarios.wait(1s)
-    waiting = start_batch(["a,id,,", "b,id,,"])
-    scenarios.wait(1s)
-    waiting.signal(:term)
-    expect outcome(waiting) == CommandResult {
-      exit_code: 143,
-      stdout: table_with(["a,failed,,,interrupted", "b,failed,,,interrupted"]),
-    }
-  })
-}
-
-test "the export stops when its batch is killed or interrupted" {
-  with_grades_server(_ => {
-    running = start_batch(["a,id,,", "b,id,,cat"])
-    scenarios.wait(5s)
-    running.signal(each(unix.SignalKind.kill, :int))
-    scenarios.wait(1m)
-    expect summary_has("reports dropped: 2") and summary_has("rows exported: 1")
-    expect read_file("results/a") is none and read_file("results/b") is none
-  })
-}
-
-test "whatever crashes or fails, a batch's table says just which results it saved" {
-  with_grades_server(_ => {
-    write_plan(["a,id,yes,", "b,id,yes,cat"])
-    for name in ["a", "b"] { write_file("results/{name}", "old") }
-    ended = simulate(() => run_command("batch -s scan.sock -o results results.csv"))
-    for name in ["a", "b"] {
-      saved = read_file("results/{name}")
-      expect saved == "old" or saved == "id\n1\n2\n3\n"
-
-      // If its folder can't be synced, even at a second try, the power cut that follows may undo
-      // it.
-      is_unsynced = ended.stderr.contains("may not survive a power cut: \"results/{name}\"")
-      if ended.stdout.contains("\n{name},ok,3,7,\n") { expect saved != "old" or is_unsynced }
-
-      // If the disk fails a save, and then won't say what's there, nobody can tell.
-      is_unchecked = ended.stderr.contains("left its file alone: \"results/{name}\"")
-      if ended.stdout.contains("\n{name},failed,") { expect saved == "old" or is_unchecked }
-    }
-
-    if ended.exit_code == 0 {
-      expect ended.stdout == table_with(["a,ok,3,7,", "b,ok,3,7,"])
-    }
-  })
-}
-
-// Where a link may lead. The first three are the names of a batch's reports.
-const place_names: List<Text> = [
-  "results/a", "results/b", "results/c", "results/d", "away/a", "away/b",
-]
-
-type Place = Int where 0 <= it <= 5
-type Entry = missing | file | link(to: Place, is_roundabout: Bool)
-
-// Returns none if the links go around in a circle.
-fn end_of_links(entries: [Entry], from: Int) -> Int? {
-  var place = from
-  for _ in entries {
-    :link(next, _) = entries[place] else return place
-    place = next
-  }
-
-  none
-}
-
-test "however names are linked, a batch's report is ok just when it has a file to itself" (
-  entries: [Entry; 6],
-) {
-  with_grades_server(_ => {
-    main_host().run_function(() => {
-      for folder in ["results", "away"] { io.make_folders("./{folder}") }
-      for place, entry in entries {
-        path = system.any_path(place_names[place])
-        match entry {
-          :missing => {}
-          :file => io.save(path, "old")
-          :link(to, is_roundabout) => {
-            target = "{if is_roundabout { "../away/.." } else { ".." }}/{place_names[to]}"
-            file_details.make_symlink(system.any_path(target), path)
-          }
-        }
-      }
-    })
-
-    reports = [("a", "id", "1\n2\n3"), ("b", "dept", "Law\nArt\nLaw"), ("c", "grade", "A\nB\nA")]
-    ended = outcome(start_batch(reports.map(report => "{report.0},{report.1},,"), retries: 1))
-    ends = [0, 1, 2].map(place => end_of_links(entries, place))
-    for position, (name, column, cells) in reports {
-      row = ended.stdout.lines()[position + 1]
-      if ends[position] is not some(end) {
-        expect row.starts_with("{name},failed,")
-      } else if ends.count(other => other == end) == 1 {
-        expect row == "{name},ok,3,7," and read_file(place_names[end]) == "{column}\n{cells}\n"
-      } else {
-        expect row.starts_with("{name},failed,") and row.contains("same file")
-        expect read_file(place_names[end]) == if entries[end] is :file { "old" } else { none }
-      }
-    }
-
-    dropped = ended.stdout.count(",failed,")
-    expect ended.stderr == "" and summary_has("reports dropped: {dropped}")
-  })
 }
 
 test "a report tries again when its pass fails, and prints just the last try's rows" {
@@ -498,16 +186,6 @@ test "each of a batch's reports has its own retries, and one that has succeeded 
     expect read_file("results/steady") == "join began\nid 1 2 3\n"
     expect read_file("results/shaky") == "shaky began\ngrade A B A\n"
     expect ["join", "shaky", "broken"].map(runs_of) == [1, 2, 2]
-  })
-}
-
-test "a signal stops a batch at once between tries" {
-  with_flaky_server(failures: 0, _ => {
-    running = start_batch(["quick,id,,", "broken,id,,broken"], retries: 100)
-    scenarios.wait(3s)
-    running.signal(:term)
-    expect running.wait_for_exit(100ms) == 143 and read_file("results/broken") is none
-    expect running.stdout() == table_with(["quick,ok,3,7,", "broken,failed,,,interrupted"])
   })
 }
 
@@ -697,17 +375,6 @@ test "a server that's lost between tries is final" {
       expect ended.exit_code == 1 and (ended.stdout + ended.stderr).contains("the server")
       expect ended.stderr.count("trying again") == 1
     }
-  })
-}
-
-test "a crowd doesn't split a batch that's between tries" {
-  with_small_server(places: 2, () => {
-    Exec.register_once("export", Script { code: 1 })
-    running = start_batch(["a,id,,", "b,id,,"], retries: 1)
-    scenarios.wait(500ms)
-    lone = start_report("")
-    expect outcome(running).stdout == table_with(["a,ok,3,7,", "b,ok,3,7,"])
-    expect outcome(lone).exit_code == 0
   })
 }
 

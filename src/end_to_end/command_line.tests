@@ -1,7 +1,6 @@
 // Mistakes in the command line, and what may be repeated in it.
 import server/scenarios { read_file, run_command, start_command }
 import ../main { with_machine }
-import ../scan
 import ./helpers { outcome, start_report, start_server, success, with_server, write_plan }
 
 with scenarios
