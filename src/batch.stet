@@ -18,7 +18,7 @@ import ./retry { Retries }
 import ./signals
 
 // How long a batch that the server has no files for waits, before it asks again.
-const retry_delay = 100ms
+const no_room_delay = 100ms
 
 // How long a batch that's plainly too large waits to be told the server's exact limit.
 const refusal_delay = 500ms
@@ -29,7 +29,7 @@ const stuck_time = 4s
 const kill_options = exec.StopOptions { grace: 0s, after_kill: 1s }
 
 // Each report's process is under its position in the plan.
-type Running {
+type RunningBatch {
   processes: Children<Int>,
   heard: List<Heard>,
   outcomes: List<Outcome>,
@@ -59,7 +59,7 @@ pub fn run(
     return List.filled(reports.size, batch_report.failure("{e}"))
   }
 
-  var running = Running {
+  var running = RunningBatch {
     processes: Children<Int>.new(max_queued_bytes: 0),
     heard: List.filled(reports.size, Heard.new()),
     outcomes: List.filled(reports.size, batch_report.interrupted),
@@ -88,7 +88,7 @@ pub fn run(
 }
 
 // Children.stop would start the time limit of a report that has a command, too.
-fn Running.stop(edit self, signal: unix.SignalKind, folder: Path, reports: [PlannedReport]) {
+fn RunningBatch.stop(edit self, signal: unix.SignalKind, folder: Path, reports: [PlannedReport]) {
   for position in 0..reports.size {
     child = @processes.child(position) else continue
     _ = Exec.signal(child, signal, group: false)
@@ -101,7 +101,7 @@ fn Running.stop(edit self, signal: unix.SignalKind, folder: Path, reports: [Plan
   for position in 0..reports.size { @set_limit(position) }
 }
 
-fn Running.set_limit(edit self, position: Int) {
+fn RunningBatch.set_limit(edit self, position: Int) {
   @processes.set_time_limit(
     position,
     if @heard[position].has_command { forever } else { stuck_time },
@@ -109,12 +109,12 @@ fn Running.set_limit(edit self, position: Int) {
 }
 
 // Returns when every process has exited, or the task is canceled.
-fn Running.collect_outcomes(edit self, folder: Path, reports: [PlannedReport]) {
+fn RunningBatch.collect_outcomes(edit self, folder: Path, reports: [PlannedReport]) {
   while not @processes.is_empty() and not tasks.is_canceled() { _ = @hear(folder, reports) }
 }
 
 // Waits for the processes to print or exit, and returns whether any did.
-fn Running.hear(edit self, folder: Path, reports: [PlannedReport]) -> Bool {
+fn RunningBatch.hear(edit self, folder: Path, reports: [PlannedReport]) -> Bool {
   @processes.wait()
   var has_heard = false
   while @processes.next() is some(event) {
@@ -139,7 +139,7 @@ fn Running.hear(edit self, folder: Path, reports: [PlannedReport]) -> Bool {
 fn wait_for_seats(socket: Path, reports: [PlannedReport], retries: Retries) -> List<Client> {
   loop {
     if ask_for_seats(socket, reports, retries) is some(seats) { return seats }
-    if tasks.sleep(retry_delay) is not :woke { fail error.other("interrupted") }
+    if tasks.sleep(no_room_delay) is not :woke { fail error.other("interrupted") }
   }
 }
 

@@ -14,8 +14,8 @@ import ./retry { FailedTry }
 // Whether the command was given all of its rows, or has to start over.
 pub type Ending = complete | start_over
 
-type Run { process: Children<Int>, outcome: Outcome = :running }
-type Outcome = running | exited(exec.RunResult) | lost_output(io.Error)
+type Run { process: Children<Int>, state: RunState = :running }
+type RunState = running | exited(exec.RunResult) | lost_output(io.Error)
 
 // Starts the command, and calls `supply` to write its input. Returns :complete only if the command
 // read all of that and succeeded. If the command ends early, `supply` is interrupted.
@@ -56,15 +56,15 @@ pub fn run<E>(
   ) catch e {
     keeping.stop(edit running.process)
     has_command(false)
-    if running.outcome is :running { fail e }
-    running.outcome.explain(edit keeping)
+    if running.state is :running { fail e }
+    running.state.explain(edit keeping)
   }
 
   keeping.stop(edit running.process)
   has_command(false)
   if ending is :start_over { return :start_over }
-  if not running.outcome.is_success() or not is_drained(read_end) {
-    running.outcome.explain(edit keeping)
+  if not running.state.is_success() or not is_drained(read_end) {
+    running.state.explain(edit keeping)
   }
 
   :complete
@@ -72,15 +72,15 @@ pub fn run<E>(
 
 // Returns when the command has exited, its output can't be kept or the task is canceled.
 fn Run.copy_output(edit self, draft: io.File) {
-  while @outcome is :running and not tasks.is_canceled() {
+  while @state is :running and not tasks.is_canceled() {
     @process.wait()
-    while @outcome is :running and @process.next() is some(event) {
+    while @state is :running and @process.next() is some(event) {
       match event {
         :output(_, output) => draft.add(output) catch e {
-          if not tasks.is_canceled() { @outcome = :lost_output(e) }
+          if not tasks.is_canceled() { @state = :lost_output(e) }
           return
         }
-        :exited(_, result) => @outcome = :exited(result)
+        :exited(_, result) => @state = :exited(result)
         :error(_, _) | :writable(_) => panic("only the command's output is piped")
       }
     }
@@ -92,12 +92,12 @@ fn is_drained(read_end: net.Conn) -> Bool {
   Net.read_some(read_end, edit unread, 1) is :closed
 }
 
-fn Outcome.is_success(self) -> Bool {
+fn RunState.is_success(self) -> Bool {
   self is :exited(result) and command.failure_of(result) is none
 }
 
 // Fails with the reason that this run has no result.
-fn Outcome.explain(self, edit keeping: Keeper) -> never {
+fn RunState.explain(self, edit keeping: Keeper) -> never {
   match self {
     :running => fail error.other("the report was interrupted")
     :lost_output(cause) => fail error.other("the result couldn't be kept: {cause}")

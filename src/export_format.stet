@@ -16,7 +16,7 @@ pub spec fn Heading.fits(self, rows: [Row]) -> Bool {
 }
 
 // What a piece of output completed. Each pass has one heading, which comes before any row.
-pub data Batch { heading: Heading? = none, rows: List<Row> = [] }
+pub data Parsed { heading: Heading? = none, rows: List<Row> = [] }
 
 pub type Malformed =
   | no_header
@@ -49,32 +49,32 @@ pub fn Parser.new() -> Parser {
   Parser { lines: streams.LineReader.new(system.no_limit), records }
 }
 
-pub fn Parser.add(edit self, take output: List<u8>) -> Batch { @read_lines(output, ended: false) }
+pub fn Parser.add(edit self, take output: List<u8>) -> Parsed { @read_lines(output, ended: false) }
 
 // Returns a last line that had no line ending. Call this only if the export succeeded, since that
 // line may otherwise have been cut short.
-pub fn Parser.end(edit self) -> Batch {
-  batch = @read_lines([], ended: true)
+pub fn Parser.end(edit self) -> Parsed {
+  parsed = @read_lines([], ended: true)
   if @records.end() is :invalid(reason) { fail Malformed.bad_row(@lines.number, reason) }
   if @column_count is none { fail Malformed.no_header }
-  batch
+  parsed
 }
 
-fn Parser.read_lines(edit self, take output: List<u8>, ended: Bool) -> Batch {
-  var batch = Batch {}
+fn Parser.read_lines(edit self, take output: List<u8>, ended: Bool) -> Parsed {
+  var parsed = Parsed {}
   while @lines.next_from_buffer(edit output, ended) catch _ { panic("lines have no limit") } {
     row = @read_line() else continue
     if @column_count is none {
       @column_count = row.size
-      batch.heading = Heading { version: @version, columns: row }
+      parsed.heading = Heading { version: @version, columns: row }
     } else if @column_count == row.size {
-      batch.rows.push(row)
+      parsed.rows.push(row)
     } else {
       fail Malformed.bad_row(@lines.number, :wrong_cell_count)
     }
   }
 
-  batch
+  parsed
 }
 
 // Returns the cells of the header or the row that ends on the current line, if one does.

@@ -1,24 +1,24 @@
 // Parses a whole export that arrives in pieces of the given size.
-fn parse(output: [u8], piece_size: Size = 1000) -> Batch {
-  var parser = Parser.new(), batches = List<Batch>()
-  for piece in output.chunks(piece_size) { batches.push(parser.add(piece)) }
-  batches.push(parser.end())
+fn parse(output: [u8], piece_size: Size = 1000) -> Parsed {
+  var parser = Parser.new(), pieces = List<Parsed>()
+  for chunk in output.chunks(piece_size) { pieces.push(parser.add(chunk)) }
+  pieces.push(parser.end())
 
-  headings = batches.filter_map(batch => batch.heading)
+  headings = pieces.filter_map(parsed => parsed.heading)
   expect headings.size == 1
-  Batch { heading: headings[0], rows: batches.flat_map(batch => batch.rows) }
+  Parsed { heading: headings[0], rows: pieces.flat_map(parsed => parsed.rows) }
 }
 
 test "the version, the header and the rows are read, wherever the pieces end" {
-  batch = parse("#version 7\r\nid,title\r\n1,\"Art,\n\n\"\"Now\"\"\"\n\n2,Café", each(1..50))
-  expect batch.heading == Heading { version: "7", columns: ["id", "title"] }
-  expect batch.rows == [["1", "Art,\n\n\"Now\""], ["2", "Café"]]
+  parsed = parse("#version 7\r\nid,title\r\n1,\"Art,\n\n\"\"Now\"\"\"\n\n2,Café", each(1..50))
+  expect parsed.heading == Heading { version: "7", columns: ["id", "title"] }
+  expect parsed.rows == [["1", "Art,\n\n\"Now\""], ["2", "Café"]]
 }
 
 test "the version is optional, and only the first line can give it" {
-  batch = parse("id\n#version 2\n")
-  expect batch.heading == Heading { version: none, columns: ["id"] }
-  expect batch.rows == [["#version 2"]]
+  parsed = parse("id\n#version 2\n")
+  expect parsed.heading == Heading { version: none, columns: ["id"] }
+  expect parsed.rows == [["#version 2"]]
 }
 
 test "a byte-order mark is dropped" {
@@ -45,8 +45,8 @@ test "any cells that are written as CSV are read back" (cells: List<(Text, Text)
 }
 
 test "any bytes give whole rows or are refused" (output: List<u8>) {
-  batch = parse(concat(["a,b\n", output])) catch _ { return }
-  expect batch.rows.all(row => row.size == 2)
+  parsed = parse(concat(["a,b\n", output])) catch _ { return }
+  expect parsed.rows.all(row => row.size == 2)
 }
 
 test "however a version line is written, the header stays the header or the version is blamed" {
@@ -63,15 +63,15 @@ test "however a version line is written, the header stays the header or the vers
     "#version 3\r4",
   )
   ending = each("\n", "\r\n", "\n\n", "\r", "\r\r\n")
-  batch = parse("{lead}{line}{ending}id\n1\n2\n", each(1, 1000)) catch e {
+  parsed = parse("{lead}{line}{ending}id\n1\n2\n", each(1, 1000)) catch e {
     expect lead.has('\n') or line is not "#version " | "#version 3" or ending is "\r" | "\r\r\n"
     expect "{e}".contains("version")
     return
   }
 
-  expect batch.heading == Heading { version: line.trim_prefix("#version "), columns: ["id"] }
+  expect parsed.heading == Heading { version: line.trim_prefix("#version "), columns: ["id"] }
   expect line is "#version " | "#version 3"
-  expect batch.rows == [["1"], ["2"]]
+  expect parsed.rows == [["1"], ["2"]]
 }
 
 test "a version line can't end in a CR at the end of the output" {

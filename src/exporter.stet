@@ -4,7 +4,7 @@ import exec
 import system
 import tasks
 import ./command { UserCommand }
-import ./export_format { Batch, Parser }
+import ./export_format { Parsed, Parser }
 import ./scan { Scan }
 
 const last_look = 20ms
@@ -166,13 +166,13 @@ fn Exporter.stop(edit self) {
 fn Exporter.read_output(edit self, take output: List<u8>, edit scan: Scan) {
   @renew_deadline()
   if edit @state is :running(parser) {
-    batch = parser.add(output) catch e {
+    parsed = parser.add(output) catch e {
       fail_pass(edit scan, "{e}")
       @stop()
       return
     }
 
-    add_batch(edit scan, batch)
+    add_parsed(edit scan, parsed)
   }
 }
 
@@ -185,20 +185,20 @@ fn Exporter.finish(edit self, result: exec.RunResult, edit scan: Scan) {
       return
     }
 
-    batch = parser.end() catch e {
+    parsed = parser.end() catch e {
       fail_pass(edit scan, "{e}")
       return
     }
 
-    add_batch(edit scan, batch)
+    add_parsed(edit scan, parsed)
     scan.end_pass()
     Log.line("pass {scan.passes_run} ended")
   }
 }
 
-fn add_batch(edit scan: Scan, batch: Batch) {
-  if batch.heading is some(heading) { scan.add_heading(heading) }
-  if not batch.rows.is_empty() { scan.add_rows(batch.rows) }
+fn add_parsed(edit scan: Scan, parsed: Parsed) {
+  if parsed.heading is some(heading) { scan.add_heading(heading) }
+  if not parsed.rows.is_empty() { scan.add_rows(parsed.rows) }
 }
 
 fn fail_pass(edit scan: Scan, reason: Str) {

@@ -13,7 +13,7 @@ import ./retry { FailedTry }
 
 // A command that exits interrupts its feed at any point. So what the server has said is recorded
 // here first, and the next try doesn't miss it.
-type State = open | complete | changed | pass_failed(error.Error) | failed(error.Error)
+type FeedState = open | complete | changed | pass_failed(error.Error) | failed(error.Error)
 
 pub type Feed {
   client: Client,
@@ -21,7 +21,7 @@ pub type Feed {
   earlier_rows: io.File?,  // those, and any that came between tries
   unchecked: io.File,
   pub readonly tally: Tally? = none,
-  state: State = :open,
+  state: FeedState = :open,
 }
 
 pub fn Feed.new(take client: Client, keeps_rows: Bool) -> Feed {
@@ -156,6 +156,6 @@ fn Feed.record(edit self, take delivery: Delivery) -> Text? {
 }
 
 // The server won't send these rows again, so the feed fails for good if they aren't written.
-fn keep(file: io.File, text: Str, edit state: State) {
+fn keep(file: io.File, text: Str, edit state: FeedState) {
   tasks.uncanceled(forever, () => file.add(text)) catch e { state = :failed(error.other("{e}")) }
 }

@@ -102,17 +102,17 @@ fn run_command() -> Bool {
   var link = Client.new(connection)
   :run(report) = link.next<Order>() else fail protocol.BadMessage {}
   options = exec.Start { input: :inherit, output: :inherit, error: :inherit }
-  var running = Running { process: report.start(options), stopper: Stopper.new() }
+  var running = RunningCommand { process: report.start(options), stopper: Stopper.new() }
   exit = running.obey(edit link) else return false
   reason = command.failure_of(exit) else return true
   link.connection.add(protocol.encode(Failure { reason }))
   false
 }
 
-type Running { process: Children<Int>, stopper: Stopper }
+type RunningCommand { process: Children<Int>, stopper: Stopper }
 
 // Returns how the command exited, or none if it had to be killed.
-fn Running.obey(edit self, edit link: Client) -> exec.RunResult? {
+fn RunningCommand.obey(edit self, edit link: Client) -> exec.RunResult? {
   claim if result is some(exit) and command.ended_cleanly(exit) { command.has_seen_clean_exit() }
 
   write_end = Exec.inherited("4")

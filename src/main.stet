@@ -37,14 +37,14 @@ data Options {
 }
 
 type Action =
-  | serve(Serve)               // run the export whenever reports need it
-  | report(Report)             // get every row of the export once
-  | batch(Batch)               // run a plan of reports, all on the same rows
-  | summary                    // show how many passes have been saved
-  | batch_report(BatchReport)  // (only for batch, which runs this for each of its reports)
-  | batch_link(BatchLink)      // (only for batch, which runs this to see where a link leads)
+  | serve(ServeOptions)               // run the export whenever reports need it
+  | report(ReportOptions)             // get every row of the export once
+  | batch(BatchOptions)               // run a plan of reports, all on the same rows
+  | summary                           // show how many passes have been saved
+  | batch_report(BatchReportOptions)  // (only for batch, which runs this for each of its reports)
+  | batch_link(BatchLinkOptions)      // (only for batch, which runs this to see where a link leads)
 
-data Serve {
+data ServeOptions {
   gather: Gather = 250ms,  // how long to wait for more reports before each pass
   stall: Stall = 1h,       // how long the export may print nothing, before its pass fails
   // the room in $TMPDIR for all slow reports' rows, in millions of bytes
@@ -53,7 +53,7 @@ data Serve {
   arguments: cli.Rest,
 }
 
-data Report {
+data ReportOptions {
   columns: ColumnList?,  // the columns that it wants, as in id,grade (default: all)
   ordered: Bool,         // wait for a fresh pass, to get the rows in order
   out: cli.File?,        // where to save the result (default: print it)
@@ -61,13 +61,13 @@ data Report {
   program: List<Text>,   // after --, a command that reads the CSV and prints the result
 }
 
-data Batch {
+data BatchOptions {
   out: cli.File,         // where to save each result, under its report's name
   retries: Retries = 0,  // how often each report may try again, if its pass or its command fails
   plan: cli.File,        // a CSV file with the header name,columns,ordered,command
 }
 
-data BatchReport {
+data BatchReportOptions {
   name: Text,
   columns: ColumnList?,
   out: cli.File,
@@ -75,7 +75,7 @@ data BatchReport {
   shell_command: Text?,
 }
 
-data BatchLink { out: cli.File }
+data BatchLinkOptions { out: cli.File }
 
 type Gather = Duration where it >= 0s, "can't be negative"
 type Stall = Duration where it > 0s, "has to be above zero"
@@ -83,7 +83,7 @@ type Megabytes = Int where it >= 1, "has to be at least 1"
 
 Options is cli.Cli { socket as "-s --socket PATH", action as "COMMAND" }
 
-Serve is cli.Cli {
+ServeOptions is cli.Cli {
   gather as "--gather TIME",
   stall as "--stall TIME",
   backlog as "--backlog MB",
@@ -91,18 +91,18 @@ Serve is cli.Cli {
   arguments as "ARGUMENT"
 }
 
-Report is cli.Cli {
+ReportOptions is cli.Cli {
   columns as "-c --columns NAMES",
   out as "-o --out FILE",
   retries as "--retries N",
   program as "PROGRAM"
 }
 
-Batch is cli.Cli {
+BatchOptions is cli.Cli {
   out as "-o --out FOLDER", retries as "--retries N", plan as "PLAN"
 }
 
-fn serve(socket: Path, options: Serve) {
+fn serve(socket: Path, options: ServeOptions) {
   export = UserCommand { program: options.export.text(), arguments: options.arguments.texts() }
   settings = server.Settings {
     export,
@@ -121,7 +121,7 @@ fn serve(socket: Path, options: Serve) {
   io.write_stdout(summary.lines())
 }
 
-fn run_report(socket: Path, options: Report) {
+fn run_report(socket: Path, options: ReportOptions) {
   filter =
     options.program.first().map(program => UserCommand { program, arguments: options.program[1..] })
   request = Request { columns: columns.wanted_by(options.columns), is_ordered: options.ordered }
@@ -129,7 +129,7 @@ fn run_report(socket: Path, options: Report) {
   report.run(socket, request, filter, out, options.retries) catch signals.Interrupted(_) {}
 }
 
-fn run_batch(socket: Path, options: Batch) -> u8 {
+fn run_batch(socket: Path, options: BatchOptions) -> u8 {
   reports = plan.parse(io.read(options.plan.path())) catch e {
     return io.report(2, "sharescan: {e}")
   }
@@ -148,7 +148,7 @@ fn run_batch(socket: Path, options: Batch) -> u8 {
   if outcomes.all(outcome => outcome is :saved(_)) { 0 } else { 1 }
 }
 
-fn run_batch_report(options: BatchReport) {
+fn run_batch_report(options: BatchReportOptions) {
   out = options.out.path()
   _ = signals.until_stopped(forever, () => {
     batch_report.run(options.name, options.columns, options.shell_command, out, options.retries)

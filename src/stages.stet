@@ -8,12 +8,12 @@ import tasks
 import unix
 import ./proc { children_of, field, numbers_in, read_if_visible, state_in, status_of }
 
-data FileId { mount: Int, inode: Int }
+data OpenFileId { mount: Int, inode: Int }
 
 // One of a process's open files.
-data OpenFile { number: Int, id: FileId, reads: Bool, writes: Bool }
+data OpenFile { number: Int, id: OpenFileId, reads: Bool, writes: Bool }
 
-data Stage {
+data PipelineStage {
   id: Int,
   ancestors: List<Int>,  // its parent last, if that's one of the command's
   catches_term: Bool = false,
@@ -22,7 +22,7 @@ data Stage {
 
 pub type Stopper {
   // A pipe is held for as long as its holder lives.
-  holders: Map<FileId, exec.Child> = Map(),
+  holders: Map<OpenFileId, exec.Child> = Map(),
   has_ended_stuck_stages: Bool = false,
 }
 
@@ -77,7 +77,7 @@ pub fn Stopper.end_stuck_stages(edit self) -> Bool {
   true
 }
 
-fn Stopper.hold_pipes(edit self, stages: [Stage]) {
+fn Stopper.hold_pipes(edit self, stages: [PipelineStage]) {
   // The command's standard streams lead to the report, which takes care of those.
   own_files = files_of(Process.pid()).map(file => file.id)
   for stage in stages {
@@ -91,7 +91,7 @@ fn Stopper.hold_pipes(edit self, stages: [Stage]) {
 
 // A program that reads its own child's output, as a shell does for $(...), may not get to its
 // cleanup until that ends. So that pipe has to be left alone.
-fn is_being_collected(pipe: FileId, stages: [Stage]) -> Bool {
+fn is_being_collected(pipe: OpenFileId, stages: [PipelineStage]) -> Bool {
   readers = stages.filter(stage => stage.files.any(file => file.id == pipe and file.reads))
   writers = stages.filter(stage => stage.files.any(file => file.id == pipe and file.writes))
   not readers.is_empty() and readers.all(reader => {
@@ -118,24 +118,24 @@ fn hold(process: Int, file: Int) -> exec.Child? {
 
 // SIGSTOP takes effect a moment later, and a process may have started another by then. So this goes
 // on until a look finds nothing new or running.
-fn suspend_all() -> List<Stage> {
-  var stages = List<Stage>()
+fn suspend_all() -> List<PipelineStage> {
+  var stages = List<PipelineStage>()
   _ = poll_until(() => {
     earlier = replace(edit stages, [])
     var is_any_running = false
 
     // This process's own children are the holders, and the one that tracks the command's tree.
     roots = children_of(Process.pid()).flat_map(children_of)
-    var unvisited = roots.map(id => Stage { id, ancestors: [] })
+    var unvisited = roots.map(id => PipelineStage { id, ancestors: [] })
     while unvisited.pop() is some(stage) {
       status = status_of(stage.id)
       if signal(stage.id, :stop) {
         if state_in(status) is "R" | "S" { is_any_running = true }
-        stages.push(Stage { ..stage, catches_term: catches_term(status) })
+        stages.push(PipelineStage { ..stage, catches_term: catches_term(status) })
       }
 
       for id in children_of(stage.id) {
-        unvisited.push(Stage { id, ancestors: stage.ancestors + [stage.id] })
+        unvisited.push(PipelineStage { id, ancestors: stage.ancestors + [stage.id] })
       }
     }
 
@@ -157,7 +157,7 @@ fn poll_until(is_done: fn() -> Bool) -> Bool {
 }
 
 // Children go first, so that no parent finds that its child was stopped.
-fn resume(stages: [Stage]) {
+fn resume(stages: [PipelineStage]) {
   for _, stage in reverse stages { _ = signal(stage.id, :cont) }
 }
 
@@ -178,5 +178,5 @@ fn parse_file(number: Int, info: Str) -> OpenFile? {
   mount = try field(info, "mnt_id")?.to_int()
   inode = try field(info, "ino")?.to_int()
   access = (try field(info, "flags")?.parse_digits(8)) & 3  // O_RDONLY, O_WRONLY or O_RDWR
-  OpenFile { number, id: FileId { mount, inode }, reads: access != 1, writes: access != 0 }
+  OpenFile { number, id: OpenFileId { mount, inode }, reads: access != 1, writes: access != 0 }
 }
