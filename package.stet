@@ -5,12 +5,12 @@ limits src/main.stet
   may connect to $--socket
   may listen on $--socket
   // The server counts the files that it was started with, a batch reads the server's limit, and a
-  // command's keeper finds its processes and their pipes.
+  // command's helper finds its processes and their pipes.
   may read /proc
   // This is the plan of a batch.
   may read $1
   may edit $--out, $TMPDIR, /tmp
-  // The user chooses the export, and each report's command. A keeper also runs /bin/sh, to open its
+  // The user chooses the export, and each report's command. A helper also runs /bin/sh, to open its
   // command's pipes through /proc.
   may run anything
-  only src/command may use exec.any_program
+  only src/user_command may use exec.any_program

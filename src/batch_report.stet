@@ -10,7 +10,7 @@ import net
 import tasks
 import ./client { Client }
 import ./columns { ColumnList }
-import ./command { UserCommand }
+import ./user_command { UserCommand }
 import ./outbox { Tally }
 import ./plan { PlannedReport }
 import ./protocol
@@ -56,8 +56,8 @@ pub fn run(name: Str, names: ColumnList?, shell_command: Str?, out: Path, retrie
   var begun: Save? = none
   outcome = {
     client = ask_for_rows(names)
-    filter = shell_command.map(line => UserCommand { program: "/bin/sh", arguments: ["-c", line] })
-    report.run_in_batch(client, filter, out, name, retries, tell_of_command, (tally, size) => {
+    command = shell_command.map(line => UserCommand { program: "/bin/sh", arguments: ["-c", line] })
+    report.run_in_batch(client, command, out, name, retries, tell_of_command, (tally, size) => {
       save = Save { tally, size, replaces: file_at(out)?.id }
       begun = save
       io.write_stdout(protocol.encode(News.saving(save)))
@@ -124,7 +124,7 @@ pub fn Heard.outcome_of(self, run: exec.RunResult, out: Path) -> Outcome {
   }
 
   settle(
-    :failed("the report {command.failure_of(run) else "didn't say how it ended"}"),
+    :failed("the report {user_command.failure_of(run) else "didn't say how it ended"}"),
     @begun,
     out,
   )

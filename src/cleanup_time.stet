@@ -1,15 +1,15 @@
 // Counts the time that a stopped command has had to clean up. On an idle machine that goes by the
 // clock. On a busy one, it passes more slowly while the command has to share the processors.
 //
-// This is for the keeper's process, which has no other command.
+// This is for the helper's process, which has no other command.
 import tasks
 import unix
-import ./command
+import ./user_command
 import ./proc
 
 // The time is counted in steps, so that if the whole machine pauses, that only uses up one.
 const steps = 20
-const step = command.grace / steps
+const step = user_command.grace / steps
 
 // However busy the machine is, a command mustn't go on for ever.
 const max_slowdown = 10

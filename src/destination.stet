@@ -4,7 +4,7 @@ import error
 import exec { any_argument }
 import file_details
 import io
-import ./command
+import ./user_command
 import ./protocol
 
 // A save replaces one name in one folder, so hard links are different destinations. A link that
@@ -40,7 +40,7 @@ fn find(socket: Path, folder: Path, name: Str) -> Destination {
   var run =
     exec.run("/proc/self/exe batch-link --socket={any_argument(socket)} --out={any_argument(out)}")
 
-  if command.failure_of(run) is some(reason) {
+  if user_command.failure_of(run) is some(reason) {
     fail error.other("the helper that follows its link {reason}")
   }
 

@@ -3,7 +3,7 @@ import children { Children }
 import exec
 import system
 import tasks
-import ./command { UserCommand }
+import ./user_command { UserCommand }
 import ./export_format { Parsed, Parser }
 import ./scan { Scan }
 
@@ -24,7 +24,7 @@ pub type Exporter {
   // The scan is only told that it has had the last row if the export has just ended cleanly.
   claim every pub method {
     before Scan.end_pass(_) {
-      last Children<Int>.next(_) returned some(:exited(_, run)) and command.ended_cleanly(run)
+      last Children<Int>.next(_) returned some(:exited(_, run)) and user_command.ended_cleanly(run)
     }
   }
   // Nor is it told so once the export has been told to stop, however that then exits.
@@ -37,7 +37,7 @@ pub type Exporter {
   // has been told to stop, and no other is started until it has exited.
   claim every pub method {
     if old @state is :running(_) and @state is not :running(_) {
-      has_seen_exit() or (@state is :stopping and Children<Int>.stop(_, command.key) called)
+      has_seen_exit() or (@state is :stopping and Children<Int>.stop(_, user_command.key) called)
     }
   }
   claim every pub method {
@@ -159,7 +159,7 @@ fn Exporter.renew_deadline(edit self) {
 }
 
 fn Exporter.stop(edit self) {
-  @process.stop(command.key)
+  @process.stop(user_command.key)
   @state = :stopping
 }
 
@@ -180,7 +180,7 @@ fn Exporter.finish(edit self, result: exec.RunResult, edit scan: Scan) {
   var state = replace(edit @state, :idle)
   if edit state is :running(parser) {
     // The output ends in the same way if the export dies, so only its status says that it's whole.
-    if command.failure_of(result) is some(failure) {
+    if user_command.failure_of(result) is some(failure) {
       fail_pass(edit scan, "the export {failure}")
       return
     }

@@ -6,7 +6,7 @@ import net
 import system
 import tasks
 import ./client { Client }
-import ./consumer { Ending }
+import ./command_run { Ending }
 import ./outbox { Delivery, Tally }
 import ./protocol
 import ./retry { FailedTry }

@@ -9,10 +9,10 @@ import ./batch
 import ./batch_report
 import ./client
 import ./columns { ColumnList }
-import ./command { UserCommand }
+import ./user_command { UserCommand }
 import ./destination
 import ./exporter
-import ./keeper
+import ./helper
 import ./outbox
 import ./plan
 import ./progress
@@ -58,7 +58,7 @@ data ReportOptions {
   ordered: Bool,         // wait for a fresh pass, to get the rows in order
   out: cli.File?,        // where to save the result (default: print it)
   retries: Retries = 0,  // how often to try again if its pass or its command fails
-  program: List<Text>,   // after --, a command that reads the CSV and prints the result
+  command: List<Text>,   // after --, a command that reads the CSV and prints the result
 }
 
 data BatchOptions {
@@ -95,7 +95,7 @@ ReportOptions is cli.Cli {
   columns as "-c --columns NAMES",
   out as "-o --out FILE",
   retries as "--retries N",
-  program as "PROGRAM"
+  command as "PROGRAM"
 }
 
 BatchOptions is cli.Cli {
@@ -122,11 +122,11 @@ fn serve(socket: Path, options: ServeOptions) {
 }
 
 fn run_report(socket: Path, options: ReportOptions) {
-  filter =
-    options.program.first().map(program => UserCommand { program, arguments: options.program[1..] })
+  command =
+    options.command.first().map(program => UserCommand { program, arguments: options.command[1..] })
   request = Request { columns: columns.wanted_by(options.columns), is_ordered: options.ordered }
   out = options.out?.path()
-  report.run(socket, request, filter, out, options.retries) catch signals.Interrupted(_) {}
+  report.run(socket, request, command, out, options.retries) catch signals.Interrupted(_) {}
 }
 
 fn run_batch(socket: Path, options: BatchOptions) -> u8 {
@@ -170,7 +170,7 @@ fn run(options: Options) -> u8 {
 }
 
 fn main() -> u8 {
-  if keeper.is_this_process() { return keeper.run() }
+  if helper.is_this_process() { return helper.run() }
 
   options = cli.read<Options>("sharescan", reject_repeats: true) catch e { return cli.report(e) }
   run(options) catch e { io.report(1, "sharescan: {e}") }

@@ -2,30 +2,30 @@
 import file_changes
 import io
 import ./client { Client }
-import ./command { UserCommand }
-import ./consumer
+import ./user_command { UserCommand }
+import ./command_run
 import ./feed { Feed }
 import ./outbox { Delivery, Tally }
 import ./retry { FailedTry, Retries }
 import ./scan { Request }
 import ./signals
 
-// The result is what `filter` prints when it's given the rows, or without one, the rows themselves.
-// It's saved in `out`, or printed if that's none.
-pub fn run(socket: Path, request: Request, filter: UserCommand?, out: Path?, retries: Retries) {
+// The result is what `command` prints when it's given the rows, or without one, the rows
+// themselves. It's saved in `out`, or printed if that's none.
+pub fn run(socket: Path, request: Request, command: UserCommand?, out: Path?, retries: Retries) {
   // It neither copies a draft out nor succeeds, until the server has said that it's complete.
   claim before io.File.read_with { Client.next<Delivery> returned :complete }
   claim if succeeds { Client.next<Delivery> returned :complete }
 
   // A busy machine may take any time to stop a command.
-  limit = if filter is none { signals.time_to_stop } else { forever }
+  limit = if command is none { signals.time_to_stop } else { forever }
   publish(out, is_alone: true, () => {
-    signals.with_cleanup(limit, () => try_alone(socket, request, filter, retries))
+    signals.with_cleanup(limit, () => try_alone(socket, request, command, retries))
   })
 }
 
 // To the server, each try of a lone report is a new report.
-fn try_alone(socket: Path, request: Request, filter: UserCommand?, retries: Retries) -> io.File {
+fn try_alone(socket: Path, request: Request, command: UserCommand?, retries: Retries) -> io.File {
   claim produce_result.calls.size <= retries + 1
   claim before produce_result { produce_result never returned _ }
   claim if succeeds { last produce_result returned _ }
@@ -34,7 +34,7 @@ fn try_alone(socket: Path, request: Request, filter: UserCommand?, retries: Retr
   loop {
     {
       var rows = Feed.new(Client.call(socket, :report(copy request)), keeps_rows: false)
-      return produce_result(edit rows, filter, _ => {})
+      return produce_result(edit rows, command, _ => {})
     } catch FailedTry(failed) {
       retry.announce(failed, retries_left, name: none)
     }
@@ -45,10 +45,10 @@ fn try_alone(socket: Path, request: Request, filter: UserCommand?, retries: Retr
 }
 
 // The same, for a client that has already asked for its rows. `before_save` is given their tally,
-// and the size of the result. `has_command` is as for `consumer.run`.
+// and the size of the result. `has_command` is as for `command_run.run`.
 pub fn run_in_batch(
   take client: Client,
-  filter: UserCommand?,
+  command: UserCommand?,
   out: Path,
   name: Str,
   retries: Retries,
@@ -61,8 +61,8 @@ pub fn run_in_batch(
   var unused: Client? = client
   publish(out, is_alone: false, () => {
     seat = unused.take() else panic("a result is only produced once")
-    var rows = Feed.new(seat, keeps_rows: retries > 0 and filter is not none)
-    draft = try_in_batch(edit rows, filter, name, retries, has_command)
+    var rows = Feed.new(seat, keeps_rows: retries > 0 and command is not none)
+    draft = try_in_batch(edit rows, command, name, retries, has_command)
     rows.close()  // Its place is free for others, however long the save takes.
     before_save(rows.tally else panic("a batch's report is sent its tally"), draft.size())
     draft
@@ -73,7 +73,7 @@ pub fn run_in_batch(
 // got. If the pass fails, it fails for them all, and the server gives them the next one together.
 fn try_in_batch(
   edit rows: Feed,
-  filter: UserCommand?,
+  command: UserCommand?,
   name: Str,
   retries: Retries,
   has_command: fn(Bool),
@@ -90,7 +90,7 @@ fn try_in_batch(
   loop {
     invariant if rows.is_complete() { Client.next<Delivery> returned :complete }
 
-    return produce_result(edit rows, filter, has_command) catch FailedTry(failed) {
+    return produce_result(edit rows, command, has_command) catch FailedTry(failed) {
       retry.announce(failed, retries_left, name)
       retries_left -= 1
       rows.wait_to_retry()
@@ -131,7 +131,7 @@ fn save<E>(out: Path?, is_alone: Bool, fill: fn(fn([u8]) fails io.Error) fails E
 
 // Each attempt writes a draft of its own. That file has no name, so nobody can mistake it for a
 // result, and it's gone however this process ends.
-fn produce_result(edit rows: Feed, filter: UserCommand?, has_command: fn(Bool)) -> io.File {
+fn produce_result(edit rows: Feed, command: UserCommand?, has_command: fn(Bool)) -> io.File {
   claim if succeeds { rows.is_complete() }
   claim if rows.is_complete() {
     (old rows).is_complete() or Client.next<Delivery> returned :complete
@@ -141,7 +141,7 @@ fn produce_result(edit rows: Feed, filter: UserCommand?, has_command: fn(Bool)) 
     (old rows).is_complete() or Client.next<Delivery> returned :complete
   }
 
-  claim if succeeds and filter is not none { command.has_seen_clean_exit() }
+  claim if succeeds and command is not none { user_command.has_seen_clean_exit() }
 
   loop {
     invariant if rows.is_complete() {
@@ -150,9 +150,9 @@ fn produce_result(edit rows: Feed, filter: UserCommand?, has_command: fn(Bool)) 
 
     rows.drop_spoiled_rows()
     draft = file_changes.create_unnamed(io.temp_folder())
-    ending = match filter {
-      some(program) =>
-        consumer.run(program, draft, has_command, input => rows.relay(text => input.add(text)))
+    ending = match command {
+      some(given) =>
+        command_run.run(given, draft, has_command, input => rows.relay(text => input.add(text)))
       none => rows.relay(text => draft.add(text))
     }
 

@@ -5,7 +5,7 @@ import net
 import system
 import tasks
 import ./backlogs { Backlogs }
-import ./command { UserCommand }
+import ./user_command { UserCommand }
 import ./exporter { Exporter }
 import ./lobby { Admission, Lobby }
 import ./open_files

@@ -2,13 +2,13 @@
 import sockets
 import tasks
 import unix
-import ./command
+import ./user_command
 import ./proc
 
 pub const stopping: [unix.SignalKind] = [:term, :int, :hup]
 
 // After a signal, how long work may take if it has no report's command to wait for.
-pub const time_to_stop = command.grace * 3
+pub const time_to_stop = user_command.grace * 3
 
 // The program is about to end by a signal, which isn't worth a message.
 pub data Interrupted {}

@@ -2,7 +2,7 @@
 // when an earlier one dies. They're all suspended first, so that none can act or make a new pipe,
 // and the pipes that they write to are then held open.
 //
-// This is for the keeper's process, which has no other command.
+// This is for the helper's process, which has no other command.
 import exec
 import tasks
 import unix

@@ -88,20 +88,20 @@ test "each of a batch's reports has its own retries, and one that has succeeded 
 }
 
 test "a batch's report is given the same rows again, even if it had wrapped around" {
-  program = each("shaky", "hasty")
+  command = each("shaky", "hasty")
   with_server(_ => {
     Exec.register_once("export", script_of([1, 2, 3]))
     Exec.register_once("export", script_of([1, 2, 3]))
     Exec.register("export", script_of([7, 8]))
     _ = start_report("")
     scenarios.wait(15s)
-    expect outcome(start_batch(["x,id,,", "y,id,,{program}"], retries: 1)) == CommandResult {
+    expect outcome(start_batch(["x,id,,", "y,id,,{command}"], retries: 1)) == CommandResult {
       stdout: table_with(["x,ok,3,,", "y,ok,3,,"]),
       stderr: trying_again("y: {command_failed}"),
     }
 
     expect read_file("results/x") == "id\n2\n3\n1\n"
-    expect read_file("results/y") == "{program} began\nid 2 3 1\n"
+    expect read_file("results/y") == "{command} began\nid 2 3 1\n"
   })
 }
 
@@ -133,10 +133,10 @@ test "however tries fail, a batch's results agree, and no report is tried too of
       scenarios.wait(100ms * lead)
     }
 
-    programs: List<Text> = ["join", "shaky", "hasty", "broken"]
-    ended = outcome(start_batch(programs.map(name => "{name},id,,{name}"), retries: retries))
+    commands: List<Text> = ["join", "shaky", "hasty", "broken"]
+    ended = outcome(start_batch(commands.map(name => "{name},id,,{name}"), retries: retries))
     var results = Set<Text>()
-    for name in programs {
+    for name in commands {
       retried = ended.stderr.count("sharescan: {name}: ")
       saved = read_file("results/{name}")
       expect (saved is not none) == ended.stdout.contains("\n{name},ok,3,,\n")

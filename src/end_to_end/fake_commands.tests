@@ -101,7 +101,7 @@ fn is_first_try(name: Str) -> Bool {
   true
 }
 
-// A simulated process doesn't inherit a pipe as its input, so a command reads its keeper's by this.
+// A simulated process doesn't inherit a pipe as its input, so a command reads its helper's by this.
 data ParentsInput {}
 
 ParentsInput is Stdin {

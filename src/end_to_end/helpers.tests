@@ -91,7 +91,7 @@ pub fn summary_has(line: Str) -> Bool {
   run_command("summary -s scan.sock").stdout.lines().has(line)
 }
 
-pub fn runs_of(program: Str) -> Int { Exec.calls.count(call => call.has(program)) }
+pub fn runs_of(command: Str) -> Int { Exec.calls.count(call => call.has(command)) }
 
 pub fn read_csv(edit reader: client.Client) -> Text {
   var all = ""

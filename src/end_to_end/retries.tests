@@ -58,7 +58,7 @@ test "a report's command is run anew, and only its last run's output is printed"
 }
 
 test "a command that always fails is run once more than the retries, a second apart" {
-  (program, message) = each(
+  (command, message) = each(
     ("broken", command_failed),
     ("quit", "the report's command exited before it had read every row"),
   )
@@ -66,10 +66,10 @@ test "a command that always fails is run once more than the retries, a second ap
   // `quit` has to exit before its rows come, since a simulated pipe doesn't keep what's left
   // unread.
   with_flaky_server(failures: 0, "--gather 100ms", _ => {
-    running = start_report("--retries 2 {program}")
+    running = start_report("--retries 2 {command}")
     expect running.wait_for_exit(1999ms) is none and running.wait_for_exit(500ms) == 1
     expect running.stderr() == "{trying_again(message, times: 2)}sharescan: {message}\n"
-    expect running.stdout() == "" and runs_of(program) == 3
+    expect running.stdout() == "" and runs_of(command) == 3
   })
 }
 
@@ -96,19 +96,19 @@ test "starting over doesn't use up a retry" {
 }
 
 test "a wrong column, a full disk or a lost server is final" {
-  program = each("", "cat")
+  command = each("", "cat")
   with_server(process => {
-    expect outcome(start_report("--retries 2 -c grde {program}"))
+    expect outcome(start_report("--retries 2 -c grde {command}"))
       == failure("the export has no column named grde")
     expect summary_has("passes run: 1")
 
-    unlucky = start_report("--retries 2 {program}")
+    unlucky = start_report("--retries 2 {command}")
     scenarios.wait(5s)
     scenarios.set_disk_fault(:full)
     expect outcome(unlucky).exit_code == 1 and not unlucky.stderr().contains("trying again")
     scenarios.set_disk_fault(:ok)
 
-    abandoned = start_report("--retries 2 {program}")
+    abandoned = start_report("--retries 2 {command}")
     scenarios.wait(15s)
     process.signal(:kill)
     expect outcome(abandoned) == failure(cut_off)

@@ -1,4 +1,4 @@
-// A program that the user named, to run as the export or as a report.
+// A program and its arguments, which the user gave as the export or as a report's command.
 import bytes { Bytes }
 import children { Children }
 import exec

@@ -12,30 +12,30 @@ import sockets
 import tasks
 import ./cleanup_time
 import ./client { Client }
-import ./command { UserCommand }
+import ./user_command { UserCommand }
 import ./protocol
 import ./signals
 import ./stages { Stopper }
 
-// What the report tells its keeper. If their connection ends, the command is killed.
+// What the report tells its helper. If their connection ends, the command is killed.
 type Order = run(UserCommand) | end_input | stop
 
 Order is Bytes
 
-// The keeper only exits with 0 if its command has ended cleanly. If that fails, it first says why.
+// The helper only exits with 0 if its command has ended cleanly. If that fails, it first says why.
 data Failure { reason: Text }
 
 Failure is Bytes
 
 // The report's end of that connection.
-pub type Keeper { link: Client }
+pub type Helper { link: Client }
 
-// The set has just the keeper's process, whose output is the command's.
+// The set has just the helper's process, whose output is the command's.
 pub fn start(
-  report: UserCommand,
+  command: UserCommand,
   read_end: net.Conn,
   write_end: net.Conn,
-) -> (Keeper, Children<Int>) {
+) -> (Helper, Children<Int>) {
   :ok(near_end, far_end) = Sockets.pair() else fail error.other("couldn't make a socket")
   options = exec.Start {
     input: :conn(read_end.id()),
@@ -55,40 +55,40 @@ pub fn start(
   // Only an order stops it, and a busy machine may take any time over that.
   stop = exec.StopOptions { signal: :cont, grace: forever }
   var process = Children<Int>.new(max_queued_bytes: 0)
-  if not process.add(command.key, started, stop: stop) { panic("the set is new") }
-  keeper = Keeper { link: Client.new(near_end) }
-  keeper.order(:run(copy report))
-  (keeper, process)
+  if not process.add(user_command.key, started, stop: stop) { panic("the set is new") }
+  helper = Helper { link: Client.new(near_end) }
+  helper.order(:run(copy command))
+  (helper, process)
 }
 
-fn Keeper.order(self, order: Order) {
-  // If the keeper has gone, its exit says why.
+fn Helper.order(self, order: Order) {
+  // If the helper has gone, its exit says why.
   tasks.uncanceled(forever, () => @link.connection.add(protocol.encode(order))) catch _ {}
 }
 
 // Call this after the last row, and close the write end too.
-pub fn Keeper.end_input(self) { @order(:end_input) }
+pub fn Helper.end_input(self) { @order(:end_input) }
 
 // Returns once the command has gone, with all that it started.
-pub fn Keeper.stop(self, edit process: Children<Int>) {
+pub fn Helper.stop(self, edit process: Children<Int>) {
   @order(:stop)
   process.stop_all()
 }
 
-// Given how the keeper exited, returns why its command failed, or none if that succeeded.
-pub fn Keeper.failure_of(edit self, exit: exec.RunResult) -> Text? {
-  own_failure = try command.failure_of(exit)
+// Given how the helper exited, returns why its command failed, or none if that succeeded.
+pub fn Helper.failure_of(edit self, exit: exec.RunResult) -> Text? {
+  own_failure = try user_command.failure_of(exit)
   tasks.uncanceled(forever, () => @link.next<Failure>().reason) catch _ {
     "had a helper that {own_failure}"
   }
 }
 
-// Whether this process was started to be a keeper.
+// Whether this process was started to be a helper.
 pub fn is_this_process() -> Bool { Env.args() is [argument] and argument == "--keep-command" }
 
-// This is the whole of the keeper's process. It returns its exit code.
+// This is the whole of the helper's process. It returns its exit code.
 pub fn run() -> u8 {
-  claim if result == 0 { command.has_seen_clean_exit() }
+  claim if result == 0 { user_command.has_seen_clean_exit() }
 
   // It only fails if the report has gone, and then there's nobody to tell.
   has_succeeded = sockets.ignore_signals(signals.stopping, () => run_command()) catch _ { false }
@@ -96,15 +96,15 @@ pub fn run() -> u8 {
 }
 
 fn run_command() -> Bool {
-  claim if succeeds and result { command.has_seen_clean_exit() }
+  claim if succeeds and result { user_command.has_seen_clean_exit() }
 
   :ok(connection) = Exec.inherited("3") else fail protocol.BadMessage {}
   var link = Client.new(connection)
-  :run(report) = link.next<Order>() else fail protocol.BadMessage {}
+  :run(command) = link.next<Order>() else fail protocol.BadMessage {}
   options = exec.Start { input: :inherit, output: :inherit, error: :inherit }
-  var running = RunningCommand { process: report.start(options), stopper: Stopper.new() }
+  var running = RunningCommand { process: command.start(options), stopper: Stopper.new() }
   exit = running.obey(edit link) else return false
-  reason = command.failure_of(exit) else return true
+  reason = user_command.failure_of(exit) else return true
   link.connection.add(protocol.encode(Failure { reason }))
   false
 }
@@ -113,7 +113,9 @@ type RunningCommand { process: Children<Int>, stopper: Stopper }
 
 // Returns how the command exited, or none if it had to be killed.
 fn RunningCommand.obey(edit self, edit link: Client) -> exec.RunResult? {
-  claim if result is some(exit) and command.ended_cleanly(exit) { command.has_seen_clean_exit() }
+  claim if result is some(exit) and user_command.ended_cleanly(exit) {
+    user_command.has_seen_clean_exit()
+  }
 
   write_end = Exec.inherited("4")
   var is_stopping = false
@@ -125,14 +127,14 @@ fn RunningCommand.obey(edit self, edit link: Client) -> exec.RunResult? {
     )
 
     if @process.next() is some(:exited(_, exit)) { return exit }
-    child = @process.child(command.key) else panic("it hasn't exited")
+    child = @process.child(user_command.key) else panic("it hasn't exited")
     match order {
       some(:end_input) => if write_end is :ok(pipe) { Net.close(pipe) }
       some(:stop) => {
         @stopper.terminate(child)
         is_stopping = true
       }
-      some(:run(_)) => panic("a keeper runs one command")
+      some(:run(_)) => panic("a helper runs one command")
       none => if not (is_time_up and @stopper.end_stuck_stages()) {
         @stopper.kill(child)
         @process.stop_all()

@@ -7,8 +7,8 @@ import io
 import net
 import system
 import tasks
-import ./command { UserCommand }
-import ./keeper { Keeper }
+import ./user_command { UserCommand }
+import ./helper { Helper }
 import ./retry { FailedTry }
 
 // Whether the command was given all of its rows, or has to start over.
@@ -21,17 +21,17 @@ type RunState = running | exited(exec.RunResult) | lost_output(io.Error)
 // read all of that and succeeded. If the command ends early, `supply` is interrupted.
 // `has_command` is given true before the command starts, and false once it has gone.
 pub fn run<E>(
-  report: UserCommand,
+  command: UserCommand,
   draft: io.File,
   has_command: fn(Bool),
   supply: fn(net.Conn) -> Ending fails E,
 ) -> Ending {
-  claim if succeeds and result is :complete { command.has_seen_clean_exit() }
+  claim if succeeds and result is :complete { user_command.has_seen_clean_exit() }
 
   // The read end stays open here too, to see afterward whether the command left any rows unread.
   :ok(read_end, write_end) = Exec.pipe() else fail error.other("couldn't make a pipe")
   has_command(true)
-  var (keeping, process) = keeper.start(report, read_end, write_end) catch e {
+  var (handle, process) = helper.start(command, read_end, write_end) catch e {
     has_command(false)
     fail e
   }
@@ -45,7 +45,7 @@ pub fn run<E>(
     () => {
       supplied = supply(write_end)
       if supplied is :complete {
-        keeping.end_input()
+        handle.end_input()
         Net.close(write_end)
         _ = tasks.sleep(forever)  // The command's exit cancels this.
       }
@@ -54,17 +54,17 @@ pub fn run<E>(
     },
     (edit watched) => watched.copy_output(draft),
   ) catch e {
-    keeping.stop(edit running.process)
+    handle.stop(edit running.process)
     has_command(false)
     if running.state is :running { fail e }
-    running.state.explain(edit keeping)
+    running.state.explain(edit handle)
   }
 
-  keeping.stop(edit running.process)
+  handle.stop(edit running.process)
   has_command(false)
   if ending is :start_over { return :start_over }
   if not running.state.is_success() or not is_drained(read_end) {
-    running.state.explain(edit keeping)
+    running.state.explain(edit handle)
   }
 
   :complete
@@ -93,16 +93,16 @@ fn is_drained(read_end: net.Conn) -> Bool {
 }
 
 fn RunState.is_success(self) -> Bool {
-  self is :exited(result) and command.failure_of(result) is none
+  self is :exited(result) and user_command.failure_of(result) is none
 }
 
 // Fails with the reason that this run has no result.
-fn RunState.explain(self, edit keeping: Keeper) -> never {
+fn RunState.explain(self, edit handle: Helper) -> never {
   match self {
     :running => fail error.other("the report was interrupted")
     :lost_output(cause) => fail error.other("the result couldn't be kept: {cause}")
     :exited(result) => {
-      reason = keeping.failure_of(result) else "exited before it had read every row"
+      reason = handle.failure_of(result) else "exited before it had read every row"
       fail FailedTry { cause: error.other("the report's command {system.unquoted_line(reason)}") }
     }
   }
