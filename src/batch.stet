@@ -75,7 +75,7 @@ pub fn run(
     }
 
     out = "{folder.display()}/{planned.name}"
-    started = batch_report.start(socket, planned, out, retries, seat.connection)
+    started = batch_report.start(socket, planned, out, retries, seat.link.connection)
     if not running.processes.add(position, started, stop: kill_options) { panic("it's a new key") }
   }
 

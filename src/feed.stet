@@ -2,7 +2,6 @@
 import error
 import file_changes
 import io
-import net
 import system
 import tasks
 import ./client { Client }
@@ -33,7 +32,7 @@ fn new_file() -> io.File { file_changes.create_unnamed(io.temp_folder()) }
 
 pub spec fn Feed.is_complete(self) -> Bool { @state is :complete }
 
-pub fn Feed.close(self) { Net.close(@client.connection) }
+pub fn Feed.close(self) { @client.close() }
 
 // Call this before each `relay`. It drops the rows of a pass that has changed or failed.
 pub fn Feed.drop_spoiled_rows(edit self) {

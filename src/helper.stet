@@ -11,7 +11,7 @@ import net
 import sockets
 import tasks
 import ./cleanup_time
-import ./client { Client }
+import ./link { Link }
 import ./user_command { UserCommand }
 import ./protocol
 import ./signals
@@ -28,7 +28,7 @@ data Failure { reason: Text }
 Failure is Bytes
 
 // The report's end of that connection.
-pub type Helper { link: Client }
+pub type Helper { link: Link }
 
 // The set has just the helper's process, whose output is the command's.
 pub fn start(
@@ -56,14 +56,14 @@ pub fn start(
   stop = exec.StopOptions { signal: :cont, grace: forever }
   var process = Children<Int>.new(max_queued_bytes: 0)
   if not process.add(user_command.key, started, stop: stop) { panic("the set is new") }
-  helper = Helper { link: Client.new(near_end) }
+  helper = Helper { link: Link.new(near_end) }
   helper.order(:run(copy command))
   (helper, process)
 }
 
 fn Helper.order(self, order: Order) {
   // If the helper has gone, its exit says why.
-  tasks.uncanceled(forever, () => @link.connection.add(protocol.encode(order))) catch _ {}
+  tasks.uncanceled(forever, () => @link.send(order)) catch _ {}
 }
 
 // Call this after the last row, and close the write end too.
@@ -78,9 +78,8 @@ pub fn Helper.stop(self, edit process: Children<Int>) {
 // Given how the helper exited, returns why its command failed, or none if that succeeded.
 pub fn Helper.failure_of(edit self, exit: exec.RunResult) -> Text? {
   own_failure = try user_command.failure_of(exit)
-  tasks.uncanceled(forever, () => @link.next<Failure>().reason) catch _ {
-    "had a helper that {own_failure}"
-  }
+  told = tasks.uncanceled(forever, () => @link.next<Failure>()) catch _ { none }
+  told?.reason else "had a helper that {own_failure}"
 }
 
 // Whether this process was started to be a helper.
@@ -99,20 +98,20 @@ fn run_command() -> Bool {
   claim if succeeds and result { user_command.has_seen_clean_exit() }
 
   :ok(connection) = Exec.inherited("3") else fail protocol.BadMessage {}
-  var link = Client.new(connection)
-  :run(command) = link.next<Order>() else fail protocol.BadMessage {}
+  var link = Link.new(connection)
+  some(:run(command)) = link.next<Order>() else fail protocol.BadMessage {}
   options = exec.Start { input: :inherit, output: :inherit, error: :inherit }
   var running = RunningCommand { process: command.start(options), stopper: Stopper.new() }
   exit = running.obey(edit link) else return false
   reason = user_command.failure_of(exit) else return true
-  link.connection.add(protocol.encode(Failure { reason }))
+  link.send(Failure { reason })
   false
 }
 
 type RunningCommand { process: Children<Int>, stopper: Stopper }
 
 // Returns how the command exited, or none if it had to be killed.
-fn RunningCommand.obey(edit self, edit link: Client) -> exec.RunResult? {
+fn RunningCommand.obey(edit self, edit link: Link) -> exec.RunResult? {
   claim if result is some(exit) and user_command.ended_cleanly(exit) {
     user_command.has_seen_clean_exit()
   }
@@ -145,7 +144,7 @@ fn RunningCommand.obey(edit self, edit link: Client) -> exec.RunResult? {
 }
 
 // Returns the order, and whether a stopped command's time is up. With neither, the report has gone.
-fn next_order(edit link: Client, is_stopping: Bool) -> (Order?, Bool) {
+fn next_order(edit link: Link, is_stopping: Bool) -> (Order?, Bool) {
   if not is_stopping {
     return (link.next<Order>() catch _ { none }, false)
   }

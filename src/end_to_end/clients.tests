@@ -116,7 +116,7 @@ test "a batch's report may try again before the rest are ready, but no more ofte
     var second = client.Client.call("scan.sock", :join_batch(batch.key))
     expect second.next<Admission>() is :seated
 
-    first.connection.add(protocol.encode(Call.ready([])) + protocol.encode(Call.try_again))
+    first.link.connection.add(protocol.encode(Call.ready([])) + protocol.encode(Call.try_again))
     expect first.next<Delivery>() is :new_try
     second.send(:ready([]))
     expect first.next<Delivery>() is :pass_failed(_) and second.next<Delivery>() is :pass_failed(_)
