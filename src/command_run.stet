@@ -8,7 +8,7 @@ import net
 import system
 import tasks
 import ./user_command { UserCommand }
-import ./helper { Helper }
+import ./helper_handle { HelperHandle }
 import ./retry { FailedTry }
 
 // Whether the command was given all of its rows, or has to start over.
@@ -31,7 +31,7 @@ pub fn run<E>(
   // The read end stays open here too, to see afterward whether the command left any rows unread.
   :ok(read_end, write_end) = Exec.pipe() else fail error.other("couldn't make a pipe")
   has_command(true)
-  var (handle, process) = helper.start(command, read_end, write_end) catch e {
+  var (helper, process) = helper_handle.start(command, read_end, write_end) catch e {
     has_command(false)
     fail e
   }
@@ -45,7 +45,7 @@ pub fn run<E>(
     () => {
       supplied = supply(write_end)
       if supplied is :complete {
-        handle.end_input()
+        helper.end_input()
         Net.close(write_end)
         _ = tasks.sleep(forever)  // The command's exit cancels this.
       }
@@ -54,17 +54,17 @@ pub fn run<E>(
     },
     (edit watched) => watched.copy_output(draft),
   ) catch e {
-    handle.stop(edit running.process)
+    helper.stop(edit running.process)
     has_command(false)
     if running.state is :running { fail e }
-    running.state.explain(edit handle)
+    running.state.explain(edit helper)
   }
 
-  handle.stop(edit running.process)
+  helper.stop(edit running.process)
   has_command(false)
   if ending is :start_over { return :start_over }
   if not running.state.is_success() or not is_drained(read_end) {
-    running.state.explain(edit handle)
+    running.state.explain(edit helper)
   }
 
   :complete
@@ -97,12 +97,12 @@ fn RunState.is_success(self) -> Bool {
 }
 
 // Fails with the reason that this run has no result.
-fn RunState.explain(self, edit handle: Helper) -> never {
+fn RunState.explain(self, edit helper: HelperHandle) -> never {
   match self {
     :running => fail error.other("the report was interrupted")
     :lost_output(cause) => fail error.other("the result couldn't be kept: {cause}")
     :exited(result) => {
-      reason = handle.failure_of(result) else "exited before it had read every row"
+      reason = helper.failure_of(result) else "exited before it had read every row"
       fail FailedTry { cause: error.other("the report's command {system.unquoted_line(reason)}") }
     }
   }
