@@ -50,35 +50,46 @@ fn RunningCommand.obey(edit self, edit link: Link) -> exec.RunResult? {
   write_end = Exec.inherited("4")
   var is_stopping = false
   loop {
-    (order, is_time_up) = tasks.cancel_when_with(
+    event = tasks.cancel_when_with(
       edit @process,
-      () => next_order(edit link, is_stopping),
+      () => next_event(edit link, is_stopping),
       (edit process) => process.wait(),
     )
 
     if @process.next() is some(:exited(_, exit)) { return exit }
-    child = @process.child(user_command.key) else panic("it hasn't exited")
-    match order {
-      some(:end_input) => if write_end is :ok(pipe) { Net.close(pipe) }
-      some(:stop) => {
-        @stopper.terminate(child)
+    match event {
+      :order(:end_input) => if write_end is :ok(pipe) { Net.close(pipe) }
+      :order(:stop) => {
+        @stopper.terminate(@child())
         is_stopping = true
       }
-      some(:run(_)) => panic("a helper runs one command")
-      none => if not (is_time_up and @stopper.end_stuck_stages()) {
-        @stopper.kill(child)
-        @process.stop_all()
-        return none
-      }
+      :order(:run(_)) => panic("a helper runs one command")
+      :time_up => if not @stopper.end_stuck_stages() { break }
+      :report_gone => break
     }
   }
+
+  @stopper.kill(@child())
+  @process.stop_all()
+  none
 }
 
-// Returns the order, and whether a stopped command's time is up. With neither, the report has gone.
-fn next_order(edit link: Link, is_stopping: Bool) -> (Order?, Bool) {
-  if not is_stopping {
-    return (link.next<Order>() catch _ { none }, false)
-  }
+fn RunningCommand.child(self) -> exec.ChildId {
+  @process.child(user_command.key) else panic("it hasn't exited")
+}
 
-  tasks.race(() => link.next<Order>() catch _ { none }, cleanup_time.wait)
+// `time_up` means that a stopped command has had its time to clean up.
+type Event = order(Order) | time_up | report_gone
+
+// If this is canceled, the command has exited, and its answer doesn't matter.
+fn next_event(edit link: Link, is_stopping: Bool) -> Event {
+  if not is_stopping { return next_from_report(edit link) }
+
+  (event, is_time_up) = tasks.race(() => next_from_report(edit link), cleanup_time.wait)
+  if is_time_up and event is not :order(_) { :time_up } else { event }
+}
+
+fn next_from_report(edit link: Link) -> Event {
+  order = link.next<Order>() catch _ { none }
+  :order(order else return :report_gone)
 }
