@@ -1,4 +1,4 @@
-// Runs a plan's reports together, and says how each one ended.
+// The batch's process, which runs a plan's reports together and says how each one ended.
 import children { Children }
 import clock
 import csv
@@ -7,7 +7,8 @@ import exec
 import file_changes
 import tasks
 import unix
-import ./batch_report { Heard, Outcome }
+import ./batch_outcome { Outcome }
+import ./batch_report_handle { Heard }
 import ./client { Client }
 import ./destination
 import ./lobby { Admission, Batch }
@@ -56,13 +57,13 @@ pub fn run(
 
   refusals = destination.refusals(socket, folder, reports.map(report => copy report.name))
   seats = wait_for_seats(socket, reports, retries) catch e {
-    return List.filled(reports.size, batch_report.failure("{e}"))
+    return List.filled(reports.size, batch_outcome.failure("{e}"))
   }
 
   var running = RunningBatch {
     processes: Children<Int>.new(max_queued_bytes: 0),
     heard: List.filled(reports.size, Heard.new()),
-    outcomes: List.filled(reports.size, batch_report.interrupted),
+    outcomes: List.filled(reports.size, batch_outcome.interrupted),
   }
 
   for position, seat in take seats {
@@ -70,12 +71,12 @@ pub fn run(
     planned = reports[position]
     if refusals.get(planned.name) is some(cause) {
       // Its seat is closed, so the server counts it as dropped, and the rest don't wait for it.
-      running.outcomes[position] = batch_report.failure("{cause}")
+      running.outcomes[position] = batch_outcome.failure("{cause}")
       continue
     }
 
     out = "{folder.display()}/{planned.name}"
-    started = batch_report.start(socket, planned, out, retries, seat.link.connection)
+    started = batch_report_handle.start(socket, planned, out, retries, seat.link.connection)
     if not running.processes.add(position, started, stop: kill_options) { panic("it's a new key") }
   }
 
