@@ -17,6 +17,9 @@ pub type Ending = complete | start_over
 type Run { process: Children<Int>, state: RunState = :running }
 type RunState = running | exited(exec.RunResult) | lost_output(io.Error)
 
+// A run whose command has gone. `ending` is none if the run was over before `supply` was.
+data Finished { helper: HelperHandle, state: RunState, ending: Ending? }
+
 // Starts the command, and calls `supply` to write its input. Returns :complete only if the command
 // read all of that and succeeded. If the command ends early, `supply` is interrupted.
 // `has_command` is given true before the command starts, and false once it has gone.
@@ -31,11 +34,30 @@ pub fn run<E>(
   // The read end stays open here too, to see afterward whether the command left any rows unread.
   :ok(read_end, write_end) = Exec.pipe() else fail error.other("couldn't make a pipe")
   has_command(true)
-  var (helper, process) = helper_handle.start(command, read_end, write_end) catch e {
+  var finished = run_until_gone(command, read_end, write_end, draft, supply) catch e {
     has_command(false)
     fail e
   }
 
+  has_command(false)
+  match finished.ending {
+    some(:start_over) => :start_over
+    some(:complete) if finished.state.is_success() and is_drained(read_end) => :complete
+    some(:complete) | none => finished.state.explain(edit finished.helper)
+  }
+}
+
+// The command has gone by the time that this returns or fails.
+fn run_until_gone<E>(
+  command: UserCommand,
+  read_end: net.Conn,
+  write_end: net.Conn,
+  draft: io.File,
+  supply: fn(net.Conn) -> Ending fails E,
+) -> Finished {
+  claim if succeeds and result.state.is_success() { user_command.has_seen_clean_exit() }
+
+  var (helper, process) = helper_handle.start(command, read_end, write_end)
   var running = Run { process }
 
   // The input is only closed after the last row. A command that's being stopped mustn't see it
@@ -50,24 +72,20 @@ pub fn run<E>(
         _ = tasks.sleep(forever)  // The command's exit cancels this.
       }
 
-      supplied
+      some(supplied)
     },
     (edit watched) => watched.copy_output(draft),
   ) catch e {
-    helper.stop(edit running.process)
-    has_command(false)
-    if running.state is :running { fail e }
-    running.state.explain(edit helper)
+    if running.state is :running {
+      helper.stop(edit running.process)
+      fail e
+    }
+
+    none
   }
 
   helper.stop(edit running.process)
-  has_command(false)
-  if ending is :start_over { return :start_over }
-  if not running.state.is_success() or not is_drained(read_end) {
-    running.state.explain(edit helper)
-  }
-
-  :complete
+  Finished { helper, state: running.state, ending }
 }
 
 // Returns when the command has exited, its output can't be kept or the task is canceled.
