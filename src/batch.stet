@@ -45,8 +45,7 @@ pub fn run(
   reports: [PlannedReport],
   retries: Retries,
 ) -> List<Outcome> {
-  // The reports ignore any signal that this process does.
-  stop_signal = signals.stopping.first_where(signal => not signals.is_ignored(signal)) else :term
+  stop_signal = signals.for_stopping_reports()
 
   {
     _ = file_changes.create_unnamed(folder)  // This shows that it can be written.

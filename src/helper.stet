@@ -3,7 +3,6 @@
 import children { Children }
 import exec
 import net
-import sockets
 import tasks
 import ./cleanup_time
 import ./helper_protocol { Failure, Order }
@@ -21,7 +20,7 @@ pub fn run() -> u8 {
   claim if result == 0 { user_command.has_seen_clean_exit() }
 
   // It only fails if the report has gone, and then there's nobody to tell.
-  has_succeeded = sockets.ignore_signals(signals.stopping, () => run_command()) catch _ { false }
+  has_succeeded = signals.while_ignored(() => run_command()) catch _ { false }
   if has_succeeded { 0 } else { 1 }
 }
 

@@ -2,9 +2,6 @@
 import cli
 import io
 import net
-import sockets
-import tasks
-import unix
 import ./batch
 import ./batch_report
 import ./client
@@ -112,7 +109,7 @@ fn serve(socket: Path, options: ServeOptions) {
     max_clients: open_files.max_clients(),
   }
 
-  (summary, _) = sockets.until_signal(signals.stopping, signals.time_to_stop, () => {
+  (summary, _) = signals.until_stopped(:brief, () => {
     listener = net.listen_at(socket)
     Log.line("listening at {socket.display()}")
     server.serve(listener, settings)
@@ -136,21 +133,16 @@ fn run_batch(socket: Path, options: BatchOptions) -> u8 {
 
   folder = options.out.path()
   (outcomes, received) =
-    signals.until_stopped(forever, () => batch.run(socket, folder, reports, options.retries))
+    signals.until_stopped(:endless, () => batch.run(socket, folder, reports, options.retries))
 
   // Its commands have gone, so a signal may now limit its time, in case nobody reads the table.
-  (_, latest) = sockets.until_signal(signals.stopping, signals.time_to_stop, () => {
-    if received is some(signal) { _ = ProcessControl.signal(Process.pid(), signal) }
-    tasks.uncanceled(forever, () => io.write_stdout(batch.table_of(reports, outcomes)))
-  })
-
-  if (received else latest) is some(signal) { Signals.exit_with_signal(signal) }
+  signals.finish_with(received, () => io.write_stdout(batch.table_of(reports, outcomes)))
   if outcomes.all(outcome => outcome is :saved(_)) { 0 } else { 1 }
 }
 
 fn run_batch_report(options: BatchReportOptions) {
   out = options.out.path()
-  _ = signals.until_stopped(forever, () => {
+  _ = signals.until_stopped(:endless, () => {
     batch_report.run(options.name, options.columns, options.shell_command, out, options.retries)
   })
 }

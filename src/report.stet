@@ -17,10 +17,9 @@ pub fn run(socket: Path, request: Request, command: UserCommand?, out: Path?, re
   claim before io.File.read_with { Client.next<Delivery> returned :complete }
   claim if succeeds { Client.next<Delivery> returned :complete }
 
-  // A busy machine may take any time to stop a command.
-  limit = if command is none { signals.time_to_stop } else { forever }
+  patience: signals.Patience = if command is none { :brief } else { :endless }
   publish(out, is_alone: true, () => {
-    signals.with_cleanup(limit, () => try_alone(socket, request, command, retries))
+    signals.with_cleanup(patience, () => try_alone(socket, request, command, retries))
   })
 }
 
@@ -123,7 +122,7 @@ fn is_stream(out: Path?) -> Bool {
 // hidden file of a save behind. A batch's report catches signals throughout, to say how it ended.
 fn save<E>(out: Path?, is_alone: Bool, fill: fn(fn([u8]) fails io.Error) fails E | io.Error) {
   if is_alone and out is not none and not is_stream(out) {
-    signals.with_cleanup(signals.time_to_stop, () => io.save_or_print(out, fill))
+    signals.with_cleanup(:brief, () => io.save_or_print(out, fill))
   } else {
     io.save_or_print(out, fill)
   }
