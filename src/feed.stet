@@ -15,7 +15,6 @@ import ./retry { FailedTry }
 type FeedState = open | complete | changed | pass_failed(error.Error) | failed(error.Error)
 
 pub type Feed {
-  client: Client,
   keeps_rows: Bool,        // whether another try may need the rows that have been passed on
   earlier_rows: io.File?,  // those, and any that came between tries
   unchecked: io.File,
@@ -23,16 +22,14 @@ pub type Feed {
   state: FeedState = :open,
 }
 
-pub fn Feed.new(take client: Client, keeps_rows: Bool) -> Feed {
+pub fn Feed.new(keeps_rows: Bool) -> Feed {
   earlier_rows = if keeps_rows { new_file() } else { none }
-  Feed { client, keeps_rows, earlier_rows, unchecked: new_file() }
+  Feed { keeps_rows, earlier_rows, unchecked: new_file() }
 }
 
 fn new_file() -> io.File { file_changes.create_unnamed(io.temp_folder()) }
 
 pub spec fn Feed.is_complete(self) -> Bool { @state is :complete }
-
-pub fn Feed.close(self) { @client.close() }
 
 // Call this before each `relay`. It drops the rows of a pass that has changed or failed.
 pub fn Feed.drop_spoiled_rows(edit self) {
@@ -44,7 +41,7 @@ pub fn Feed.drop_spoiled_rows(edit self) {
 
 // Passes one attempt's CSV to `add`. Rows from the pass that it joined go as they arrive. Those
 // from the next wait until the server has checked them, since a changed export could repeat a row.
-pub fn Feed.relay<E>(edit self, add: fn([u8]) fails E) -> Ending {
+pub fn Feed.relay<E>(edit self, edit client: Client, add: fn([u8]) fails E) -> Ending {
   // An attempt is only complete if the server says so, and never goes on past a start-over.
   claim if succeeds and result is :complete {
     (old @state is :complete or last Client.next<Delivery> returned :complete)
@@ -75,7 +72,7 @@ pub fn Feed.relay<E>(edit self, add: fn([u8]) fails E) -> Ending {
     }
 
     match @state {
-      :open => if @record(@client.next<Delivery>()) is some(text) { add(text) }
+      :open => if @record(client.next<Delivery>()) is some(text) { add(text) }
       :complete => {
         @unchecked.read_with(add)
         return :complete
@@ -89,7 +86,7 @@ pub fn Feed.relay<E>(edit self, add: fn([u8]) fails E) -> Ending {
 
 // Waits between two tries, and reads on meanwhile, so that the report doesn't fall behind. It then
 // reads all that the server had for it, so that no pass which has already failed can fail the next.
-pub fn Feed.wait_to_retry(edit self) {
+pub fn Feed.wait_to_retry(edit self, edit client: Client) {
   claim if succeeds {
     last Client.next<Delivery> returned :new_try and @state is :open | :complete
   }
@@ -97,10 +94,10 @@ pub fn Feed.wait_to_retry(edit self) {
   claim @is_complete_only_if_told(old self)
 
   if @earlier_rows is none { @earlier_rows = new_file() }
-  tasks.cancel_when(() => @read_until_canceled(), () => _ = tasks.sleep(retry.delay))
+  tasks.cancel_when(() => @read_until_canceled(edit client), () => _ = tasks.sleep(retry.delay))
   retry.stop_if_interrupted()
-  @client.send(:try_again) catch _ {}  // If the server has gone, reading says so.
-  while not @read_between_tries() {}
+  client.send(:try_again) catch _ {}  // If the server has gone, reading says so.
+  while not @read_between_tries(edit client) {}
 }
 
 spec fn Feed.is_complete_only_if_told(self, earlier: Feed) -> Bool {
@@ -109,18 +106,18 @@ spec fn Feed.is_complete_only_if_told(self, earlier: Feed) -> Bool {
   }
 }
 
-fn Feed.read_until_canceled(edit self) {
+fn Feed.read_until_canceled(edit self, edit client: Client) {
   claim @is_complete_only_if_told(old self)
 
   while not tasks.is_canceled() {
-    _ = @read_between_tries() catch e {
+    _ = @read_between_tries(edit client) catch e {
       if not tasks.is_canceled() { fail e }
     }
   }
 }
 
 // Takes one message from the server, and returns whether that was the start of the next try.
-fn Feed.read_between_tries(edit self) -> Bool {
+fn Feed.read_between_tries(edit self, edit client: Client) -> Bool {
   claim if succeeds and result {
     last Client.next<Delivery> returned :new_try and @state is :open | :complete
   }
@@ -129,7 +126,7 @@ fn Feed.read_between_tries(edit self) -> Bool {
 
   if @state is :failed(cause) { fail cause }
   @drop_spoiled_rows()
-  delivery = @client.next<Delivery>()
+  delivery = client.next<Delivery>()
   if delivery is :new_try { return true }
   _ = @record(delivery)
   false

@@ -32,8 +32,9 @@ fn try_alone(socket: Path, request: Request, command: UserCommand?, retries: Ret
   var retries_left: Int = retries
   loop {
     {
-      var rows = Feed.new(Client.call(socket, :report(copy request)), keeps_rows: false)
-      return produce_result(edit rows, command, _ => {})
+      var client = Client.call(socket, :report(copy request))
+      var rows = Feed.new(keeps_rows: false)
+      return produce_result(edit client, edit rows, command, _ => {})
     } catch FailedTry(failed) {
       retry.announce(failed, retries_left, name: none)
     }
@@ -57,12 +58,10 @@ pub fn run_in_batch(
   claim before io.File.read_with { Client.next<Delivery> returned :complete }
   claim if succeeds { Client.next<Delivery> returned :complete }
 
-  var unused: Client? = client
   publish(out, is_alone: false, () => {
-    seat = unused.take() else panic("a result is only produced once")
-    var rows = Feed.new(seat, keeps_rows: retries > 0 and command is not none)
-    draft = try_in_batch(edit rows, command, name, retries, has_command)
-    rows.close()  // Its place is free for others, however long the save takes.
+    var rows = Feed.new(keeps_rows: retries > 0 and command is not none)
+    draft = try_in_batch(edit client, edit rows, command, name, retries, has_command)
+    client.close()  // Its place is free for others, however long the save takes.
     before_save(rows.tally else panic("a batch's report is sent its tally"), draft.size())
     draft
   })
@@ -71,6 +70,7 @@ pub fn run_in_batch(
 // Every try uses the same feed, since a new pass could have other rows than the rest of the batch
 // got. If the pass fails, it fails for them all, and the server gives them the next one together.
 fn try_in_batch(
+  edit client: Client,
   edit rows: Feed,
   command: UserCommand?,
   name: Str,
@@ -89,10 +89,10 @@ fn try_in_batch(
   loop {
     invariant if rows.is_complete() { Client.next<Delivery> returned :complete }
 
-    return produce_result(edit rows, command, has_command) catch FailedTry(failed) {
+    return produce_result(edit client, edit rows, command, has_command) catch FailedTry(failed) {
       retry.announce(failed, retries_left, name)
       retries_left -= 1
-      rows.wait_to_retry()
+      rows.wait_to_retry(edit client)
       continue
     }
   }
@@ -130,7 +130,12 @@ fn save<E>(out: Path?, is_alone: Bool, fill: fn(fn([u8]) fails io.Error) fails E
 
 // Each attempt writes a draft of its own. That file has no name, so nobody can mistake it for a
 // result, and it's gone however this process ends.
-fn produce_result(edit rows: Feed, command: UserCommand?, has_command: fn(Bool)) -> io.File {
+fn produce_result(
+  edit client: Client,
+  edit rows: Feed,
+  command: UserCommand?,
+  has_command: fn(Bool),
+) -> io.File {
   claim if succeeds { rows.is_complete() }
   claim if rows.is_complete() {
     (old rows).is_complete() or Client.next<Delivery> returned :complete
@@ -150,9 +155,13 @@ fn produce_result(edit rows: Feed, command: UserCommand?, has_command: fn(Bool))
     rows.drop_spoiled_rows()
     draft = file_changes.create_unnamed(io.temp_folder())
     ending = match command {
-      some(given) =>
-        command_run.run(given, draft, has_command, input => rows.relay(text => input.add(text)))
-      none => rows.relay(text => draft.add(text))
+      some(given) => command_run.run(
+        given,
+        draft,
+        has_command,
+        input => rows.relay(edit client, text => input.add(text)),
+      )
+      none => rows.relay(edit client, text => draft.add(text))
     }
 
     if ending is :complete { return draft }
