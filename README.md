@@ -214,7 +214,8 @@ calls that write their files. Counting how much room a report's unread rows need
 - A report is only picked as too far behind if, by that count, the rows wouldn't fit. It's the one
   that would take the most room, or in a tie, the one that the server numbered last.
 
-**Proved, of a report** (src/report.stet, src/feed.stet, src/command_run.stet and src/helper.stet).
+**Proved, of a report** (src/lone_report.stet, src/batch_report.stet and the modules that they use,
+and src/helper.stet).
 - It only has a result to publish once the server has said that it's complete, and the helper that
   runs its command, if it has one, has exited with 0 in its last try. The helper only does so if the
   command has exited with 0 and left no process running.

@@ -10,10 +10,10 @@ import ./user_command { UserCommand }
 import ./destination
 import ./exporter
 import ./helper
+import ./lone_report
 import ./outbox
 import ./plan
 import ./progress
-import ./report
 import ./retry { Retries }
 import ./scan { Request }
 import ./scan_report
@@ -123,7 +123,7 @@ fn run_report(socket: Path, options: ReportOptions) {
     options.command.first().map(program => UserCommand { program, arguments: options.command[1..] })
   request = Request { columns: columns.wanted_by(options.columns), is_ordered: options.ordered }
   out = options.out?.path()
-  report.run(socket, request, command, out, options.retries) catch signals.Interrupted(_) {}
+  lone_report.run(socket, request, command, out, options.retries) catch signals.Interrupted(_) {}
 }
 
 fn run_batch(socket: Path, options: BatchOptions) -> u8 {
@@ -141,10 +141,17 @@ fn run_batch(socket: Path, options: BatchOptions) -> u8 {
 }
 
 fn run_batch_report(options: BatchReportOptions) {
-  out = options.out.path()
-  _ = signals.until_stopped(:endless, () => {
-    batch_report.run(options.name, options.columns, options.shell_command, out, options.retries)
-  })
+  job = batch_report.Job {
+    name: options.name,
+    columns: options.columns,
+    command: options.shell_command.map(line => {
+      UserCommand { program: "/bin/sh", arguments: ["-c", line] }
+    }),
+    out: options.out.path(),
+    retries: options.retries,
+  }
+
+  _ = signals.until_stopped(:endless, () => batch_report.run(job))
 }
 
 fn run(options: Options) -> u8 {
