@@ -40,8 +40,6 @@ pub fn Lobby.remove_client(edit self, id: Int) {
   @parties.retain(party => not party.seated.is_empty())
 }
 
-pub fn Lobby.is_seated(self, id: Int) -> Bool { @parties.any(party => party.seated.has(id)) }
-
 pub fn Lobby.batch_of(self, id: Int) -> Batch? {
   @parties.first_where(party => party.seated.has(id))?.batch
 }

@@ -25,7 +25,7 @@ test "a batch goes on once all its reports have come, and are ready or have left
   lobby.remove_client(3)
   expect lobby.take_ready_batch()
     == (batch_of(3), [Member { id: 1, columns: ["id"] }, Member { id: 2, columns: [] }])
-  expect lobby.take_ready_batch() is none and not lobby.is_seated(1)
+  expect lobby.take_ready_batch() is none and lobby.batch_of(1) is none
 }
 
 test "a batch is only seated if there are places for all of it" {

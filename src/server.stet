@@ -33,29 +33,39 @@ pub data Settings {
   max_clients: Size,  // Any more wait to be accepted.
 }
 
+// A client that may still make a call. `unread` is what has arrived of that.
+data Caller { next_call: NextCall, unread: List<u8> = [] }
+
+type NextCall =
+  | first                          // It may ask for rows, a summary or a seat in a batch.
+  | ready                          // It has a seat, and has to say which columns it wants.
+  | try_again(retries_left: Size)  // It has said so, and may only call for each retry.
+
 type Server {
   scan: Scan,
   exporter: Exporter,
   connections: Conns<Int>,
   next_id: Int = 1,
-  // What has arrived so far from each client that has a call to make.
-  partial_calls: Map<Int, List<u8>> = Map(),
-  // A batch's report has an entry once it's ready, and may then only call to try again.
-  retries_left: Map<Int, Size> = Map(),
+  // Any other client has made its last call.
+  callers: Map<Int, Caller> = Map(),
   lobby: Lobby,
   // Only the clients that have fallen behind have one.
   backlogs: Backlogs,
 }
   // No two reports ever have the same id.
   claim every id in @scan.ids { id < @next_id and not @may_ask_for_rows(id) }
-  claim every id, _ in @partial_calls { id < @next_id }
+  claim every id, _ in @callers { id < @next_id }
   claim every id, _ in @lobby.ready {
     id < @next_id and not @may_ask_for_rows(id) and not @scan.ids.has(id)
   }
   claim @exporter.agrees_with(@scan)
 
 spec fn Server.may_ask_for_rows(self, id: Int) -> Bool {
-  @partial_calls.has(id) and not @retries_left.has(id)
+  @callers.get(id) is some(caller) and caller.next_call is :first | :ready
+}
+
+spec fn Server.has_yet_to_ask_for_rows(self, id: Int) -> Bool {
+  not @scan.ids.has(id) and not @lobby.ready.has(id)
 }
 
 // Serves until the task is canceled.
@@ -85,7 +95,7 @@ fn Server.run_round(edit self, listener: net.Conn) {
 
     // A command can fail while the rest of its batch is still getting ready.
     for member in members {
-      left = @retries_left.get(member.id) else panic("it's ready")
+      left = @retries_left(member.id)
       if left < batch.retries { @scan.begin_try(member.id, left) }
     }
   }
@@ -94,6 +104,11 @@ fn Server.run_round(edit self, listener: net.Conn) {
   @exporter.feed(edit @scan)
   for (id, delivery) in @scan.take_deliveries() { @send(id, protocol.encode(delivery)) }
   @store_backlogs()
+}
+
+fn Server.retries_left(self, id: Int) -> Size {
+  some(:try_again(left)) = @callers.get(id)?.next_call else panic("it has said that it's ready")
+  left
 }
 
 fn Server.wait(edit self, listener: net.Conn) {
@@ -112,18 +127,13 @@ fn Server.handle(edit self, take event: conns.Event<Int>) {
   match take event {
     :accepted(connection, _) => {
       if @connections.add(@next_id, connection) {
-        @partial_calls[@next_id] = []
+        @callers[@next_id] = Caller { next_call: :first }
         @lobby.add_client(@next_id)
       }
 
       @next_id += 1
     }
-    :data(id, received) => {
-      @read_call(id, received)
-
-      // A busy server may get a report's first retry along with `ready`.
-      if @lobby.ready.has(id) { @read_call(id, []) }
-    }
+    :data(id, received) => @receive(id, received)
     :writable(id) => @send_backlog(id) catch e { @give_up_on(id, e) }
     // However a client ends, the system closes its socket.
     :read_closed(id) => @disconnect(id)
@@ -131,45 +141,67 @@ fn Server.handle(edit self, take event: conns.Event<Int>) {
   }
 }
 
-fn Server.read_call(edit self, id: Int, received: [u8]) {
-  var pending = @partial_calls.swap_remove(id) else return @disconnect(id)
-  pending.extend(received)
-  if pending.size > max_call_bytes { return @disconnect(id) }
+fn Server.receive(edit self, id: Int, received: [u8]) {
+  edit caller = @callers.get(id) else return @disconnect(id)
+  caller.unread.extend(received)
+  if caller.unread.size > max_call_bytes { return @disconnect(id) }
 
-  call = protocol.take_message<Call>(edit pending) catch _ { return @disconnect(id) }
-  match call {
-    none => @partial_calls[id] = pending
-    some(:try_again) if @retries_left.get(id) is some(left) and left > 0 => {
-      @retries_left[id] = left - 1
-      @partial_calls[id] = []
-      @scan.begin_try(id, left - 1)
-      @send(id, protocol.encode(Delivery.new_try))
-    }
-    some(_) if @retries_left.has(id) => @disconnect(id)
-    some(:ready(columns)) if @lobby.batch_of(id) is some(batch) => {
-      @retries_left[id] = batch.retries
-      @partial_calls[id] = pending
-      @lobby.set_ready(id, columns)
-    }
-    some(:ready(_) | :try_again) => @disconnect(id)
-    some(_) if @lobby.is_seated(id) => @disconnect(id)
-    some(:report(request)) => {
+  while @take_call(id) is some((call, made_by)) { @answer(id, call, made_by) }
+}
+
+// Once a whole call has come, its client is no longer a caller, unless the answer makes it one.
+fn Server.take_call(edit self, id: Int) -> (Call, Caller)? {
+  claim if result is some((_, taken)) {
+    id < @next_id
+      and not @callers.has(id)
+      and (taken.next_call is :try_again(_) or @has_yet_to_ask_for_rows(id))
+  }
+
+  edit caller = try @callers.get(id)
+  call = protocol.take_message<Call>(edit caller.unread) catch _ {
+    @disconnect(id)
+    return none
+  }
+
+  (try call, try @callers.swap_remove(id))
+}
+
+// A client waits for the answer to its call, so anything else that came with that is ignored. But
+// `ready` has no answer, and the next call may follow it at once.
+fn Server.answer(edit self, id: Int, call: Call, take caller: Caller) {
+  proved require id < @next_id and not @callers.has(id)
+  proved require caller.next_call is :try_again(_) or @has_yet_to_ask_for_rows(id)
+
+  match (caller.next_call, call) {
+    (:first, :report(request)) => {
       @scan.add_report(id, request)
       while @lobby.overflow() is some(displaced) {
         for client in displaced { @send_away(client) }
       }
     }
-    some(:summary) => @send(id, protocol.encode(@scan.summary()))
-    some(:open_batch(batch)) => @admit(id, @lobby.open_batch(id, batch))
-    some(:join_batch(key)) => @admit(id, @lobby.join_batch(id, key))
+    (:first, :summary) => @send(id, protocol.encode(@scan.summary()))
+    (:first, :open_batch(batch)) => @admit(id, @lobby.open_batch(id, batch))
+    (:first, :join_batch(key)) => @admit(id, @lobby.join_batch(id, key))
+    (:ready, :ready(columns)) => {
+      batch = @lobby.batch_of(id) else panic("it has a seat")
+      @callers[id] = Caller { next_call: :try_again(batch.retries), unread: caller.unread }
+      @lobby.set_ready(id, columns)
+    }
+    (:try_again(retries_left), :try_again) if retries_left > 0 => {
+      @callers[id] = Caller { next_call: :try_again(retries_left - 1) }
+      @scan.begin_try(id, retries_left - 1)
+      @send(id, protocol.encode(Delivery.new_try))
+    }
+    else => @disconnect(id)
   }
 }
 
 fn Server.admit(edit self, id: Int, admission: Admission) {
-  proved require id < @next_id and not @scan.ids.has(id) and not @lobby.ready.has(id)
+  proved require id < @next_id and @has_yet_to_ask_for_rows(id)
 
+  if admission is :seated { @callers[id] = Caller { next_call: :ready } }
   @send(id, protocol.encode(admission))
-  if admission is :seated { @partial_calls[id] = [] } else { @send_away(id) }
+  if admission is not :seated { @send_away(id) }
 }
 
 // The client still gets what it has been sent, and its place is free within 2 s.
@@ -220,8 +252,7 @@ fn Server.disconnect(edit self, id: Int) {
 fn Server.free_place(edit self, id: Int) {
   if @lobby.is_taken_on(id) { @scan.count_early_drop() }
   @lobby.remove_client(id)
-  _ = @partial_calls.swap_remove(id)
-  _ = @retries_left.swap_remove(id)
+  _ = @callers.swap_remove(id)
   @forget(id)
 }
 
