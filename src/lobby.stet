@@ -81,7 +81,7 @@ pub fn Lobby.overflow(self) -> List<Int>? {
 pub fn Lobby.set_ready(edit self, id: Int, take columns: List<Text>) { @ready[id] = columns }
 
 // Removes a batch whose reports have all come, and are ready or have left.
-pub fn Lobby.take_ready_batch(edit self) -> (Batch, List<Member>)? {
+pub fn Lobby.take_ready_batch(edit self, retries_left: fn(Int) -> Size) -> (Batch, List<Member>)? {
   claim every id, _ in @ready { (old @ready).has(id) }
   claim if result is some((_, taken)) {
     have_own_ids(taken) and every member in taken {
@@ -96,7 +96,8 @@ pub fn Lobby.take_ready_batch(edit self) -> (Batch, List<Member>)? {
   party = @parties.remove(position)
   var members = List<Member>()
   for id in party.seated {
-    members.push(Member { id, columns: @ready.swap_remove(id) else panic("they're all ready") })
+    columns = @ready.swap_remove(id) else panic("they're all ready")
+    members.push(Member { id, columns, retries_left: retries_left(id) })
   }
 
   (party.batch, members)

@@ -14,18 +14,27 @@ fn Lobby.join(edit self, id: Int, key: Int = 7) -> Admission {
   admission
 }
 
+// Each report has as many retries left as its id.
+fn Lobby.take_ready(edit self) -> (Batch, List<Member>)? { @take_ready_batch(id => id) }
+
 test "a batch goes on once all its reports have come, and are ready or have left" {
   var lobby = Lobby.new(places: 3)
   expect lobby.open(1, batch_of(3)) is :seated and lobby.join(2) is :seated
   lobby.set_ready(1, ["id"])
   lobby.set_ready(2, [])
-  expect lobby.take_ready_batch() is none
+  expect lobby.take_ready() is none
 
-  expect lobby.join(3) is :seated and lobby.take_ready_batch() is none
+  expect lobby.join(3) is :seated and lobby.take_ready() is none
   lobby.remove_client(3)
-  expect lobby.take_ready_batch()
-    == (batch_of(3), [Member { id: 1, columns: ["id"] }, Member { id: 2, columns: [] }])
-  expect lobby.take_ready_batch() is none and lobby.batch_of(1) is none
+  expect lobby.take_ready()
+    == (
+      batch_of(3),
+      [
+        Member { id: 1, columns: ["id"], retries_left: 1 },
+        Member { id: 2, columns: [], retries_left: 2 },
+      ],
+    )
+  expect lobby.take_ready() is none and lobby.batch_of(1) is none
 }
 
 test "a batch is only seated if there are places for all of it" {

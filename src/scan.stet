@@ -11,8 +11,8 @@ import ./summary { Summary }
 // An empty `columns` means all of them.
 pub data Request { columns: List<Text> = [], is_ordered: Bool = false }
 
-// One of a batch's reports.
-pub data Member { id: Int, columns: List<Text> }
+// One of a batch's reports. It may have used some retries while the rest were getting ready.
+pub data Member { id: Int, columns: List<Text>, retries_left: Size }
 
 pub spec fn have_own_ids(members: [Member]) -> Bool {
   every i in 0..members.size {
@@ -104,7 +104,7 @@ pub fn Scan.add_report(edit self, id: Int, request: Request) {
 // Which rows a report takes only depends on when it came, and on whether it's ordered. So these
 // join together, and stay together until they fail. A failed pass only makes those with a retry
 // left rest, so that the quick ones can try again without waiting for the slow ones to find out.
-pub fn Scan.add_batch(edit self, members: [Member], is_ordered: Bool, retries: Size = 0) {
+pub fn Scan.add_batch(edit self, members: [Member], is_ordered: Bool) {
   proved require every member in members { not @ids.has(member.id) }
   proved require have_own_ids(members)
   claim @ids == old @ids + members.map(member => member.id)
@@ -125,7 +125,7 @@ pub fn Scan.add_batch(edit self, members: [Member], is_ordered: Bool, retries: S
       }
     }
 
-    @add(Report.new(member.id, member.columns, is_ordered, batch: members[0].id, retries))
+    @add(Report.new(member.id, member.columns, is_ordered, members[0].id, member.retries_left))
   }
 
   @remove_finished()

@@ -174,11 +174,13 @@ test "a failed pass neither saves nor costs one" {
   expect scan.summary().passes_run == 1 and scan.summary().passes_saved() == 0
 }
 
-const batch: List<Member> = [
-  Member { id: 2, columns: ["id"] },
-  Member { id: 3, columns: ["typo"] },
-  Member { id: 4, columns: ["id"] },
-]
+fn members(retries_left: Size) -> List<Member> {
+  [
+    Member { id: 2, columns: ["id"], retries_left },
+    Member { id: 3, columns: ["typo"], retries_left },
+    Member { id: 4, columns: ["id"], retries_left },
+  ]
+}
 
 test "a batch wraps around, waits or starts over as one, and a wrong column fails alone" {
   (is_ordered, version, keys, expected) = each(
@@ -190,7 +192,7 @@ test "a batch wraps around, waits or starts over as one, and a wrong column fail
   scan.add_report(1, ids)
   scan.begin("1")
   scan.export("ab")
-  scan.add_batch(batch, is_ordered)
+  scan.add_batch(members(retries_left: 0), is_ordered)
   scan.export("cd")
   scan.end_pass()
   scan.begin(version)
@@ -204,7 +206,7 @@ test "a batch wraps around, waits or starts over as one, and a wrong column fail
 // Reports 2 and 4 have one retry, and their pass failed at `start`.
 fn scan_with_resting_batch(start: MonotonicTime) -> Scan {
   var scan = Scan.new()
-  scan.add_batch(batch, is_ordered: false, retries: 1)
+  scan.add_batch(members(retries_left: 1), is_ordered: false)
   scan.begin("1")
   scan.export("a")
   scan.fail_pass("it broke", start)
@@ -250,7 +252,7 @@ test "a resting batch has nothing to do with others' passes, and then joins as a
   (is_ordered, rows) = each((false, "b a"), (true, "a b"))
   start = Clock.monotonic()
   var scan = Scan.new()
-  scan.add_batch(batch, is_ordered, retries: 1)
+  scan.add_batch(members(retries_left: 1), is_ordered)
   scan.begin("1")
   scan.fail_pass("it broke", start)
 

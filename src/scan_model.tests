@@ -65,7 +65,7 @@ fn World.apply(edit self, step: Step) {
       batch = @clients.size
       for wants in wants_version {
         request = Request { columns: if wants { [] } else { ["key"] }, is_ordered }
-        members.push(Member { id: @clients.size, columns: request.columns })
+        members.push(Member { id: @clients.size, columns: request.columns, retries_left: retries })
         @clients.push(Client {
           request,
           passes_before: @scan.passes_run,
@@ -74,7 +74,7 @@ fn World.apply(edit self, step: Step) {
         })
       }
 
-      @scan.add_batch(members, is_ordered, retries)
+      @scan.add_batch(members, is_ordered)
     }
     :leave(id) => if not @clients.is_empty() {
       @scan.remove_report(Int(id) % @clients.size)

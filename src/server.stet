@@ -41,6 +41,11 @@ type NextCall =
   | ready                          // It has a seat, and has to say which columns it wants.
   | try_again(retries_left: Size)  // It has said so, and may only call for each retry.
 
+fn Caller.retries_left(self) -> Size {
+  :try_again(left) = @next_call else panic("only a batch's report has retries, once it's ready")
+  left
+}
+
 type Server {
   scan: Scan,
   exporter: Exporter,
@@ -90,25 +95,14 @@ fn Server.run_round(edit self, listener: net.Conn) {
 
   // Clients come first, so that one who arrives along with the first rows still gets them.
   while @connections.next() is some(event) { @handle(event) }
-  while @lobby.take_ready_batch() is some((batch, members)) {
-    @scan.add_batch(members, batch.is_ordered, batch.retries)
-
-    // A command can fail while the rest of its batch is still getting ready.
-    for member in members {
-      left = @retries_left(member.id)
-      if left < batch.retries { @scan.begin_try(member.id, left) }
-    }
+  while @lobby.take_ready_batch(id => @callers[id].retries_left()) is some((batch, members)) {
+    @scan.add_batch(members, batch.is_ordered)
   }
 
   @scan.resume_rested(Clock.monotonic())
   @exporter.feed(edit @scan)
   for (id, delivery) in @scan.take_deliveries() { @send(id, protocol.encode(delivery)) }
   @store_backlogs()
-}
-
-fn Server.retries_left(self, id: Int) -> Size {
-  some(:try_again(left)) = @callers.get(id)?.next_call else panic("it has said that it's ready")
-  left
 }
 
 fn Server.wait(edit self, listener: net.Conn) {
