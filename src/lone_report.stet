@@ -35,6 +35,8 @@ fn save_tidily(out: Path?, save: fn() fails io.Error) {
 }
 
 fn make_draft(socket: Path, request: Request, command: UserCommand?, retries: Retries) -> io.File {
+  claim if succeeds { Client.next<Delivery> returned :complete }
+
   patience: Patience = if command is none { :brief } else { :endless }
   signals.with_cleanup(patience, () => try_until_done(socket, request, command, retries))
 }
