@@ -1,4 +1,5 @@
 // Finds where each of a batch's results would be saved, so that no report can replace another's.
+// This runs in the batch, apart from `print_for_link`.
 import bytes { Bytes }
 import error
 import exec { any_argument }

@@ -1,4 +1,5 @@
 // sharescan: runs one slow export for all the reports that are waiting for it. See README.md.
+// ARCHITECTURE.md shows its processes, and what they tell each other.
 import cli
 import io
 import net

@@ -51,7 +51,7 @@ type Server {
   exporter: Exporter,
   connections: Conns<Int>,
   next_id: Int = 1,
-  // Any other client has made its last call.
+  // A client that isn't one of these has made its last call, and is dropped if it sends more.
   callers: Map<Int, Caller> = Map(),
   lobby: Lobby,
   // Only the clients that have fallen behind have one.
