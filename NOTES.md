@@ -37,7 +37,8 @@ These are the ones that neither SPEC.md nor README.md gives.
 
 ### The export and its passes
 - Only a first line that begins with `#version` and a space is a version, which may be empty. A row
-  may begin with `#version`, but the header's first name may not, even in quotes.
+  may begin with `#version`. A pass fails, with "version" in the error, if the header's first name
+  does, even in quotes, or if the version line has a CR that isn't just before its LF.
 - Column names match exactly. Cells are quoted only where they have to be, and rows end in LF. Blank
   lines are skipped, unless the export has one column, where they're empty cells.
 - An ordered report may join a pass until that prints its first row. The same goes for a report that
@@ -63,7 +64,9 @@ These are the ones that neither SPEC.md nor README.md gives.
   command starts out ignoring it too.
 - A signal ends a lone report with no message. It first tidies up a save that it has begun, but
   SIGKILL during the save leaves a hidden temporary file beside the result.
-- A stopped batch has 6 s to print its table, once its reports have all gone.
+- A stopped batch waits for as long as its reports take to stop their commands, and a second Ctrl-C
+  does nothing meanwhile, as in a lone report. Once they have all gone, it has 6 s to print its
+  table.
 
 ### The command line and results
 - An option that takes a value can't be repeated even with the same value, but `--ordered` can. The
@@ -107,6 +110,7 @@ These are the ones that neither SPEC.md nor README.md gives.
   the folder can't be synced, or the file can't be looked at to tell, standard error says so.
 
 ### Retries
+- The exit code and a batch's table go by each report's last try.
 - A lone report gives up its place at the server between tries, and goes by the failures that it has
   heard of. So it tries again if its command fails before it hears that it's too far behind, and may
   reach a server that was replaced meanwhile.
