@@ -4,8 +4,8 @@
 // This is for the helper's process, which has no other command.
 import tasks
 import unix
-import ./user_command
 import ./proc
+import ./user_command
 
 // The time is counted in steps, so that if the whole machine pauses, that only uses up one.
 const steps = 20

@@ -7,9 +7,9 @@ import io
 import net
 import system
 import tasks
-import ./user_command { UserCommand }
 import ./helper_handle { HelperHandle }
 import ./retry { FailedTry }
+import ./user_command { UserCommand }
 
 // Whether the command was given all of its rows, or has to start over.
 pub type Ending = complete | start_over

@@ -5,8 +5,8 @@ import error
 import exec { any_argument }
 import file_details
 import io
-import ./user_command
 import ./protocol
+import ./user_command
 
 // A save replaces one name in one folder, so hard links are different destinations. A link that
 // can't be followed, and so can't be saved through, is only known by its text.

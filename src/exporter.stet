@@ -3,9 +3,9 @@ import children { Children }
 import exec
 import system
 import tasks
-import ./user_command { UserCommand }
 import ./export_format { Parsed, Parser }
 import ./scan { Scan }
+import ./user_command { UserCommand }
 
 const last_look = 20ms
 

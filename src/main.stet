@@ -7,11 +7,11 @@ import ./batch
 import ./batch_report
 import ./client
 import ./columns { ColumnList }
-import ./user_command { UserCommand }
 import ./destination
 import ./exporter
 import ./helper
 import ./lone_report
+import ./open_files
 import ./outbox
 import ./plan
 import ./progress
@@ -20,7 +20,7 @@ import ./scan { Request }
 import ./scan_report
 import ./server
 import ./signals
-import ./open_files
+import ./user_command { UserCommand }
 
 // The functions after `except` have claims about these calls, so nothing may go around them.
 claim never uses scan.Scan.end_pass except [exporter.Exporter.feed]

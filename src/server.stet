@@ -5,7 +5,6 @@ import net
 import system
 import tasks
 import ./backlogs { Backlogs }
-import ./user_command { UserCommand }
 import ./exporter { Exporter }
 import ./lobby { Admission, Lobby }
 import ./open_files
@@ -13,6 +12,7 @@ import ./outbox { Delivery }
 import ./protocol { Call }
 import ./scan { Scan }
 import ./summary { Summary }
+import ./user_command { UserCommand }
 
 // A call only lists column names, and Linux limits an argument to 128 KiB.
 const max_call_bytes = 1 << 20
